@@ -1,0 +1,97 @@
+// The technician's plans, and the CSV file that they come in.
+must only panic explicitly
+
+import csv
+import unicode
+
+pub type Celsius = Int where it > 0
+
+// A magnetic moment, in picoampere square meters.
+pub type Strength = Int where it >= 0
+
+pub type Steps = List<Celsius> where it.size > 0 and every i in 1..it.size { it[i - 1] < it[i] }
+
+pub data Plan {
+  name: Text,
+  steps: Steps,
+  stop_below: Strength = 0,  // Nothing is below 0, so by default every step is run.
+}
+
+pub data InvalidPlan { line: Int, problem: Text }
+
+InvalidPlan is Shown {
+  fn text(self) -> Text { "line {@line}: {@problem}" }
+}
+
+const required_columns: List<Text> = ["specimen", "steps"]
+
+// Returns the plans in the file's order. No two of them have the same name.
+pub fn parse(text: Str) -> List<Plan> {
+  read_rows(text) catch csv.ParseError(e) {
+    fail InvalidPlan { line: e.line, problem: "{e.kind.message()}" }
+  }
+}
+
+fn read_rows(text: Str) -> List<Plan> {
+  var rows = csv.named_reader(text, ',')
+  rows.rename_columns(name => name.trim().lower_ascii())
+
+  // An unknown column is refused, since a misspelled stop_below would heat specimens too far.
+  if rows.names.filter(name => name != "stop_below").sorted() != required_columns {
+    fail InvalidPlan {
+      line: rows.line,
+      problem: "the columns have to be specimen, steps and, if you need it, stop_below",
+    }
+  }
+
+  var plans = List<Plan>(), seen = Set<Text>()
+  while rows.next() {
+    // A spreadsheet saves an empty row as commas.
+    if rows.row.all(cell => cell.is_blank()) { continue }
+
+    plan = read_row(rows) catch BadCell(e) {
+      fail InvalidPlan { line: rows.line, problem: e.problem }
+    }
+
+    if not seen.add(unicode.name_key(plan.name)) {
+      fail InvalidPlan { line: rows.line, problem: "{plan.name} is listed twice" }
+    }
+
+    plans.push(plan)
+  }
+
+  plans
+}
+
+data BadCell { problem: Text }
+
+fn read_row(rows: csv.Reader) -> Plan {
+  name = unicode.trim(rows.get("specimen") else panic("the header was checked"))
+  if name.is_empty() { fail BadCell { problem: "the specimen has no name" } }
+
+  Plan {
+    name,
+    steps: read_steps(rows.get("steps") else panic("the header was checked")),
+    stop_below: read_stop_below(rows.get("stop_below") else ""),
+  }
+}
+
+fn read_steps(cell: Str) -> Steps {
+  var steps = List<Celsius>()
+  for word in cell.words() {
+    step = read_celsius(word)
+      else fail BadCell { problem: "a step has to be whole degrees above 0, but one is {word}" }
+    steps.push(step)
+  }
+
+  if steps.is_empty() { fail BadCell { problem: "there are no steps" } }
+  Steps.of(steps) else fail BadCell { problem: "each step has to be hotter than the one before" }
+}
+
+fn read_celsius(word: Str) -> Celsius? { Celsius.of(try word.to_int()) }
+
+fn read_stop_below(cell: Str) -> Strength {
+  if cell.is_blank() { return 0 }
+  if cell.trim().to_int() is some(number) and number >= 0 { return number }
+  fail BadCell { problem: "stop_below has to be blank, or a whole number from 0 up" }
+}
