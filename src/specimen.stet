@@ -1,0 +1,154 @@
+// One specimen's way through its plan. A Specimen becomes Heated in the oven, and has to be
+// measured, reheated or voided from there. Neither can be copied or dropped, so each specimen ends
+// as exactly one Series.
+must only panic explicitly
+
+import ./plan { Celsius, Plan, Strength }
+
+// The magnetometer's range, in picoampere square meters.
+pub type Component = Int where -1_000_000_000 <= it <= 1_000_000_000
+
+pub data Vector { x: Component, y: Component, z: Component }
+
+// The vector's length, rounded down.
+pub fn Vector.strength(self) -> Strength { (@x * @x + @y * @y + @z * @z).isqrt() }
+
+// How a load's heating and cooling went.
+pub type Firing =
+  | zero_field   // It reached its step, and cooled in zero field.
+  | stray_field  // It cooled in a field, which magnetized it. The same heat erases that again.
+  | overheated   // It went past its step, which can't be undone.
+  | unconfirmed  // The oven never said.
+
+// How many times a specimen may be heated to one step.
+pub type MaxFirings = Int where it >= 1
+
+pub table VoidReason | message: Str {
+  stray_field        | "it cooled in a stray field"
+  overheated         | "the oven overheated"
+  unconfirmed        | "the oven didn't confirm the load"
+  unreadable         | "the magnetometer couldn't read it"
+  not_measured       | "the run stopped before it was measured"
+}
+
+pub data Reading { step: Celsius, firings: Int, moment: Vector }
+
+pub type Ending =
+  | complete
+  | demagnetized
+  | voided(step: Celsius, firings: Int, reason: VoidReason)
+  | unfinished(step: Celsius)  // The run stopped before it was heated to this step.
+
+// The readings are for the plan's first steps, in order, with none left out.
+spec fn follows(readings: [Reading], plan: Plan) -> Bool {
+  readings.size <= plan.steps.size
+    and every i in 0..readings.size { readings[i].step == plan.steps[i] }
+}
+
+spec fn is_weak(moment: Vector, plan: Plan) -> Bool {
+  moment.x * moment.x + moment.y * moment.y + moment.z * moment.z
+    < plan.stop_below * plan.stop_below
+}
+
+// All that happened to a specimen.
+pub type Series {
+  pub readonly plan: Plan,
+  pub readonly readings: List<Reading>,
+  pub readonly ending: Ending,
+}
+  claim follows(@readings, @plan)
+  claim every i in 1..@readings.size { @readings[i - 1].step < @readings[i].step }
+  claim match @ending {
+    :complete => @readings.size == @plan.steps.size
+    :demagnetized => @readings.last() is some(last) and is_weak(last.moment, @plan)
+    :voided(step, _, _) | :unfinished(step) => @plan.steps.get(@readings.size) == step
+  }
+
+// A specimen that's ready for the oven.
+pub unique type Specimen {
+  pub readonly plan: Plan,
+  pub readonly readings: List<Reading>,
+} must finish
+  claim follows(@readings, @plan) and @readings.size < @plan.steps.size
+
+  // It never goes back to the oven once it has been found to be weak enough.
+  claim every reading in @readings { not is_weak(reading.moment, @plan) }
+
+// A specimen that has been in the oven since it was last measured. `firing` is the latest one.
+pub unique type Heated {
+  pub readonly specimen: Specimen,
+  pub readonly firing: Firing,
+  pub readonly firings: Int,
+} must finish
+
+pub type Progress = going_on(Specimen) | ended(Series)
+pub type Action = measure | reheat | void(VoidReason)
+
+pub fn Specimen.new(take plan: Plan) -> Specimen { Specimen { plan, readings: [] } }
+
+// The step that it's due for.
+pub fn Specimen.step(self) -> Celsius {
+  claim if @readings.last() is some(last) { result > last.step }
+
+  @plan.steps[@readings.size]
+}
+
+// The step after that one, if the plan has any.
+pub fn Specimen.following_step(self) -> Celsius? { @plan.steps.get(@readings.size + 1) }
+
+pub fn Specimen.heated(take self, firing: Firing) -> Heated {
+  Heated { specimen: take self, firing, firings: 1 }
+}
+
+pub fn Specimen.leave_unfinished(take self) -> Series {
+  step = @step()
+  Specimen { plan, readings } = take self
+  Series { plan, readings, ending: :unfinished(step) }
+}
+
+pub fn Heated.next_action(self, max_firings: MaxFirings) -> Action {
+  claim (result is :measure) == (@firing is :zero_field)
+  claim (result is :reheat) == (@firing is :stray_field and @firings < max_firings)
+
+  match @firing {
+    :zero_field => :measure
+    :stray_field => if @firings < max_firings { :reheat } else { :void(:stray_field) }
+    :overheated => :void(:overheated)
+    :unconfirmed => :void(:unconfirmed)
+  }
+}
+
+// Records the reading, and decides whether to go on.
+pub fn Heated.measured(take self, moment: Vector) -> Progress {
+  proved require @firing is :zero_field
+  claim (result is :going_on(_))
+    == (not is_weak(moment, old @specimen.plan) and (old @specimen.following_step()) is not none)
+
+  reading = Reading { step: @specimen.step(), firings: @firings, moment }
+  Heated { specimen, .. } = take self
+  Specimen { plan, readings: earlier } = take specimen
+  readings = earlier + [reading]
+  if moment.strength() < plan.stop_below {
+    :ended(Series { plan, readings, ending: :demagnetized })
+  } else if readings.size == plan.steps.size {
+    :ended(Series { plan, readings, ending: :complete })
+  } else {
+    :going_on(Specimen { plan, readings })
+  }
+}
+
+// Records another firing at the same step.
+pub fn Heated.reheated(take self, firing: Firing) -> Heated {
+  proved require @firing is :stray_field and @firings < Int.max_value()
+
+  Heated { specimen, firings, .. } = take self
+  Heated { specimen, firing, firings: firings + 1 }
+}
+
+// Withdraws the specimen from the run. It keeps its earlier readings.
+pub fn Heated.voided(take self, reason: VoidReason) -> Series {
+  ending = Ending.voided(@specimen.step(), @firings, reason)
+  Heated { specimen, .. } = take self
+  Specimen { plan, readings } = take specimen
+  Series { plan, readings, ending }
+}
