@@ -1,0 +1,92 @@
+// Where each specimen is, and which load the oven takes next.
+must only panic explicitly
+
+import ./plan { Celsius, Plan }
+import ./specimen { Firing }
+
+pub type Capacity = Int where it >= 1
+
+// Only a Rack can make one.
+pub type Load {
+  pub readonly step: Celsius,
+  pub readonly specimens: List<Text>,
+  pub readonly capacity: Capacity,
+}
+  claim 1 <= @specimens.size <= @capacity
+
+pub type Place =
+  | due(Celsius)  // It's elsewhere, but may come for this step.
+  | waiting(Celsius)
+  | in_oven
+  | unloaded(Firing)  // It hasn't said yet which step it needs next.
+  | gone
+
+pub type Rack { pub readonly capacity: Capacity, pub readonly places: Map<Text, Place> }
+
+pub fn Rack.new(plans: [Plan], capacity: Capacity) -> Rack {
+  Rack { capacity, places: Map.of(plans, plan => (plan.name, Place.due(plan.steps[0]))) }
+}
+
+pub fn Rack.place(self, name: Str) -> Place {
+  @places.get(name) else panic("every specimen is in the rack")
+}
+
+pub fn Rack.set_place(edit self, name: Str, place: Place) { @places[name] = place }
+
+// Some specimen is waiting, and all the rest are waiting too or are gone.
+spec fn is_held_up(places: Map<Text, Place>) -> Bool {
+  (any _, place in places { place is :waiting(_) })
+    and every _, place in places { place is :waiting(_) | :gone }
+}
+
+// Takes the specimens for the next load, or returns none if the oven should wait.
+pub fn Rack.take_load(edit self) -> Load? {
+  claim if result is some(load) {
+    load.capacity == @capacity and every name in load.specimens {
+      (old @places).get(name) == :waiting(load.step) and @places.get(name) == :in_oven
+    }
+  }
+
+  // The oven is never left idle when only it could make progress.
+  claim if is_held_up(old @places) { result is not none }
+
+  step = try @next_step()
+  var specimens = @places.keys().filter(name => @places[name] == :waiting(step))
+  specimens.truncate(min(specimens.size, @capacity))
+  for name in specimens { @places[name] = :in_oven }
+  Load { step, specimens, capacity: @capacity }
+}
+
+pub fn Rack.unload(edit self, load: Load, firing: Firing) {
+  for name in load.specimens { @places[name] = :unloaded(firing) }
+}
+
+// A load takes hours and a measurement takes minutes. So a full load goes at once, but a smaller
+// one waits until nothing else could join it.
+fn Rack.next_step(self) -> Celsius? {
+  claim if result is some(step) {
+    any _, place in @places { place == :waiting(step) }
+  }
+
+  claim if is_held_up(@places) { result is not none }
+
+  steps =
+    @places.filter_map((_, place) => if place is :waiting(step) { step } else { none }).sorted()
+
+  // The steps are sorted, so a full load is a run of the same one.
+  for at, step in steps {
+    if @capacity <= steps.size - at and steps[at + @capacity - 1] == step { return step }
+  }
+
+  coolest = try steps.first()
+  if @places.any((_, place) => may_come_for(place, coolest)) { none } else { coolest }
+}
+
+// Whether a specimen that isn't waiting yet could still need this step.
+fn may_come_for(place: Place, step: Celsius) -> Bool {
+  match place {
+    :due(next) => next <= step
+    :in_oven | :unloaded(_) => true
+    :waiting(_) | :gone => false
+  }
+}
