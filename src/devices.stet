@@ -1,0 +1,62 @@
+// The lab's two devices. Each works on one job at a time, and moves the specimens itself.
+//
+// The first call with a job's id starts that job, and later ones only ask how it's going. So a call
+// can be repeated when its reply is lost, and one that arrives late starts nothing twice.
+import tasks
+import uuid
+import ./rack { Load }
+import ./specimen { Firing, Vector }
+
+pub type Status<T> = working | finished(T) | unavailable(Text)
+pub type Measurement = read(Vector) | unreadable
+
+pub port Oven {
+  // Heats the load to its step, and cools it.
+  fire(job: Str, load: Load) within 30s -> Status<Firing>
+}
+
+pub port Magnetometer {
+  measure(job: Str, name: Str) within 30s -> Status<Measurement>
+}
+
+const poll_interval = 1s
+
+// Returns :unconfirmed if the oven doesn't finish in time, or this task is canceled.
+pub fn fire(load: Load, time_limit: Duration) -> Firing {
+  claim before Oven.fire(_, sent) { sent == load }
+
+  run_job("oven", time_limit, job => match take Oven.fire(job, load) {
+    :ok(status) | :cut_short(:ok(status)) => status
+    :timed_out | :canceled | :malformed => :unavailable("it didn't answer")
+  }) else :unconfirmed
+}
+
+// Returns none if the magnetometer doesn't finish in time, or this task is canceled.
+pub fn measure(name: Str, time_limit: Duration) -> Measurement? {
+  claim before Magnetometer.measure(_, sent) { sent == name }
+
+  run_job("magnetometer", time_limit, job => match take Magnetometer.measure(job, name) {
+    :ok(status) | :cut_short(:ok(status)) => status
+    :timed_out | :canceled | :malformed => :unavailable("it didn't answer")
+  })
+}
+
+fn run_job<T: Owned>(device: LogLine, time_limit: Duration, ask: fn(Str) -> Status<T>) -> T? {
+  // A device remembers the jobs of earlier runs, so a counter wouldn't do.
+  job = "{uuid.v4(Random.bytes(16))}"
+  tasks.limit_waits(time_limit, () => {
+    var was_available = true
+    loop {
+      match take ask(job) {
+        :finished(outcome) => return outcome
+        :working => was_available = true
+        :unavailable(reason) => if was_available and not tasks.is_canceled() {
+          Log.line("{device}: unavailable, and still trying: {reason}")
+          was_available = false
+        }
+      }
+
+      if tasks.sleep(poll_interval) is not :woke { return none }
+    }
+  })
+}
