@@ -1,0 +1,87 @@
+// Specimens wait here for the oven, and one task runs its loads.
+import tasks
+import ./devices
+import ./plan { Celsius, Plan }
+import ./rack { Capacity, Load, Place, Rack }
+import ./specimen { Firing }
+
+pub shared port Room = OvenRoom { place, set_place, take_load, unload, close, is_open }
+
+pub type OvenRoom { rack: Rack, is_closed: Bool = false }
+
+// The oven's task waits for the first, and specimens wait for the second.
+const specimen_moved = tasks.Notify.new()
+const oven_changed = tasks.Notify.new()
+
+pub fn new(plans: [Plan], capacity: Capacity) -> OvenRoom {
+  OvenRoom { rack: Rack.new(plans, capacity) }
+}
+
+fn OvenRoom.place(self, name: Str) -> Place { @rack.place(name) }
+fn OvenRoom.is_open(self) -> Bool { not @is_closed }
+fn OvenRoom.take_load(edit self) -> Load? { @rack.take_load() }
+
+fn OvenRoom.set_place(edit self, name: Str, place: Place) {
+  @rack.set_place(name, place)
+  specimen_moved.wake_all()
+}
+
+fn OvenRoom.unload(edit self, load: Load, firing: Firing) {
+  @rack.unload(load, firing)
+  oven_changed.wake_all()
+}
+
+fn OvenRoom.close(edit self) {
+  @is_closed = true
+  specimen_moved.wake_all()
+  oven_changed.wake_all()
+}
+
+// Waits until the specimen has been heated to this step and has cooled. Returns none if the queue
+// stops before it's loaded.
+//
+// Loads that aren't full are held back until the caller says what the specimen does next, by
+// calling this again, `expect_for` or `leave`.
+pub fn fire(name: Str, step: Celsius) -> Firing? {
+  Room.set_place(name, :waiting(step))
+  _ = oven_changed.wait_until(() => match Room.place(name) {
+    :waiting(_) => not Room.is_open()
+    :in_oven => false
+    :unloaded(_) | :due(_) | :gone => true
+  })
+
+  match Room.place(name) {
+    :unloaded(firing) => firing
+    :in_oven => :unconfirmed  // This task was canceled.
+    :waiting(_) => none
+    :due(_) | :gone => panic("only a specimen's own task takes it away")
+  }
+}
+
+pub fn expect_for(name: Str, step: Celsius) { Room.set_place(name, :due(step)) }
+pub fn leave(name: Str) { Room.set_place(name, :gone) }
+
+// No more loads start, but one that's in the oven goes on.
+pub fn close() { Room.close() }
+
+// Runs until the queue is closed, this task is canceled or the oven can't be trusted.
+pub fn serve(time_limit: Duration) {
+  while Room.is_open() and not tasks.is_canceled() {
+    if Room.take_load() is some(load) {
+      run_load(load, time_limit)
+    } else {
+      _ = specimen_moved.wait()
+    }
+  }
+
+  close()
+}
+
+fn run_load(load: Load, time_limit: Duration) {
+  Log.line("oven: heating {load.specimens.size} to {load.step} C")
+  firing = devices.fire(load, time_limit)
+
+  // An oven that ruined one load could ruin the next, and one that never answered may be full.
+  if firing is :overheated | :unconfirmed { close() }
+  Room.unload(load, firing)
+}

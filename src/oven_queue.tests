@@ -1,0 +1,47 @@
+import system { FakeLog }
+import ./devices { Oven }
+
+// Every load ends in the same way, at its second call.
+shared type FakeOven { firing: Firing, loads: Map<Text, List<Text>> = Map() }
+
+FakeOven is Oven {
+  fn fire(edit self, job: Str, load: Load) -> Oven.fire {
+    if @loads.has(job) { return :ok(:finished(@firing)) }
+    @loads[job] = load.specimens
+    :ok(:working)
+  }
+}
+
+const plans: List<Plan> = ["a", "b", "c"].map(name => Plan { name, steps: [100] })
+
+with Room = new(plans, 2), Log = FakeLog {}
+
+fn fire_all() -> List<Firing?> {
+  tasks.cancel_when(
+    () => tasks.map(plans, plan => {
+      firing = fire(plan.name, 100)
+      leave(plan.name)
+      firing
+    }),
+    () => {
+      serve(1h)
+      _ = tasks.sleep(forever)
+    },
+  )
+}
+
+test "specimens that come at once share loads" with Oven = FakeOven { firing: :zero_field } {
+  expect simulate(only: [], fire_all).count(firing => firing == :zero_field) == 3
+  expect Oven.loads.values().map(names => names.size) == [2, 1]
+}
+
+test "an oven that overheats gets no more loads" with Oven = FakeOven { firing: :overheated } {
+  firings = simulate(only: [], fire_all)
+  expect firings.count(firing => firing == :overheated) == 2 and firings.has(none)
+  expect Oven.loads.size == 1
+}
+
+test "a cancel tells specimens in the oven from those that never went in"
+    with Oven = FakeOven { firing: :zero_field } {
+  expect tasks.limit_waits(500ms, fire_all) == [Firing.unconfirmed, Firing.unconfirmed, none]
+}
