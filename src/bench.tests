@@ -1,11 +1,12 @@
 // A fake oven and magnetometer, which keep track of what physically happens to each specimen. They
 // do whatever they're asked, and `keeps_rules` judges that afterward, from the spec's words.
+import sim
 import ./devices { Magnetometer, Measurement, Oven, Status }
 import ./rack { Load }
 import ./specimen { Firing, Vector }
 
-pub const load_time = 20s
-pub const measuring_time = 3s
+pub const load_time = 3s
+pub const measuring_time = 1s
 
 pub type Event = heating(Int) | cooled(Int, Firing) | measuring | measured(Measurement)
 
@@ -33,6 +34,8 @@ fn Bench.record(edit self, name: Str, event: Event) {
 
 pub Bench is Oven {
   fn fire(edit self, job: Str, load: Load) -> Oven.fire {
+    if sim.should_fail("fire") { return :ok(:unavailable("it's busy")) }
+
     now = Clock.monotonic()
     if not @loads.has(job) {
       firing = @firings.get(@loads.size) else :zero_field
@@ -59,6 +62,8 @@ pub Bench is Oven {
 
 pub Bench is Magnetometer {
   fn measure(edit self, job: Str, name: Str) -> Magnetometer.measure {
+    if sim.should_fail("measure") { return :ok(:unavailable("it's busy")) }
+
     now = Clock.monotonic()
     if not @measurements.has(job) {
       measurement: Measurement = if @bad_readings.get(@measurements.size) == true {

@@ -1,8 +1,10 @@
 import sim
 import system { FakeLog }
-import ./bench { Bench, moment_at }
+import ./bench { Bench, Event, hottest, moment_at }
 import ./devices { Magnetometer, Oven }
-import ./specimen { Ending, Reading }
+import ./plan { Celsius }
+import ./rack { Load }
+import ./specimen { Ending, Firing, Reading }
 
 with Oven, Magnetometer = Bench {}, Log = FakeLog {}
 
@@ -68,3 +70,125 @@ test "after the oven overheats, specimens that are out of it are still measured"
 }
 
 test "a run with no specimens ends at once" { expect run_checked([], 1).is_empty() }
+
+// Compares each series with what the bench really did to that specimen.
+fn expect_truthful(plans: [Plan], all_series: [Series]) {
+  expect all_series.map(series => series.plan) == plans
+  for series in all_series {
+    name = series.plan.name
+    history = Oven.histories.get(name) else List<Event>()
+    for reading in series.readings {
+      expect reading.moment == moment_at(name, reading.step)
+      expect history.has(:measured(:read(reading.moment)))
+      expect history.count(event => event == :heating(reading.step)) == reading.firings
+    }
+
+    // Only a voided specimen may have had heat that no reading shows.
+    last_read = series.readings.last()?.step else 0
+    if series.ending is :voided(step, _, _) {
+      expect hottest(history) <= step
+    } else {
+      expect hottest(history) == last_read
+    }
+  }
+}
+
+test "whatever fails, the rules hold and the series are true"
+    with Oven, Magnetometer = Bench { firings: [:stray_field], bad_readings: [true] } {
+  all_series =
+    checking_rules(three_plans, 2, () => { simulate(() => run(three_plans, settings_for(2))) })
+  expect_truthful(three_plans, all_series)
+}
+
+test "lost and late calls cost no specimen, given time" {
+  patient = Settings { ..settings_for(2), oven_timeout: 12h, magnetometer_timeout: 1h }
+  all_series = checking_rules(three_plans, 2, () => simulate(() => run(three_plans, patient)))
+  expect endings(all_series) == [Ending.complete, :complete, :demagnetized]
+  expect Oven.loads.size == 4 and Oven.measurements.size == 7
+}
+
+test "a run can be stopped at any moment"
+    with Oven, Magnetometer = Bench { firings: [:zero_field, :stray_field] } {
+  time_limit = 125ms * each(0..200)
+  all_series = checking_rules(three_plans, 2, () => {
+    tasks.limit_waits(time_limit, () => run(three_plans, settings_for(2)))
+  })
+
+  expect_truthful(three_plans, all_series)
+}
+
+type Silent {}
+
+Silent is Oven {
+  fn fire(self, _job: Str, _load: Load) -> Oven.fire { :ok(:working) }
+}
+
+Silent is Magnetometer {
+  fn measure(self, _job: Str, _name: Str) -> Magnetometer.measure { :ok(:working) }
+}
+
+test "an oven that never finishes costs only the load that's in it" with Oven = Silent {} {
+  expect endings(run(three_plans, settings_for(2)))
+    == [Ending.voided(100, 1, :unconfirmed), :voided(100, 1, :unconfirmed), :unfinished(100)]
+}
+
+test "once the magnetometer is given up, nothing more is heated" with Magnetometer = Silent {} {
+  impatient = Settings { ..settings_for(1), magnetometer_timeout: 2s }
+  expect endings(run(three_plans, impatient))
+    == [Ending.voided(100, 1, :not_measured), :voided(100, 1, :not_measured), :unfinished(100)]
+}
+
+// With so few steps, generated plans often share them.
+table Schedule | steps: [Celsius] {
+  low          | [100]
+  high         | [400]
+  even         | [200, 400]
+  early        | [100, 200, 300]
+  full         | [100, 200, 300, 400]
+}
+
+data Request { schedule: Schedule, stops_past_200: Bool }
+type Requests = List<Request> where it.size <= 7
+type SmallCapacity = Int where 1 <= it <= 4
+
+fn plans_for(requests: [Request]) -> List<Plan> {
+  List.filled_by(requests.size, at => Plan {
+    name: "{Char(u8(at) + 'A')}",
+    steps: requests[at].schedule.steps,
+    stop_below: if requests[at].stops_past_200 { 750 } else { 0 },
+  })
+}
+
+// The steps that a specimen gets on a good day. The bench's first moment below 750 is at 300.
+fn expected_steps(request: Request) -> List<Int> {
+  var steps = List<Int>()
+  for step in request.schedule.steps {
+    steps.push(step)
+    if request.stops_past_200 and step > 200 { break }
+  }
+
+  steps
+}
+
+test "on a good day, every plan is run in the fewest loads" (
+  requests: Requests,
+  capacity: SmallCapacity,
+) {
+  all_series = run_checked(plans_for(requests), capacity)
+  expected = requests.map(request => expected_steps(request))
+  expect all_series.map(series => series.readings.map(reading => Int(reading.step))) == expected
+  expect Oven.loads.size
+    == [100, 200, 300, 400].sum(step => expected.count(steps => steps.has(step)).ceil_div(capacity))
+}
+
+test "on a bad day, the rules hold and the series are true" (
+  requests: Requests,
+  capacity: SmallCapacity,
+  firings: List<Firing>,
+  bad_readings: List<Bool>,
+) {
+  with Oven, Magnetometer = Bench { firings, bad_readings } {
+    plans = plans_for(requests)
+    expect_truthful(plans, run_checked(plans, capacity))
+  }
+}
