@@ -41,25 +41,50 @@ pub fn run(plans: [Plan], settings: Settings) -> List<Series> {
 }
 
 fn demagnetize(plan: Plan, max_firings: MaxFirings) -> Series {
+  claim result.plan == plan
+
+  // It's heated to its plan's next step only once every earlier one has been read.
+  claim before oven_queue.fire(name, step) {
+    name == plan.name
+      and plan.steps.get(magnetometer_queue.measure.calls.size) == step
+      and every magnetometer_queue.measure(_) returned reply { reply is some(:read(_)) }
+  }
+
   var specimen = Specimen.new(plan)
   loop {
-    firing = oven_queue.fire(plan.name, specimen.step()) else return specimen.leave_unfinished()
-    match take finish_step(specimen.heated(firing), max_firings) {
+    invariant specimen.plan == plan
+    invariant specimen.readings.size == magnetometer_queue.measure.calls.size
+    invariant every magnetometer_queue.measure(_) returned reply { reply is some(:read(_)) }
+
+    match take run_step(specimen, max_firings) {
       :going_on(next) => specimen = next
       :ended(series) => return series
     }
   }
 }
 
-fn finish_step(take first: Heated, max_firings: MaxFirings) -> Progress {
-  var heated = first
+fn run_step(take specimen: Specimen, max_firings: MaxFirings) -> Progress {
+  // It's measured only if its latest firing was at its current step, and cooled it in zero field.
+  claim before magnetometer_queue.measure(name) {
+    name == specimen.plan.name
+      and last oven_queue.fire(name, specimen.step()) returned some(:zero_field)
+  }
+
+  // Only a stray field leads to a reheat.
+  claim before oven_queue.fire(_, _) {
+    every oven_queue.fire(_, _) returned firing { firing == :stray_field }
+  }
+
+  name = copy specimen.plan.name
+  step = specimen.step()
+  first = oven_queue.fire(name, step) else return :ended(specimen.leave_unfinished())
+  var heated = specimen.heated(first)
   loop {
     match heated.next_action(max_firings) {
       :measure => return measure(heated)
       :void(reason) => return :ended(heated.voided(reason))
       :reheat => {
-        firing = oven_queue.fire(heated.specimen.plan.name, heated.specimen.step())
-          else return :ended(heated.voided(:stray_field))
+        firing = oven_queue.fire(name, step) else return :ended(heated.voided(:stray_field))
         heated = heated.reheated(firing)
       }
     }
