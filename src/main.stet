@@ -1,15 +1,39 @@
-// demag PLANS
+// demag PLANS --oven URL --magnetometer URL
 //
-// Checks a file of step plans.
+// Runs the plans on the lab's devices. Progress goes to standard error as it happens, and the
+// report goes to standard output at the end.
 import cli
+import client
 import io
+import settings
 import system
-import ./plan { Plan }
+import tls
+import ./controllers { MagnetometerController, OvenController }
+import ./devices { Magnetometer, Oven }
+import ./lab
+import ./plan { Celsius, Plan }
+import ./report
+import ./specimen { MaxFirings, Series }
 
-// Demagnetizes rock specimens in steps.
-data Options { plans: cli.File }
+// Demagnetizes rock specimens in steps, and reports their measurements.
+data Options {
+  plans: cli.File,                     // a CSV file with the columns specimen, steps and stop_below
+  oven: cli.Setting,                   // the address of the oven's controller
+  magnetometer: cli.Setting,           // the address of the magnetometer's controller
+  max_firings: MaxFirings = 3,         // heat a specimen to one step at most N times
+  oven_timeout: Timeout = 12h,         // the time limit for one load
+  magnetometer_timeout: Timeout = 1h,  // the time limit for one measurement
+}
 
-Options is cli.Cli { plans as "PLANS" }
+Options is cli.Cli {
+  plans as "PLANS"
+  oven as "--oven URL"
+  magnetometer as "--magnetometer URL"
+  oven_timeout as "--oven-timeout DURATION"
+  magnetometer_timeout as "--magnetometer-timeout DURATION"
+}
+
+type Timeout = Duration where it > 0s, "has to be above 0"
 
 // Why the run didn't start. Nothing has been heated.
 data CannotStart { message: Text }
@@ -19,13 +43,70 @@ fn read_plans(file: cli.File) -> List<Plan> {
   plan.parse(text) catch e { fail CannotStart { message: "{e}" } }
 }
 
+fn url_of(option: Str, value: cli.Setting) -> Url {
+  settings.parse_url(value.setting()) else fail CannotStart { message: "{option} isn't a URL" }
+}
+
+fn check_temperatures(plans: [Plan], max_celsius: Celsius) {
+  for plan in plans {
+    if plan.steps.first_where(step => step > max_celsius) is some(step) {
+      fail CannotStart {
+        message: "{plan.name} has a step of {step} C, but the oven only reaches {max_celsius} C",
+      }
+    }
+  }
+}
+
+// Heating can't be undone, so all that can be checked is checked first.
+fn run_plans(options: Options) -> List<Series> {
+  plans = read_plans(options.plans)
+  oven_url = url_of("--oven", options.oven)
+  magnetometer_url = url_of("--magnetometer", options.magnetometer)
+
+  (oven, limits) = {
+    controller = OvenController.new(oven_url)
+    (controller, controller.limits())
+  } catch e {
+    fail CannotStart { message: "the oven isn't ready: {e.operator_message()}" }
+  }
+
+  magnetometer = {
+    controller = MagnetometerController.new(magnetometer_url)
+    controller.check_ready()
+    controller
+  } catch e {
+    fail CannotStart { message: "the magnetometer isn't ready: {e.operator_message()}" }
+  }
+
+  check_temperatures(plans, limits.max_celsius)
+  with Oven = oven, Magnetometer = magnetometer {
+    lab.run(plans, lab.Settings {
+      capacity: limits.capacity,
+      max_firings: options.max_firings,
+      oven_timeout: options.oven_timeout,
+      magnetometer_timeout: options.magnetometer_timeout,
+    })
+  }
+}
+
+fn run(options: Options) -> u8 {
+  all_series = run_plans(options) catch e { return complain(2, e.message) }
+  io.write_stdout(report.to_csv(all_series)) catch e {
+    return complain(3, "the report is incomplete: {e}")
+  }
+
+  cut_short = all_series.count(series => series.ending is :voided(_, _, _) | :unfinished(_))
+  if cut_short == 0 { return 0 }
+  complain(1, "{cut_short} of {all_series.size.with_noun("specimen", "specimens")} didn't finish")
+}
+
 fn complain(exit_code: u8, message: Str) -> u8 {
   io.report(exit_code, "demag: {system.unquoted_line(message)}")
 }
 
 fn main() -> u8 {
   options = cli.read<Options>("demag") catch e { return cli.report(e) }
-  plans = read_plans(options.plans) catch e { return complain(2, e.message) }
-  Console.print("{plans.size.with_noun("plan", "plans")}")
-  0
+
+  // A device is asked every second, so the client mustn't log each call that fails.
+  with Tls = tls.Off {}, Http = client.new_pool(quiet: true) { run(options) }
 }
