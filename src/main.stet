@@ -6,6 +6,7 @@ import cli
 import client
 import io
 import settings
+import sockets
 import system
 import tls
 import ./controllers { MagnetometerController, OvenController }
@@ -90,7 +91,24 @@ fn run_plans(options: Options) -> List<Series> {
 }
 
 fn run(options: Options) -> u8 {
-  all_series = run_plans(options) catch e { return complain(2, e.message) }
+  // A signal stops the run, but the readings so far can't be taken again, so they're still
+  // reported.
+  (all_series, received) = sockets.until_signal(
+    [:int, :term, :hup],
+    30s,
+    () => run_plans(options),
+  ) catch e {
+    return complain(2, e.message)
+  }
+
+  exit_code = print_report(all_series)
+
+  // Shells expect a program to end by the signal that it received.
+  if received is some(signal) { Signals.exit_with_signal(signal) }
+  exit_code
+}
+
+fn print_report(all_series: [Series]) -> u8 {
   io.write_stdout(report.to_csv(all_series)) catch e {
     return complain(3, "the report is incomplete: {e}")
   }

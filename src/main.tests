@@ -1,6 +1,7 @@
 // These tests run the real main on a simulated machine, against fakes of the two controllers.
 import server/scenarios {
-  CommandResult, FakeResponse, PeerRequest, Peers, peer_address, run_command, set_peer, write_file,
+  CommandResult, FakeResponse, PeerRequest, Peers, peer_address, run_command, set_peer,
+  start_command, wait, write_file,
 }
 
 // A job finishes at its second call. A specimen's moment is 1000 less its temperature.
@@ -110,6 +111,37 @@ test "whatever call fails, a run that starts does each job once" with scenarios 
     } else {
       expect result.exit_code == 0 and result.stdout == full_report
     }
+  })
+}
+
+test "Ctrl-C voids what's in the oven, and still reports the readings so far" with scenarios {
+  with_lab(() => {
+    process = start_command(arguments())
+    wait(3500ms)
+    process.signal(:int)
+    expect process.wait_for_exit(1s) == 130
+    expect process.stdout() == heading + """
+      A,100,1,0,0,-900,900,measured
+      A,700,1,,,,,voided: the oven didn't confirm the load
+      B,100,1,0,0,-900,900,demagnetized
+
+      """
+  })
+}
+
+test "SIGTERM voids what's waiting to be measured, and nothing more is heated" with scenarios {
+  with_lab(() => {
+    process = start_command(arguments())
+    wait(2500ms)
+    process.signal(:term)
+    expect process.wait_for_exit(1s) == 143
+    expect process.stdout() == heading + """
+      A,100,1,0,0,-900,900,measured
+      A,700,0,,,,,not heated
+      B,100,1,,,,,voided: the run stopped before it was measured
+
+      """
+    expect Peers.loads.size == 1
   })
 }
 
