@@ -2,6 +2,8 @@
 //
 // Runs the plans on the lab's devices. Progress goes to standard error as it happens, and the
 // report goes to standard output at the end.
+must only panic explicitly
+
 import cli
 import client
 import io
