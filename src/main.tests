@@ -73,9 +73,12 @@ test "a run logs each reading, and reports each series" with scenarios {
     expect result.stderr.lines().sorted() == [
       `"A" at 100 C: 0 0 -900`,
       `"A" at 700 C: 0 0 -300`,
+      `"A" goes in the oven for 100 C`,
+      `"A" goes in the oven for 700 C`,
       `"B" at 100 C: 0 0 -900`,
-      "oven: heating 1 to 700 C",
-      "oven: heating 2 to 100 C",
+      `"B" goes in the oven for 100 C`,
+      "oven: the load for 100 C cooled in zero field",
+      "oven: the load for 700 C cooled in zero field",
     ]
     expect Peers.loads
       == [`{"celsius":100,"specimens":["A","B"]}`, `{"celsius":700,"specimens":["A"]}`]

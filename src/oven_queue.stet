@@ -78,10 +78,19 @@ pub fn serve(time_limit: Duration) {
 }
 
 fn run_load(load: Load, time_limit: Duration) {
-  Log.line("oven: heating {load.specimens.size} to {load.step} C")
+  // If the program is killed, these lines are the only record of the heat that a specimen has had.
+  for name in load.specimens { Log.line("{name} goes in the oven for {load.step} C") }
   firing = devices.fire(load, time_limit)
+  Log.line("oven: the load for {load.step} C {outcome(firing)}")
 
   // An oven that ruined one load could ruin the next, and one that never answered may be full.
   if firing is :overheated | :unconfirmed { close() }
   Room.unload(load, firing)
+}
+
+table outcome(firing: Firing) -> LogLine {
+  :zero_field  => "cooled in zero field"
+  :stray_field => "cooled in a stray field"
+  :overheated  => "overheated"
+  :unconfirmed => "wasn't confirmed"
 }

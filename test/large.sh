@@ -12,4 +12,4 @@ expect_exit 0 plans.csv
 [ "$(grep -c ',550,.*,complete$' out)" = 2000 ]
 
 # Each step needs 42 loads, and the bench spoils one.
-[ "$(grep -c '^oven: heating' err)" = 421 ]
+[ "$(grep -c '^oven: the load' err)" = 421 ]
