@@ -12,3 +12,14 @@
 4. An oven load never has more specimens than the oven holds.
 5. Every specimen in a load is due for that load's step.
 6. Every specimen is in the report, with each of its readings under the step that it was taken at.
+
+## Other rules
+- Nothing is heated unless the whole file is valid, both devices answer, and every step is within the oven's `max_celsius`.
+- Two names that differ only in case count as the same specimen, and are refused. So is an unknown column.
+- A full load goes as soon as the oven is free, coolest step first, with specimens in the file's order. A load with room waits while a specimen that's due for that step or a cooler one is being measured.
+- A load that overheats, or isn't confirmed in time, is voided, and the oven gets no more loads. Specimens that have already cooled are still measured.
+- A specimen that's waiting for a reheat when the oven stops is voided.
+- The magnetometer takes specimens in order of arrival. It tries an unreadable one three times in all, and then that specimen is voided. A component beyond ±1,000,000,000 pA·m² counts as unreadable.
+- If a measurement runs out of time, no more loads start, and every specimen that's heated but not measured is voided. Until then the oven goes on.
+- A signal voids the specimens that are in the oven or waiting to be measured. The oven is left to finish its load by itself.
+- The report lists specimens in the file's order, and rounds `moment` down.

@@ -1,2 +1,55 @@
 # demag
-Runs a paleomagnetism lab's oven and magnetometer, to demagnetize rock specimens in steps. SPEC.md describes it.
+Demagnetizes rock specimens in steps, for a paleomagnetism lab. It heats each specimen to its next temperature, cools it in zero field, measures it and decides whether to go on. The oven and the magnetometer work at the same time.
+
+## Running it
+Build it with `stet build`. demo/bench.py plays both devices, and stops by itself after ten minutes.
+
+    python3 demo/bench.py 8700 &
+    sleep 1
+    tmp/main demo/plans.csv --oven http://127.0.0.1:8700 --magnetometer http://127.0.0.1:8700
+
+The plans are a CSV file. Steps are whole degrees Celsius, each hotter than the last. A specimen stops early once its moment is below `stop_below`, which may be blank or left out. Moments are in pA·m².
+
+    specimen,steps,stop_below
+    basalt-1,200 400 550 600,
+    basalt-2,200 400 550 600,20000
+
+Each load and reading is logged to standard error as it happens. At the end, the report goes to standard output, as in demo/report.csv:
+
+    specimen,celsius,firings,x,y,z,moment,outcome
+    basalt-2,400,1,18554,-13915,30923,38653,measured
+    basalt-2,550,1,3565,-2674,5942,7427,demagnetized
+
+`firings` is how many times the specimen was heated to that step. Its last row says `complete`, `demagnetized`, `voided:` with a reason, or `not heated` if the run stopped before that step.
+
+| Option | Default | What it limits |
+|-|-|-|
+| `--max-firings` | 3 | How often a specimen is heated to one step, if it keeps cooling in a stray field |
+| `--oven-timeout` | 12h | One load, from heating to cooling |
+| `--magnetometer-timeout` | 1h | One measurement |
+
+It exits with 0 if every specimen finished, 1 if some didn't, 2 if it couldn't start and heated nothing, and 3 if the report couldn't be written. Ctrl-C, SIGTERM and SIGHUP stop the run and print the report so far. A run can't be resumed, and after a kill or a power cut the log is the only record, so keep it.
+
+## The devices
+Both are invented. They speak JSON over plain HTTP, and move the specimens themselves.
+
+| Request | Body | Reply |
+|-|-|-|
+| `GET /oven` | | `{"capacity":12,"max_celsius":700}` |
+| `PUT /oven/loads/ID` | `{"celsius":200,"specimens":["a","b"]}` | `{"state":"working"}`, then `zero_field`, `stray_field` or `overheated` |
+| `GET /magnetometer` | | Any 2xx |
+| `PUT /magnetometer/measurements/ID` | `{"specimen":"a"}` | `{"state":"working"}`, then `unreadable`, or `{"state":"read","x":1,"y":2,"z":3}` |
+
+The first PUT with an ID starts that job, and a repeat only asks how it's going. A device that's busy with another job responds with 409. demag repeats a PUT every second, through any error, until the job ends or its time is up.
+
+## What's proved
+- A specimen's readings follow its plan with no step left out, so their temperatures strictly increase.
+- A specimen asks for the oven at a step only once all its earlier steps have been read. It asks again at that step only after a stray field.
+- It joins the magnetometer's queue only when it's been told that its latest firing, at its current step, cooled in zero field.
+- After a reading, it goes on exactly when it has steps left and isn't below `stop_below`.
+- A load has at least one specimen and no more than the capacity, and each of them was waiting for that load's step. There's always a load to take when every specimen that's left is waiting.
+
+The compiler also refuses any path on which a heated specimen isn't measured, reheated or voided.
+
+## What's only tested
+The proofs don't cover the queues that pass requests and answers between tasks, so it's only tested that each specimen gets its own answers, and that a run ends. Those tests run on fake devices, check the load and step rules at every simulated step, and add lost and late calls, device faults and stops at any moment. Reading the plans, keeping the number of loads down, the HTTP protocol and the report are only tested too. The scripts in test/ run the built program, with up to 2,000 specimens.
