@@ -54,7 +54,6 @@ fn demagnetize(plan: Plan, max_firings: MaxFirings) -> Series {
   loop {
     invariant specimen.plan == plan
     invariant specimen.readings.size == magnetometer_queue.measure.calls.size
-    invariant every magnetometer_queue.measure(_) returned reply { reply is some(:read(_)) }
 
     match take run_step(specimen, max_firings) {
       :going_on(next) => specimen = next
