@@ -4,7 +4,7 @@ import web
 import ./devices { Magnetometer, Measurement, Oven, Status }
 import ./plan { Celsius }
 import ./rack { Capacity, Load }
-import ./specimen { Component, Firing, Vector }
+import ./specimen { Component, Firing, Vector, max_component }
 
 pub type OvenController { api: web.Client }
 
@@ -41,8 +41,10 @@ pub type MagnetometerController { api: web.Client }
 
 data MeasurementRequest is Json { specimen: Text }
 type MeasurementState = working | unreadable | read(RawVector)
-data RawVector { x: Int, y: Int, z: Int }
 MeasurementState is Json { tag = :member("state") }
+
+// An overloaded magnetometer may send more than an Int holds.
+data RawVector { x: json.Number, y: json.Number, z: json.Number }
 
 pub fn MagnetometerController.new(url: Url) -> MagnetometerController {
   MagnetometerController { api: web.Client { site: web.site(url) } }
@@ -65,12 +67,30 @@ fn measurement_status(state: MeasurementState) -> Status<Measurement> {
   match state {
     :working => :working
     :unreadable => :finished(:unreadable)
-    :read(raw) => :finished(if in_range(raw) is some(moment) { :read(moment) } else { :unreadable })
+    :read(raw) => reading_status(raw)
   }
 }
 
-fn in_range(raw: RawVector) -> Vector? {
-  Vector { x: try Component.of(raw.x), y: try Component.of(raw.y), z: try Component.of(raw.z) }
+fn reading_status(raw: RawVector) -> Status<Measurement> {
+  if vector_of(raw) is some(moment) {
+    :finished(:read(moment))
+  } else if is_overload(raw.x) or is_overload(raw.y) or is_overload(raw.z) {
+    :finished(:unreadable)
+  } else {
+    :unavailable("a reading has to be in whole numbers")
+  }
+}
+
+fn vector_of(raw: RawVector) -> Vector? {
+  Vector { x: try component_of(raw.x), y: try component_of(raw.y), z: try component_of(raw.z) }
+}
+
+// Unlike `number.int()`, this accepts 2.0.
+fn component_of(number: json.Number) -> Component? { json.try_decode<Component>(number.source) }
+
+fn is_overload(number: json.Number) -> Bool {
+  size = number.float() else return true
+  size.abs() > F64(max_component)
 }
 
 fn put<T: Json + Owned>(api: web.Client, path: Url, body: Str) -> T {

@@ -37,7 +37,32 @@ test magnetometer_says {
   `{"state":"working"}`                         => :ok(:working)
   `{"state":"unreadable"}`                      => :ok(:finished(:unreadable))
   `{"state":"read","x":1,"y":-2,"z":3}`         => :ok(:finished(:read(Vector { x: 1, y: -2, z: 3 })))
+  `{"state":"read","x":1.0,"y":-2.0,"z":3}`     => :ok(:finished(:read(Vector { x: 1, y: -2, z: 3 })))
   `{"state":"read","x":1,"y":2,"z":1000000001}` => :ok(:finished(:unreadable))
+}
+
+// A reading that has this text for one component, and 0 for the others.
+fn reading_with(axis: Str, number: Str) -> Magnetometer.measure {
+  members = ["x", "y", "z"].map(name => "\"{name}\":{if name == axis { number } else { "0" }}")
+  magnetometer_says("\{\"state\":\"read\",{members.join(",")}\}")
+}
+
+test "each component may be at either end of the range" {
+  edge: Component = each(-1_000_000_000, 1_000_000_000)
+  expect reading_with("x", "{edge}") == :ok(:finished(:read(Vector { x: edge, y: 0, z: 0 })))
+  expect reading_with("y", "{edge}") == :ok(:finished(:read(Vector { x: 0, y: edge, z: 0 })))
+  expect reading_with("z", "{edge}") == :ok(:finished(:read(Vector { x: 0, y: 0, z: edge })))
+}
+
+// Instruments often send 9.9e37 for an overload.
+test "any component beyond the range makes a reading unreadable" {
+  size = each("1000000001", "1000000000.5", "9223372036854775809", "9.9e37", "1e400")
+  expect reading_with(each("x", "y", "z"), each("", "-") + size) == :ok(:finished(:unreadable))
+}
+
+test "a component that isn't a whole number isn't taken" {
+  expect reading_with(each("x", "y", "z"), each("1.5", "-1e-9", `"5"`, "null"))
+    is :ok(:unavailable(_))
 }
 
 test "a reading with a part missing isn't taken" {

@@ -6,7 +6,9 @@ must only panic explicitly
 import ./plan { Celsius, Plan, Strength }
 
 // The magnetometer's range, in picoampere square meters.
-pub type Component = Int where -1_000_000_000 <= it <= 1_000_000_000
+pub const max_component = 1_000_000_000
+
+pub type Component = Int where -max_component <= it <= max_component
 
 pub data Vector { x: Component, y: Component, z: Component }
 
