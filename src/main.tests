@@ -3,10 +3,13 @@ import server/scenarios {
   CommandResult, FakeResponse, PeerRequest, Peers, peer_address, run_command, set_peer,
   start_command, wait, write_file,
 }
+import unix { SignalKind }
 
 // A job finishes at its second call. A specimen's moment is 1000 less its temperature.
 shared type Controllers {
-  first_load_state: Text = "zero_field",
+  capacity: Int = 2,
+  first_load_states: List<Text> = [],         // The rest cool in zero field.
+  first_measurement_states: List<Text> = [],  // The rest are read.
   load_states: Map<Text, Text> = Map(),
   loads: List<Text> = [],
   measurements: Set<Text> = Set(),
@@ -16,7 +19,9 @@ shared type Controllers {
 Controllers is Peers {
   fn respond(edit self, request: PeerRequest) -> FakeResponse {
     match [request.peer] + request.route {
-      ["oven", "GET", "oven"] => FakeResponse { body: `{"capacity":2,"max_celsius":700}` }
+      ["oven", "GET", "oven"] => FakeResponse {
+        body: "\{\"capacity\":{@capacity},\"max_celsius\":700\}",
+      }
       ["oven", "PUT", "oven", "loads", job] => @fire(job, request)
       ["magnetometer", "GET", "magnetometer"] => FakeResponse {}
       ["magnetometer", "PUT", "magnetometer", "measurements", job] => @measure(job, request)
@@ -25,24 +30,24 @@ Controllers is Peers {
   }
 }
 
-const working = FakeResponse { body: `{"state":"working"}` }
+fn in_state(state: Str) -> FakeResponse { FakeResponse { body: "\{\"state\":\"{state}\"\}" } }
 
 fn Controllers.fire(edit self, job: Str, request: PeerRequest) -> FakeResponse {
-  if @load_states.get(job) is some(state) {
-    return FakeResponse { body: "\{\"state\":\"{state}\"\}" }
-  }
+  if @load_states.get(job) is some(state) { return in_state(state) }
 
-  @load_states[job] = if @loads.is_empty() { @first_load_state } else { "zero_field" }
+  @load_states[job] = @first_load_states.get(@loads.size) else "zero_field"
   @loads.push(request.body)
   for at in 0..request.int_at("specimens.size") {
     @temperatures[request.text_at("specimens.{at}")] = request.int_at("celsius")
   }
 
-  working
+  in_state("working")
 }
 
 fn Controllers.measure(edit self, job: Str, request: PeerRequest) -> FakeResponse {
-  if @measurements.add(job) { return working }
+  if @measurements.add(job) { return in_state("working") }
+  if @first_measurement_states.get(@measurements.size - 1) is some(state) { return in_state(state) }
+
   z = 1000 - @temperatures[request.text_at("specimen")]
   FakeResponse { body: "\{\"state\":\"read\",\"x\":0,\"y\":0,\"z\":{-z}\}" }
 }
@@ -86,7 +91,7 @@ test "a run logs each reading, and reports each series" with scenarios {
 }
 
 test "a voided specimen makes the exit code 1"
-    with scenarios, Peers = Controllers { first_load_state: "stray_field" } {
+    with scenarios, Peers = Controllers { first_load_states: ["stray_field"] } {
   with_lab(() => {
     result = run_command("{arguments()} --max-firings 1")
     expect result.exit_code == 1
@@ -132,12 +137,13 @@ test "Ctrl-C voids what's in the oven, and still reports the readings so far" wi
   })
 }
 
-test "SIGTERM voids what's waiting to be measured, and nothing more is heated" with scenarios {
+test "each signal voids what's waiting to be measured, and nothing more is heated" with scenarios {
   with_lab(() => {
+    (signal, exit_code) = each((SignalKind.term, 143), (SignalKind.hup, 129), (SignalKind.int, 130))
     process = start_command(arguments())
     wait(2500ms)
-    process.signal(:term)
-    expect process.wait_for_exit(1s) == 143
+    process.signal(signal)
+    expect process.wait_for_exit(1s) == exit_code
     expect process.stdout() == heading + """
       A,100,1,0,0,-900,900,measured
       A,700,0,,,,,not heated
@@ -145,6 +151,101 @@ test "SIGTERM voids what's waiting to be measured, and nothing more is heated" w
 
       """
     expect Peers.loads.size == 1
+  })
+}
+
+test "a specimen that isn't heated counts as unfinished too"
+    with scenarios, Peers = Controllers { capacity: 1, first_load_states: ["overheated"] } {
+  with_lab(() => {
+    result = run_command(arguments())
+    expect result.exit_code == 1
+    expect result.stderr.ends_with("demag: 2 of 2 specimens didn't finish\n")
+    expect result.stdout == heading + """
+      A,100,1,,,,,voided: the oven overheated
+      B,100,0,,,,,not heated
+
+      """
+  })
+}
+
+test "the exit code is 1 even if no specimen was voided"
+    with Stdout = system.FakeStdout {}, Log = system.FakeLog {} {
+  expect print_report([specimen.Specimen.new(Plan { name: "A", steps: [100] }).leave_unfinished()])
+    == 1
+  expect Log.lines == ["demag: 1 of 1 specimen didn't finish"]
+}
+
+test "one specimen that can't be read is counted, and the other finishes"
+    with scenarios,
+      Peers = Controllers { first_measurement_states: ["unreadable", "unreadable", "unreadable"] } {
+  with_lab(() => {
+    result = run_command(arguments())
+    expect result.exit_code == 1
+    expect result.stderr.ends_with("demag: 1 of 2 specimens didn't finish\n")
+    expect result.stdout == heading + """
+      A,100,1,,,,,voided: the magnetometer couldn't read it
+      B,100,1,0,0,-900,900,demagnetized
+
+      """
+  })
+}
+
+test "a specimen is heated to one step three times, unless --max-firings says otherwise"
+    with scenarios, Peers = Controllers { first_load_states: List.filled(20, "stray_field") } {
+  with_lab(() => {
+    (option, firings) = each(("", 3), (" --max-firings 5", 5))
+    expect run_command(arguments() + option).stdout == heading + """
+      A,100,{firings},,,,,voided: it cooled in a stray field
+      B,100,{firings},,,,,voided: it cooled in a stray field
+
+      """
+    expect Peers.loads.size == firings
+  })
+}
+
+// Checks that the run gives up within a minute of `time_limit`, and returns its report.
+fn report_after_giving_up(options: Str, time_limit: Duration) -> Text {
+  process = start_command(arguments() + options)
+  wait(5s)
+  wait(time_limit - 1m, jumps: 20)
+  expect process.exit_code() is none
+  expect process.wait_for_exit(2m) == 1
+  process.stdout()
+}
+
+test "a load has 12 hours, unless --oven-timeout says otherwise"
+    with scenarios, Peers = Controllers { first_load_states: ["working"] } {
+  with_lab(() => {
+    (options, time_limit) = each(("", 12h), (" --oven-timeout 3h --magnetometer-timeout 20m", 3h))
+    expect report_after_giving_up(options, time_limit) == heading + """
+      A,100,1,,,,,voided: the oven didn't confirm the load
+      B,100,1,,,,,voided: the oven didn't confirm the load
+
+      """
+  })
+}
+
+test "a measurement has an hour, unless --magnetometer-timeout says otherwise"
+    with scenarios, Peers = Controllers { first_measurement_states: ["working"] } {
+  with_lab(() => {
+    (options, time_limit) = each(("", 1h), (" --oven-timeout 3h --magnetometer-timeout 20m", 20m))
+    expect report_after_giving_up(options, time_limit) == heading + """
+      A,100,1,,,,,voided: the run stopped before it was measured
+      B,100,1,,,,,voided: the run stopped before it was measured
+
+      """
+  })
+}
+
+test "loads are as large as the oven says, with the names as they were written"
+    with scenarios, Peers = Controllers { capacity: 3 } {
+  with_lab(() => {
+    write_file("plans.csv", "specimen,steps\nd,100\nC,100\nb é,100\nA,100\n")
+    result = run_command(arguments())
+    expect result.exit_code == 0
+    expect result.stdout.lines().map(line => line.cut(',').0) == ["specimen", "d", "C", "b é", "A"]
+    expect Peers.loads
+      == [`{"celsius":100,"specimens":["d","C","b é"]}`, `{"celsius":100,"specimens":["A"]}`]
   })
 }
 
@@ -167,13 +268,25 @@ test "nothing is heated if the plans are wrong" with scenarios {
   })
 }
 
+test "nothing is heated if a limit is 0" with scenarios {
+  with_lab(() => {
+    (option, zero) =
+      each(("--max-firings", "0"), ("--oven-timeout", "0s"), ("--magnetometer-timeout", "0s"))
+    result = run_command("{arguments()} {option} {zero}")
+    expect result.exit_code == 2 and result.stderr.starts_with("demag: {option}")
+    expect Peers.loads.is_empty()
+  })
+}
+
 test "nothing is heated unless both devices are ready" with scenarios {
   with_lab(() => {
     expect run_command("plans.csv --oven hot --magnetometer cold") == refusal("--oven isn't a URL")
+    expect run_command("plans.csv --oven {peer_address("oven")} --magnetometer cold")
+      == refusal("--magnetometer isn't a URL")
 
     command = arguments()
     device = each("oven", "magnetometer")
-    set_peer(device, :status(503))
+    set_peer(device, each(:status(503), :status(404), :down, :stall))
     result = run_command(command)
     expect result.exit_code == 2 and result.stderr.starts_with("demag: the {device} isn't ready: ")
     expect Peers.loads.is_empty()
