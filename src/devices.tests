@@ -28,3 +28,19 @@ test "a device is tried until its time is up, and its trouble is logged once"
   expect 1m <= Clock.monotonic() - start < 61s
   expect Log.lines == [`magnetometer: unavailable, and still trying: "no power"`]
 }
+
+test "trouble that comes back is logged again" {
+  for reason in ["no power", "no network"] {
+    Magnetometer.measure.answer_next(:ok(:unavailable(reason)))
+    Magnetometer.measure.answer_next(:ok(:working))
+  }
+
+  Magnetometer.measure.answer_next(:ok(:finished(:unreadable)))
+  start = Clock.monotonic()
+  expect measure("A", 1m) == :unreadable
+  expect 4s <= Clock.monotonic() - start < 4100ms  // It asks once a second.
+  expect Log.lines == [
+    `magnetometer: unavailable, and still trying: "no power"`,
+    `magnetometer: unavailable, and still trying: "no network"`,
+  ]
+}

@@ -5,7 +5,8 @@ import server/scenarios {
 }
 import unix { SignalKind }
 
-// A job finishes at its second call. A specimen's moment is 1000 less its temperature.
+// A job finishes at its second call. A reading's components all differ: x is 1 for A and 2 for B, y
+// is 7, and z fades with heat.
 shared type Controllers {
   capacity: Int = 2,
   first_load_states: List<Text> = [],         // The rest cool in zero field.
@@ -13,6 +14,7 @@ shared type Controllers {
   load_states: Map<Text, Text> = Map(),
   loads: List<Text> = [],
   measurements: Set<Text> = Set(),
+  readings_given: Int = 0,
   temperatures: Map<Text, Int> = Map(),
 }
 
@@ -48,8 +50,11 @@ fn Controllers.measure(edit self, job: Str, request: PeerRequest) -> FakeRespons
   if @measurements.add(job) { return in_state("working") }
   if @first_measurement_states.get(@measurements.size - 1) is some(state) { return in_state(state) }
 
-  z = 1000 - @temperatures[request.text_at("specimen")]
-  FakeResponse { body: "\{\"state\":\"read\",\"x\":0,\"y\":0,\"z\":{-z}\}" }
+  @readings_given += 1
+  name = request.text_at("specimen")
+  x = name[0] - 'A' + 1
+  z = 1000 - @temperatures[name]
+  FakeResponse { body: "\{\"state\":\"read\",\"x\":{x},\"y\":7,\"z\":{-z}\}" }
 }
 
 with Peers = Controllers {}
@@ -57,9 +62,9 @@ with Peers = Controllers {}
 const plans = "specimen,steps,stop_below\nA,100 700,\nB,100 700,950\n"
 const heading = "specimen,celsius,firings,x,y,z,moment,outcome\n"
 const full_report = heading + """
-  A,100,1,0,0,-900,900,measured
-  A,700,1,0,0,-300,300,complete
-  B,100,1,0,0,-900,900,demagnetized
+  A,100,1,1,7,-900,900,measured
+  A,700,1,1,7,-300,300,complete
+  B,100,1,2,7,-900,900,demagnetized
 
   """
 
@@ -76,17 +81,39 @@ test "a run logs each reading, and reports each series" with scenarios {
     result = run_command(arguments())
     expect result.exit_code == 0 and result.stdout == full_report
     expect result.stderr.lines().sorted() == [
-      `"A" at 100 C: 0 0 -900`,
-      `"A" at 700 C: 0 0 -300`,
+      `"A" at 100 C: 1 7 -900`,
+      `"A" at 700 C: 1 7 -300`,
       `"A" goes in the oven for 100 C`,
       `"A" goes in the oven for 700 C`,
-      `"B" at 100 C: 0 0 -900`,
+      `"B" at 100 C: 2 7 -900`,
       `"B" goes in the oven for 100 C`,
       "oven: the load for 100 C cooled in zero field",
       "oven: the load for 700 C cooled in zero field",
     ]
     expect Peers.loads
       == [`{"celsius":100,"specimens":["A","B"]}`, `{"celsius":700,"specimens":["A"]}`]
+  })
+}
+
+test "after a kill, the log has all the heat so far, and each reading that was taken"
+    with scenarios {
+  with_lab(() => {
+    process = start_command(arguments())
+    wait(250ms * each(1..20))
+    process.signal(:kill)
+    _ = process.wait_for_exit(1s)
+
+    log = process.stderr().lines().map(line => copy line)
+    for name, celsius in Peers.temperatures {
+      expect log.has("\"{name}\" goes in the oven for {celsius} C")
+    }
+
+    readings: List<Text> = [
+      `"A" at 100 C: 1 7 -900`,
+      `"B" at 100 C: 2 7 -900`,
+      `"A" at 700 C: 1 7 -300`,
+    ]
+    expect log.filter(line => line.contains(" at ")) == readings[..Peers.readings_given]
   })
 }
 
@@ -129,9 +156,9 @@ test "Ctrl-C voids what's in the oven, and still reports the readings so far" wi
     process.signal(:int)
     expect process.wait_for_exit(1s) == 130
     expect process.stdout() == heading + """
-      A,100,1,0,0,-900,900,measured
+      A,100,1,1,7,-900,900,measured
       A,700,1,,,,,voided: the oven didn't confirm the load
-      B,100,1,0,0,-900,900,demagnetized
+      B,100,1,2,7,-900,900,demagnetized
 
       """
   })
@@ -145,7 +172,7 @@ test "each signal voids what's waiting to be measured, and nothing more is heate
     process.signal(signal)
     expect process.wait_for_exit(1s) == exit_code
     expect process.stdout() == heading + """
-      A,100,1,0,0,-900,900,measured
+      A,100,1,1,7,-900,900,measured
       A,700,0,,,,,not heated
       B,100,1,,,,,voided: the run stopped before it was measured
 
@@ -184,7 +211,7 @@ test "one specimen that can't be read is counted, and the other finishes"
     expect result.stderr.ends_with("demag: 1 of 2 specimens didn't finish\n")
     expect result.stdout == heading + """
       A,100,1,,,,,voided: the magnetometer couldn't read it
-      B,100,1,0,0,-900,900,demagnetized
+      B,100,1,2,7,-900,900,demagnetized
 
       """
   })

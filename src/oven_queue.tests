@@ -45,3 +45,18 @@ test "a cancel tells specimens in the oven from those that never went in"
     with Oven = FakeOven { firing: :zero_field } {
   expect tasks.limit_waits(500ms, fire_all) == [Firing.unconfirmed, Firing.unconfirmed, none]
 }
+
+test "the log says how each load ended" {
+  (firing, words) = each(
+    (Firing.zero_field, "cooled in zero field"),
+    (Firing.stray_field, "cooled in a stray field"),
+    (Firing.overheated, "overheated"),
+    (Firing.unconfirmed, "wasn't confirmed"),
+  )
+  with Oven = FakeOven { firing } { _ = fire_all() }
+  expect Log.lines[..3] == [
+    `"a" goes in the oven for 100 C`,
+    `"b" goes in the oven for 100 C`,
+    "oven: the load for 100 C {words}",
+  ]
+}
