@@ -25,7 +25,7 @@ pub shared type Bench {
 }
 
 // It fades with heat, and tells the specimens apart by the first letters of their names.
-pub fn moment_at(name: Str, step: Int) -> Vector { Vector { x: 1000 - step, y: 0, z: name[0] } }
+pub fn moment_at(name: Str, step: Int) -> Vector { Vector { x: 1000 - step, y: -7, z: name[0] } }
 
 fn Bench.record(edit self, name: Str, event: Event) {
   @histories.get_or_insert(name, []).push(event)

@@ -2,9 +2,9 @@ import sim
 import system { FakeLog }
 import ./bench { Bench, Event, hottest, moment_at }
 import ./devices { Magnetometer, Oven }
-import ./plan { Celsius }
+import ./plan { Celsius, Steps }
 import ./rack { Load }
-import ./specimen { Ending, Firing, Reading }
+import ./specimen { Ending, Firing, Reading, VoidReason }
 
 with Oven, Magnetometer = Bench {}, Log = FakeLog {}
 
@@ -69,6 +69,12 @@ test "after the oven overheats, specimens that are out of it are still measured"
     == [Ending.unfinished(200), :unfinished(300), :voided(100, 1, :overheated)]
 }
 
+test "a specimen that's waiting for a reheat when the oven stops is voided for its stray field"
+    with Oven, Magnetometer = Bench { firings: [:stray_field, :overheated] } {
+  expect endings(run_checked(three_plans, 1))
+    == [Ending.voided(100, 1, :stray_field), :voided(100, 1, :overheated), :unfinished(100)]
+}
+
 test "a run with no specimens ends at once" { expect run_checked([], 1).is_empty() }
 
 // Compares each series with what the bench really did to that specimen.
@@ -85,11 +91,32 @@ fn expect_truthful(plans: [Plan], all_series: [Series]) {
 
     // Only a voided specimen may have had heat that no reading shows.
     last_read = series.readings.last()?.step else 0
-    if series.ending is :voided(step, _, _) {
+    if series.ending is :voided(step, firings, reason) {
       expect hottest(history) <= step
+      expect_reason_is_true(history, step, reason)
+
+      // The request for an unconfirmed load may never have reached the oven.
+      heatings = history.count(event => event == :heating(step))
+      expect heatings == firings or (reason is :unconfirmed and heatings == firings - 1)
     } else {
       expect hottest(history) == last_read
     }
+
+    logged = series.readings.map(reading => {
+      "\"{name}\" at {reading.step} C: {reading.moment.x} {reading.moment.y} {reading.moment.z}"
+    })
+
+    expect Log.lines.filter(line => line.starts_with("\"{name}\" at ")) == logged
+  }
+}
+
+fn expect_reason_is_true(history: [Event], step: Int, reason: VoidReason) {
+  match reason {
+    :stray_field => expect history.last() == :cooled(step, :stray_field)
+    :overheated => expect history.last() == :cooled(step, :overheated)
+    :unreadable => expect history.last_items(6).count(event => event == :measured(:unreadable)) == 3
+    :not_measured => expect history.has(:cooled(step, :zero_field))
+    :unconfirmed => {}  // Whatever the oven did, its answer may have been lost.
   }
 }
 
@@ -136,6 +163,24 @@ test "once the magnetometer is given up, nothing more is heated" with Magnetomet
   impatient = Settings { ..settings_for(1), magnetometer_timeout: 2s }
   expect endings(run(three_plans, impatient))
     == [Ending.voided(100, 1, :not_measured), :voided(100, 1, :not_measured), :unfinished(100)]
+}
+
+fn loads_while_measuring(first_steps: Steps) -> List<Text> {
+  plans = [Plan { name: "A", steps: first_steps }, Plan { name: "B", steps: [200] }]
+  with Magnetometer = Silent {} { _ = run(plans, settings_for(2)) }
+  loads()
+}
+
+test "a load with room waits for a specimen that's being measured and may join it" {
+  expect loads_while_measuring(each([100, 200], [100, 150])) == ["100: A"]
+}
+
+test "a load with room doesn't wait for a specimen that needs more heat" {
+  expect loads_while_measuring([100, 201]) == ["100: A", "200: B"]
+}
+
+test "a load with room doesn't wait for a specimen's last measurement" {
+  expect loads_while_measuring([100]) == ["100: A", "200: B"]
 }
 
 // With so few steps, generated plans often share them.
@@ -189,6 +234,24 @@ test "on a bad day, the rules hold and the series are true" (
 ) {
   with Oven, Magnetometer = Bench { firings, bad_readings } {
     plans = plans_for(requests)
-    expect_truthful(plans, run_checked(plans, capacity))
+    all_series = run_checked(plans, capacity)
+    expect_truthful(plans, all_series)
+
+    // Every call gets through here, so only the oven's own faults can stop the run.
+    outcomes = Oven.loads.values().map(load => load.firing)
+    oven_failed_at = outcomes.find_where(firing => firing is :overheated | :unconfirmed)
+    if oven_failed_at is some(at) { expect at == outcomes.size - 1 }
+
+    for series in all_series {
+      history = Oven.histories.get(series.plan.name) else List<Event>()
+      expect series.readings.size == history.count(event => event is :measured(:read(_)))
+      match series.ending {
+        :complete | :demagnetized | :voided(_, _, :overheated | :unreadable) => {}
+        :unfinished(_) => expect oven_failed_at is not none
+        :voided(_, times, :stray_field) => expect times == 3 or oven_failed_at is not none
+        :voided(step, _, :unconfirmed) => expect history.last() == :cooled(step, :unconfirmed)
+        :voided(_, _, :not_measured) => panic("a specimen cooled, but wasn't measured")
+      }
+    }
   }
 }
