@@ -50,3 +50,51 @@ test "only a load's own specimens come out of the oven" {
   rack.unload(load, :stray_field)
   expect rack.place("a") == :unloaded(:stray_field) and rack.place("b") == :due(150)
 }
+
+// The rule in NOTES.md, worked out slowly. It returns the step, and the specimens' positions.
+fn expected_load(places: [Place], capacity: Int) -> (Int, List<Int>)? {
+  var queues = List<(Int, List<Int>)>()
+  for step in [100, 200] {
+    var queue = List<Int>()
+    for at, place in places {
+      if place is :waiting(wanted) and wanted == step { queue.push(at) }
+    }
+
+    if queue.size >= capacity { return (step, copy queue[..capacity]) }
+    if not queue.is_empty() { queues.push((step, queue)) }
+  }
+
+  (coolest, members) = try queues.first()
+  for place in places {
+    if place is :in_oven | :unloaded(_) { return none }
+    if place is :due(next) and next <= coolest { return none }
+  }
+
+  (coolest, members)
+}
+
+const some_places: List<Place> = [
+  :waiting(100),
+  :waiting(200),
+  :due(100),
+  :due(200),
+  :in_oven,
+  :unloaded(:zero_field),
+  :gone,
+]
+
+test "every rack of four specimens gives the load that the rule does" {
+  names = ["c", "a", "d", "b"]  // The file's order isn't the alphabet's.
+  capacity = each(1..=5)
+  for choice in 0..some_places.size.pow(4) {
+    places = List.filled_by(4, at => {
+      some_places[choice / some_places.size.pow(at) % some_places.size]
+    })
+
+    var rack = Rack.new(names.map(name => Plan { name, steps: [100] }), capacity)
+    for at, place in places { rack.set_place(names[at], place) }
+    expect rack.take_load().map(load => (Int(load.step), load.specimens.join(" ")))
+      == expected_load(places, capacity)
+        .map(((step, members)) => { (step, members.map(at => names[at]).join(" ")) })
+  }
+}
