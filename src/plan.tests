@@ -20,6 +20,16 @@ test "the header has to name the right columns" {
     == "line 1: the columns have to be specimen, steps and, if you need it, stop_below"
 }
 
+test "a second stop_below can't hide the first" {
+  expect problem_in("specimen,steps,stop_below,Stop_Below\nA,100,5,\n")
+    == "line 1: two columns have the same name"
+}
+
+test "case is ignored in any alphabet" {
+  expect problem_in("specimen,steps\nÅland,100\nB,100\nåland,200\n")
+    == "line 4: åland is listed twice"
+}
+
 fn problem_in_row(row: Str) -> Text { problem_in("specimen,steps,stop_below\nA,100,\n{row}\n") }
 
 test problem_in_row {
@@ -32,6 +42,7 @@ test problem_in_row {
   "B,100,5%"       => "line 3: stop_below has to be blank, or a whole number from 0 up"
   " ,100,"         => "line 3: the specimen has no name"
   "a ,200,"        => "line 3: a is listed twice"
+  "B,100,200,300"  => "line 3: a row has a different number of cells than the header"
   "\"B,100,"       => "line 3: a quote isn't closed"
 }
 

@@ -1,4 +1,4 @@
-import ./plan { Plan }
+import ./plan { Celsius, Plan }
 import ./specimen { Specimen, Vector }
 
 const heading = "specimen,celsius,firings,x,y,z,moment,outcome\n"
@@ -45,3 +45,48 @@ test "a name is kept as it is, and can't break its row" {
 }
 
 test "an empty report has its heading" { expect to_csv([]) == heading }
+
+// A specimen's story. It's read at each step but the last, and the run stops before that one.
+data Story { name: Text, measurements: List<Measured> }
+data Measured { moment: Vector, reheats: Reheats }
+type Reheats = Int where 0 <= it <= 3
+
+fn series_for(story: Story) -> Series {
+  steps = List.filled_by(story.measurements.size + 1, at => Celsius(100 + at))
+  var specimen = Specimen.new(Plan { name: story.name, steps })
+  for measured in story.measurements {
+    var heated = specimen.heated(if measured.reheats == 0 { :zero_field } else { :stray_field })
+    for left in reverse 0..measured.reheats {
+      heated = heated.reheated(if left == 0 { :zero_field } else { :stray_field })
+    }
+
+    match take heated.measured(measured.moment) {
+      :going_on(next) => specimen = next
+      :ended(series) => return series
+    }
+  }
+
+  specimen.leave_unfinished()
+}
+
+test "every specimen and reading is read back from the report, in order" (stories: List<Story>) {
+  rows = csv.rows(to_csv(stories.map(story => series_for(story))), ',')
+  var next = 1
+  for story in stories {
+    for at, measured in story.measurements {
+      Vector { x, y, z } = measured.moment
+      length = rows[next][6].to_int() else panic("the moment isn't a number")
+      expect length * length <= x * x + y * y + z * z < (length + 1) * (length + 1)
+      expect rows[next][0] == story.name
+      expect rows[next][1..].join(",")
+        == "{100 + at},{measured.reheats + 1},{x},{y},{z},{length},measured"
+      next += 1
+    }
+
+    expect rows[next][0] == story.name
+    expect rows[next][1..].join(",") == "{100 + story.measurements.size},0,,,,,not heated"
+    next += 1
+  }
+
+  expect next == rows.size
+}
