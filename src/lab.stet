@@ -5,7 +5,7 @@ import ./magnetometer_queue { Line }
 import ./oven_queue { Room }
 import ./plan { Plan }
 import ./rack { Capacity }
-import ./specimen { Heated, MaxFirings, Progress, Series, Specimen }
+import ./specimen { Heated, MaxFirings, Progress, Series, Specimen, is_weak }
 
 pub data Settings {
   capacity: Capacity,
@@ -17,6 +17,8 @@ pub data Settings {
 // Returns a series for each plan, in order, even if a device fails or this task is canceled. The
 // plans' names have to differ.
 pub fn run(plans: [Plan], settings: Settings) -> List<Series> {
+  claim result.size == plans.size and every at, series in result { series.plan == plans[at] }
+
   with Room = oven_queue.new(plans, settings.capacity), Line = mailbox.new() {
     (all_series, _, _) = tasks.all(
       () => {
@@ -43,6 +45,25 @@ pub fn run(plans: [Plan], settings: Settings) -> List<Series> {
 fn demagnetize(plan: Plan, max_firings: MaxFirings) -> Series {
   claim result.plan == plan
 
+  // Its series has just the readings that the magnetometer gave when it was asked for this
+  // specimen, in order. Only the last request may have gone without one.
+  claim before magnetometer_queue.measure(name) { name == plan.name }
+  claim result.readings.size <= magnetometer_queue.measure.calls.size <= result.readings.size + 1
+  claim every at, call in magnetometer_queue.measure.calls {
+    if result.readings.get(at) is some(reading) {
+      call.result == some(:read(reading.moment))
+    } else {
+      call.result is not some(:read(_))
+    }
+  }
+
+  // It's never heated again once the magnetometer has found it weak enough.
+  claim before oven_queue.fire(_, _) {
+    every magnetometer_queue.measure(_) returned reply {
+      if reply is some(:read(moment)) { not is_weak(moment, plan) }
+    }
+  }
+
   // It's heated to its plan's next step only once every earlier one has been read.
   claim before oven_queue.fire(name, step) {
     name == plan.name
@@ -54,6 +75,9 @@ fn demagnetize(plan: Plan, max_firings: MaxFirings) -> Series {
   loop {
     invariant specimen.plan == plan
     invariant specimen.readings.size == magnetometer_queue.measure.calls.size
+    invariant every at, call in magnetometer_queue.measure.calls {
+      call.result == some(:read(specimen.readings[at].moment))
+    }
 
     match take run_step(specimen, max_firings) {
       :going_on(next) => specimen = next

@@ -47,7 +47,7 @@ spec fn follows(readings: [Reading], plan: Plan) -> Bool {
     and every i in 0..readings.size { readings[i].step == plan.steps[i] }
 }
 
-spec fn is_weak(moment: Vector, plan: Plan) -> Bool {
+pub spec fn is_weak(moment: Vector, plan: Plan) -> Bool {
   moment.x * moment.x + moment.y * moment.y + moment.z * moment.z
     < plan.stop_below * plan.stop_below
 }
@@ -62,6 +62,8 @@ pub type Series {
   claim every i in 1..@readings.size { @readings[i - 1].step < @readings[i].step }
   claim match @ending {
     :complete => @readings.size == @plan.steps.size
+      and @readings.last() is some(last)
+      and not is_weak(last.moment, @plan)
     :demagnetized => @readings.last() is some(last) and is_weak(last.moment, @plan)
     :voided(step, _, _) | :unfinished(step) => @plan.steps.get(@readings.size) == step
   }
@@ -85,6 +87,13 @@ pub unique type Heated {
 
 pub type Progress = going_on(Specimen) | ended(Series)
 pub type Action = measure | reheat | void(VoidReason)
+
+pub spec fn Progress.readings(self) -> [Reading] {
+  match self {
+    :going_on(specimen) => specimen.readings
+    :ended(series) => series.readings
+  }
+}
 
 pub fn Specimen.new(take plan: Plan) -> Specimen { Specimen { plan, readings: [] } }
 
@@ -125,6 +134,11 @@ pub fn Heated.measured(take self, moment: Vector) -> Progress {
   proved require @firing is :zero_field
   claim (result is :going_on(_))
     == (not is_weak(moment, old @specimen.plan) and (old @specimen.following_step()) is not none)
+
+  // The earlier readings are kept, and this one goes under the step that it was taken at.
+  claim result.readings()
+    == (old @specimen.readings)
+      + [Reading { step: old @specimen.step(), firings: old @firings, moment }]
 
   reading = Reading { step: @specimen.step(), firings: @firings, moment }
   Heated { specimen, .. } = take self
