@@ -54,6 +54,18 @@ pub fn MagnetometerController.check_ready(self) { _ = @api.get("/magnetometer") 
 
 pub MagnetometerController is Magnetometer {
   fn measure(self, job: Str, name: Str) -> Magnetometer.measure {
+    claim before put<MeasurementState>(_, _, body) {
+      json.try_decode<MeasurementRequest>(body) == MeasurementRequest { specimen: name }
+    }
+
+    // A reading has the three numbers that were sent, each on its own axis.
+    claim if result is :ok(:finished(:read(moment))) {
+      last put<MeasurementState> returned :read(raw)
+        and json.try_decode<Component>(raw.x.source) == moment.x
+        and json.try_decode<Component>(raw.y.source) == moment.y
+        and json.try_decode<Component>(raw.z.source) == moment.z
+    }
+
     body = json.encode(MeasurementRequest { specimen: name })
     state = put<MeasurementState>(@api, "/magnetometer/measurements/{job}", body) catch e {
       return :ok(:unavailable(e.operator_message()))

@@ -35,6 +35,16 @@ pub fn fire(load: Load, time_limit: Duration) -> Firing {
 pub fn measure(name: Str, time_limit: Duration) -> Measurement? {
   claim before Magnetometer.measure(_, sent) { sent == name }
 
+  // The result is what the magnetometer said, and an answer is never dropped.
+  claim every Magnetometer.measure(_, _) returned reply {
+    if reply is :ok(:finished(said)) | :cut_short(:ok(:finished(said))) { result == said }
+  }
+
+  claim if result is some(outcome) {
+    last Magnetometer.measure returned :ok(:finished(said)) | :cut_short(:ok(:finished(said)))
+      and said == outcome
+  }
+
   run_job("magnetometer", time_limit, job => match take Magnetometer.measure(job, name) {
     :ok(status) | :cut_short(:ok(status)) => status
     :timed_out | :canceled | :malformed => :unavailable("it didn't answer")

@@ -10,12 +10,26 @@ const max_tries = 3
 
 // Waits for the specimen's turn. Returns none if the queue stops first.
 pub fn measure(name: Str) -> Measurement? {
+  claim before mailbox.call<Text, Measurement?>(_, request, _) { request == name }
+  claim if result is not none { last mailbox.call<Text, Measurement?> returned result }
+  claim every mailbox.call<Text, Measurement?>(_, _, _) returned reply { reply == result }
+
   mailbox.call(Line, name) catch _ { none }  // It only fails after a cancel or a close.
 }
 
 // Runs until the queue is closed, this task is canceled or the magnetometer stops answering. A job
 // that never answered may still be running, so no other is started after it.
 pub fn serve(time_limit: Duration) {
+  // A caller's reply is the outcome of measuring the specimen that it named. The counts rule out an
+  // outcome from an earlier request, which would be for an earlier step.
+  claim before Line.reply(ticket, reply) {
+    last mailbox.receive<Text, Measurement?> returned some((received, name))
+      and received == ticket
+      and last measure_until_readable(name) returned reply
+      and measure_until_readable.calls.size == Line.reply.calls.size + 1
+      and mailbox.receive<Text, Measurement?>.calls.size == Line.reply.calls.size + 1
+  }
+
   while mailbox.receive(Line) is some((ticket, name)) {
     measurement = measure_until_readable(name, time_limit)
     Line.reply(ticket, measurement)
@@ -28,6 +42,16 @@ pub fn serve(time_limit: Duration) {
 pub fn close() { Line.close() }
 
 fn measure_until_readable(name: Str, time_limit: Duration) -> Measurement? {
+  claim before devices.measure(sent, _) { sent == name }
+  claim last devices.measure returned result
+
+  // No good reading is thrown away, and a specimen is only given up after three bad ones.
+  claim before devices.measure(_, _) {
+    every devices.measure(_, _) returned outcome { outcome is some(:unreadable) }
+  }
+
+  claim if result is some(:unreadable) { devices.measure.calls.size == 3 }
+
   for _ in 0..max_tries {
     if try devices.measure(name, time_limit) is :read(moment) { return :read(moment) }
   }
