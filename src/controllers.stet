@@ -21,6 +21,16 @@ pub fn OvenController.limits(self) -> OvenLimits { @api.get_json<OvenLimits>("/o
 
 pub OvenController is Oven {
   fn fire(self, job: Str, load: Load) -> Oven.fire {
+    claim before put<LoadReply>(_, _, body) {
+      json.try_decode<LoadRequest>(body) is some(sent)
+        and sent.celsius == load.step
+        and sent.specimens == load.specimens
+    }
+
+    claim if result is :ok(:finished(:zero_field)) {
+      last put<LoadReply> returned reply and reply.state is :zero_field
+    }
+
     body = json.encode(LoadRequest { celsius: load.step, specimens: load.specimens })
     reply = put<LoadReply>(@api, "/oven/loads/{job}", body) catch e {
       return :ok(:unavailable(e.operator_message()))

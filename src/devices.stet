@@ -21,9 +21,24 @@ pub port Magnetometer {
 
 const poll_interval = 1s
 
+spec fn firing_in(reply: Oven.fire) -> Firing? {
+  if reply is :ok(:finished(said)) | :cut_short(:ok(:finished(said))) { said } else { none }
+}
+
 // Returns :unconfirmed if the oven doesn't finish in time, or this task is canceled.
 pub fn fire(load: Load, time_limit: Duration) -> Firing {
   claim before Oven.fire(_, sent) { sent == load }
+
+  // It's all one job, so asking again can't heat the load twice.
+  claim before Oven.fire(job, _) {
+    every Oven.fire(earlier, _) returned _ { earlier == job }
+  }
+
+  // The result is what the oven said, or :unconfirmed if it never did. No answer is passed over.
+  claim last Oven.fire returned reply and result == (firing_in(reply) else :unconfirmed)
+  claim before Oven.fire(_, _) {
+    every Oven.fire(_, _) returned reply { firing_in(reply) is none }
+  }
 
   run_job("oven", time_limit, job => match take Oven.fire(job, load) {
     :ok(status) | :cut_short(:ok(status)) => status
@@ -31,18 +46,18 @@ pub fn fire(load: Load, time_limit: Duration) -> Firing {
   }) else :unconfirmed
 }
 
+spec fn measurement_in(reply: Magnetometer.measure) -> Measurement? {
+  if reply is :ok(:finished(said)) | :cut_short(:ok(:finished(said))) { said } else { none }
+}
+
 // Returns none if the magnetometer doesn't finish in time, or this task is canceled.
 pub fn measure(name: Str, time_limit: Duration) -> Measurement? {
   claim before Magnetometer.measure(_, sent) { sent == name }
 
-  // The result is what the magnetometer said, and an answer is never dropped.
-  claim every Magnetometer.measure(_, _) returned reply {
-    if reply is :ok(:finished(said)) | :cut_short(:ok(:finished(said))) { result == said }
-  }
-
-  claim if result is some(outcome) {
-    last Magnetometer.measure returned :ok(:finished(said)) | :cut_short(:ok(:finished(said)))
-      and said == outcome
+  // The result is what the magnetometer said, or none if it never did. No answer is passed over.
+  claim last Magnetometer.measure returned reply and result == measurement_in(reply)
+  claim before Magnetometer.measure(_, _) {
+    every Magnetometer.measure(_, _) returned reply { measurement_in(reply) is none }
   }
 
   run_job("magnetometer", time_limit, job => match take Magnetometer.measure(job, name) {

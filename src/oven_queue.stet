@@ -8,12 +8,18 @@ import ./specimen { Firing }
 pub shared port Room = OvenRoom { place, set_place, take_load, unload, close, is_open }
 
 pub type OvenRoom { rack: Rack, is_closed: Bool = false }
+  claim every method { @rack.capacity == old @rack.capacity }
+  claim every method {
+    if old @is_closed { @is_closed }
+  }
 
 // The oven's task waits for the first, and specimens wait for the second.
 const specimen_moved = tasks.Notify.new()
 const oven_changed = tasks.Notify.new()
 
 pub fn new(plans: [Plan], capacity: Capacity) -> OvenRoom {
+  claim result.rack.capacity == capacity
+
   OvenRoom { rack: Rack.new(plans, capacity) }
 }
 
@@ -43,6 +49,14 @@ fn OvenRoom.close(edit self) {
 // Loads that aren't full are held back until the caller says what the specimen does next, by
 // calling this again, `expect_for` or `leave`.
 pub fn fire(name: Str, step: Celsius) -> Firing? {
+  claim before Room.set_place(moved, place) { moved == name and place == :waiting(step) }
+
+  // The result comes from this specimen's own place. It's none only if it never went in the oven.
+  claim last Room.place(name) returned place and match result {
+    none => place is :waiting(_)
+    some(firing) => place == :unloaded(firing) or (firing is :unconfirmed and place is :in_oven)
+  }
+
   Room.set_place(name, :waiting(step))
   _ = oven_changed.wait_until(() => match Room.place(name) {
     :waiting(_) => not Room.is_open()
@@ -66,6 +80,21 @@ pub fn close() { Room.close() }
 
 // Runs until the queue is closed, this task is canceled or the oven can't be trusted.
 pub fn serve(time_limit: Duration) {
+  // Each load comes from the rack while the queue is open, and goes in the oven once.
+  claim before devices.fire(load, _) {
+    last Room.is_open returned true
+      and last Room.take_load returned some(load)
+      and after devices.fire(_, _) returned _ { Room.is_open called and Room.take_load called }
+  }
+
+  // Its specimens are told what the oven said about that load.
+  claim before Room.unload(load, firing) { last devices.fire(load) returned firing }
+
+  // A load that overheats or isn't confirmed closes the queue before another can be taken.
+  claim before Room.is_open() {
+    after devices.fire(_, _) returned :overheated | :unconfirmed { Room.close called }
+  }
+
   while Room.is_open() and not tasks.is_canceled() {
     if Room.take_load() is some(load) {
       run_load(load, time_limit)

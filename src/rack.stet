@@ -22,8 +22,11 @@ pub type Place =
   | gone
 
 pub type Rack { pub readonly capacity: Capacity, pub readonly places: Map<Text, Place> }
+  claim every method { @capacity == old @capacity }
 
 pub fn Rack.new(plans: [Plan], capacity: Capacity) -> Rack {
+  claim result.capacity == capacity
+
   Rack { capacity, places: Map.of(plans, plan => (plan.name, Place.due(plan.steps[0]))) }
 }
 
@@ -47,6 +50,12 @@ pub fn Rack.take_load(edit self) -> Load? {
     }
   }
 
+  // Nothing else moves.
+  claim every name: Text {
+    (result is some(load) and load.specimens.has(name))
+      or @places.get(name) == (old @places).get(name)
+  }
+
   // The oven is never left idle when only it could make progress.
   claim if is_held_up(old @places) { result is not none }
 
@@ -58,6 +67,12 @@ pub fn Rack.take_load(edit self) -> Load? {
 }
 
 pub fn Rack.unload(edit self, load: Load, firing: Firing) {
+  // All of the load's specimens learn how it went, and no others do.
+  claim every name: Text {
+    @places.get(name)
+      == if load.specimens.has(name) { :unloaded(firing) } else { (old @places).get(name) }
+  }
+
   for name in load.specimens { @places[name] = :unloaded(firing) }
 }
 
