@@ -5,7 +5,7 @@ import ./magnetometer_queue { Line }
 import ./oven_queue { Room }
 import ./plan { Plan }
 import ./rack { Capacity }
-import ./specimen { Heated, MaxFirings, Progress, Series, Specimen, is_weak }
+import ./specimen { Heated, MaxFirings, Progress, Series, Specimen, VoidReason, is_weak }
 
 pub data Settings {
   capacity: Capacity,
@@ -64,6 +64,11 @@ fn demagnetize(plan: Plan, max_firings: MaxFirings) -> Series {
     }
   }
 
+  // It's never heated again after a load that voided it.
+  claim before oven_queue.fire(_, _) {
+    every oven_queue.fire(_, _) returned firing { firing is some(:zero_field | :stray_field) }
+  }
+
   // It's heated to its plan's next step only once every earlier one has been read.
   claim before oven_queue.fire(name, step) {
     name == plan.name
@@ -79,10 +84,32 @@ fn demagnetize(plan: Plan, max_firings: MaxFirings) -> Series {
       call.result == some(:read(specimen.readings[at].moment))
     }
 
+    invariant every oven_queue.fire(_, _) returned firing {
+      firing is some(:zero_field | :stray_field)
+    }
+
     match take run_step(specimen, max_firings) {
       :going_on(next) => specimen = next
       :ended(series) => return series
     }
+  }
+}
+
+// How many requests for the oven have led to heat. One that's refused is always the last.
+spec fn firings_so_far() -> Int {
+  oven_queue.fire.calls.size - if last oven_queue.fire returned none { 1 } else { 0 }
+}
+
+// Whether the queues' answers bear out the reason for voiding a specimen.
+spec fn is_borne_out(reason: VoidReason, max_firings: Int) -> Bool {
+  match reason {
+    :stray_field => oven_queue.fire returned some(:stray_field)
+      and (last oven_queue.fire returned none
+        or (last oven_queue.fire returned some(:stray_field) and firings_so_far() == max_firings))
+    :overheated => last oven_queue.fire returned some(:overheated)
+    :unconfirmed => last oven_queue.fire returned some(:unconfirmed)
+    :unreadable => last magnetometer_queue.measure returned some(:unreadable)
+    :not_measured => last magnetometer_queue.measure returned none
   }
 }
 
@@ -98,11 +125,36 @@ fn run_step(take specimen: Specimen, max_firings: MaxFirings) -> Progress {
     every oven_queue.fire(_, _) returned firing { firing == :stray_field }
   }
 
+  claim if result is :going_on(_) {
+    every oven_queue.fire(_, _) returned firing { firing is some(:zero_field | :stray_field) }
+  }
+
+  claim oven_queue.fire.calls.size <= max_firings
+
+  // What's recorded about this step is what happened.
+  claim if result.readings().size > (old specimen.readings.size) {
+    result.readings().last()?.firings == firings_so_far()
+  }
+
+  claim if result is :ended(series) {
+    match series.ending {
+      :complete | :demagnetized => true
+      :unfinished(_) => firings_so_far() == 0
+      :voided(_, firings, reason) =>
+        firings == firings_so_far() and is_borne_out(reason, max_firings)
+    }
+  }
+
   name = copy specimen.plan.name
   step = specimen.step()
   first = oven_queue.fire(name, step) else return :ended(specimen.leave_unfinished())
   var heated = specimen.heated(first)
   loop {
+    invariant heated.firings == oven_queue.fire.calls.size
+    invariant every oven_queue.fire(_, _) returned firing {
+      firing is some(:stray_field) or firing == heated.firing
+    }
+
     match heated.next_action(max_firings) {
       :measure => return measure(heated)
       :void(reason) => return :ended(heated.voided(reason))
