@@ -1,9 +1,10 @@
 // A whole run. The oven and the magnetometer each have a task, and so does every specimen.
 import tasks
 import server/mailbox
+import ./devices
 import ./magnetometer_queue { Line }
 import ./oven_queue { Room }
-import ./plan { Plan }
+import ./plan { Plan, names_differ }
 import ./rack { Capacity }
 import ./specimen { Heated, MaxFirings, Progress, Series, Specimen, VoidReason, is_weak }
 
@@ -14,10 +15,19 @@ pub data Settings {
   magnetometer_timeout: Duration,
 }
 
-// Returns a series for each plan, in order, even if a device fails or this task is canceled. The
-// plans' names have to differ.
+// Returns a series for each plan, in order, even if a device fails or this task is canceled.
 pub fn run(plans: [Plan], settings: Settings) -> List<Series> {
+  proved require names_differ(plans)  // The queues and the devices know a specimen by its name.
   claim result.size == plans.size and every at, series in result { series.plan == plans[at] }
+  claim every series in result {
+    any demagnetize(_, _) returned ended { ended == series }
+  }
+
+  // Each setting goes where it's meant to.
+  claim before demagnetize(_, max_firings) { max_firings == settings.max_firings }
+  claim before oven_queue.new(_, capacity) { capacity == settings.capacity }
+  claim before devices.fire(_, time_limit) { time_limit == settings.oven_timeout }
+  claim before devices.measure(_, time_limit) { time_limit == settings.magnetometer_timeout }
 
   with Room = oven_queue.new(plans, settings.capacity), Line = mailbox.new() {
     (all_series, _, _) = tasks.all(

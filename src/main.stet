@@ -14,9 +14,18 @@ import tls
 import ./controllers { MagnetometerController, OvenController }
 import ./devices { Magnetometer, Oven }
 import ./lab
+import ./magnetometer_queue
+import ./oven_queue
 import ./plan { Celsius, Plan }
 import ./report
 import ./specimen { MaxFirings, Series }
+
+// The claims on these functions would mean little if other code could go around them.
+claim never uses Oven.fire except [oven_queue.serve]
+claim never uses Magnetometer.measure except [magnetometer_queue.serve]
+claim never uses oven_queue.fire except [lab.demagnetize]
+claim never uses magnetometer_queue.measure except [lab.run_step]
+claim never uses lab.run except [run_plans]
 
 // Demagnetizes rock specimens in steps, and reports their measurements.
 data Options {
@@ -62,6 +71,25 @@ fn check_temperatures(plans: [Plan], max_celsius: Celsius) {
 
 // Heating can't be undone, so all that can be checked is checked first.
 fn run_plans(options: Options) -> List<Series> {
+  claim before lab.run(plans, settings) {
+    last read_plans returned plans
+      and MagnetometerController.check_ready returned _
+      and last OvenController.limits returned limits
+      and settings.capacity == limits.capacity
+      and every plan in plans {
+        every step in plan.steps { step <= limits.max_celsius }
+      }
+  }
+
+  claim before lab.run(_, settings) {
+    settings.max_firings == options.max_firings
+      and settings.oven_timeout == options.oven_timeout
+      and settings.magnetometer_timeout == options.magnetometer_timeout
+  }
+
+  // So exit code 2 means that nothing was heated.
+  claim if fails { lab.run never called }
+
   plans = read_plans(options.plans)
   oven_url = url_of("--oven", options.oven)
   magnetometer_url = url_of("--magnetometer", options.magnetometer)
@@ -111,6 +139,10 @@ fn run(options: Options) -> u8 {
 }
 
 fn print_report(all_series: [Series]) -> u8 {
+  claim (result == 0)
+    == (io.write_stdout returned _
+      and every series in all_series { series.ending is :complete | :demagnetized })
+
   io.write_stdout(report.to_csv(all_series)) catch e {
     return complain(3, "the report is incomplete: {e}")
   }

@@ -25,8 +25,16 @@ InvalidPlan is Shown {
 
 const required_columns: List<Text> = ["specimen", "steps"]
 
-// Returns the plans in the file's order. No two of them have the same name.
+pub spec fn names_differ(plans: [Plan]) -> Bool {
+  every i in 0..plans.size {
+    every j in 0..i { plans[i].name != plans[j].name }
+  }
+}
+
+// Returns the plans in the file's order.
 pub fn parse(text: Str) -> List<Plan> {
+  claim if succeeds { names_differ(result) }
+
   read_rows(text) catch csv.ParseError(e) {
     fail InvalidPlan { line: e.line, problem: "{e.kind.message()}" }
   }
@@ -46,6 +54,9 @@ fn read_rows(text: Str) -> List<Plan> {
 
   var plans = List<Plan>(), seen = Set<Text>()
   while rows.next() {
+    invariant names_differ(plans)
+    invariant every earlier in plans { seen.has(unicode.name_key(earlier.name)) }
+
     // A spreadsheet saves an empty row as commas.
     if rows.row.all(cell => cell.is_blank()) { continue }
 
