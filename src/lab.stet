@@ -98,8 +98,15 @@ fn demagnetize(plan: Plan, max_firings: MaxFirings) -> Series {
       firing is some(:zero_field | :stray_field)
     }
 
+    spec earlier = specimen.readings
     match take run_step(specimen, max_firings) {
-      :going_on(next) => specimen = next
+      :going_on(next) => {
+        // These steps only make the proof quicker.
+        prove every at in 0..earlier.size { next.readings[at].moment == earlier[at].moment }
+        prove magnetometer_queue.measure.calls[earlier.size].result
+          == some(:read(next.readings[earlier.size].moment))
+        specimen = next
+      }
       :ended(series) => return series
     }
   }
@@ -135,8 +142,13 @@ fn run_step(take specimen: Specimen, max_firings: MaxFirings) -> Progress {
     every oven_queue.fire(_, _) returned firing { firing == :stray_field }
   }
 
-  claim if result is :going_on(_) {
-    every oven_queue.fire(_, _) returned firing { firing is some(:zero_field | :stray_field) }
+  // It goes on only with one more reading, and no load that should have voided it.
+  claim if result is :going_on(next) {
+    next.readings.last() is some(latest)
+      and next.readings == (old specimen.readings) + [latest]
+      and magnetometer_queue.measure.calls.size == 1
+      and last magnetometer_queue.measure returned some(:read(latest.moment))
+      and every oven_queue.fire(_, _) returned firing { firing is some(:zero_field | :stray_field) }
   }
 
   claim oven_queue.fire.calls.size <= max_firings

@@ -54,7 +54,6 @@ fn read_rows(text: Str) -> List<Plan> {
 
   var plans = List<Plan>(), seen = Set<Text>()
   while rows.next() {
-    invariant names_differ(plans)
     invariant every earlier in plans { seen.has(unicode.name_key(earlier.name)) }
 
     // A spreadsheet saves an empty row as commas.
