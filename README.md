@@ -43,13 +43,42 @@ Both are invented. They speak JSON over plain HTTP, and move the specimens thems
 The first PUT with an ID starts that job, and a repeat only asks how it's going. A device that's busy with another job responds with 409. demag repeats a PUT every second, through any error, until the job ends or its time is up.
 
 ## What's proved
-- A specimen's readings follow its plan with no step left out, so their temperatures strictly increase.
-- A specimen asks for the oven at a step only once all its earlier steps have been read. It asks again at that step only after a stray field.
-- It joins the magnetometer's queue only when it's been told that its latest firing, at its current step, cooled in zero field.
-- After a reading, it goes on exactly when it has steps left and isn't below `stop_below`.
-- A load has at least one specimen and no more than the capacity, and each of them was waiting for that load's step. There's always a load to take when every specimen that's left is waiting.
+**Before any heat**
+- A run starts only if the plans were read, their names all differ, both devices answered, and no step is above the oven's `max_celsius`.
+- The oven's capacity, `--max-firings` and the two time limits each go to the part that they're meant for.
 
-The compiler also refuses any path on which a heated specimen isn't measured, reheated or voided.
+**Each specimen**
+- Its readings follow its plan with no step left out, so their temperatures strictly increase.
+- It asks for the oven at a step only once all its earlier steps have been read. It asks again at that step only after a stray field, at most `--max-firings` times in all, and never after a load that overheated or wasn't confirmed.
+- It joins the magnetometer's queue only when it's been told that its latest firing, at its current step, cooled in zero field.
+- Its series has exactly the readings that the queue gave it under its own name, in order. After each one, it goes on exactly when it has steps left and that reading isn't below `stop_below`.
+- Each step's count of firings, and a reason for voiding, agree with what the queues told it.
+
+**The magnetometer**
+- The queue answers a request by measuring the specimen that it names. It passes on the first good reading, and says "unreadable" only after three bad ones.
+- A reading's x, y and z are the numbers in the controller's reply to a request with that name.
+
+**The oven**
+- A load has at least one specimen and no more than the capacity, and each of them was waiting for that load's step. There's always a load to take when every specimen that's left is waiting.
+- A load is sent with its own step and specimens, and each repeat has the same ID. It counts as cooled in zero field only if the controller said so.
+- The rack marks a load's specimens with that load's outcome, and no others. A load that overheats or isn't confirmed closes the queue.
+
+**At the end**
+- A run that ends has one series for each plan, in order. Printing the report gives exit code 0 exactly when it was written and every specimen finished.
+
+The compiler also refuses any path on which a heated specimen isn't measured, reheated or voided, and any code that starts a job on a device without going through its queue.
+
+## Where the proofs stop
+- **Between tasks.** Each queue's two ends are proved, but not the way from one to the other. For the magnetometer that's Stet's server/mailbox, which has to give each reply to the call that it's for. For the oven it's the methods of `OvenRoom`, and that only a specimen's own task and the oven's change its place. So it's only tested that each specimen gets its own answers, and that a run ends.
+- **At the devices.** They're taken at their word, and HTTP is only tested.
+- **At the text.** Reading the plans' cells and the options, and writing the report and the log, are only tested.
 
 ## What's only tested
-The proofs don't cover the queues that pass requests and answers between tasks, so it's only tested that each specimen gets its own answers, and that a run ends. Those tests run on fake devices, check the load and step rules at every simulated step, and add lost and late calls, device faults and stops at any moment. Reading the plans, keeping the number of loads down, the HTTP protocol and the report are only tested too. The scripts in test/ run the built program, with up to 2,000 specimens.
+- Whole runs on fake devices check the load and step rules at every simulated step, with lost and late calls, device faults and stops at any moment. Each series and its logged readings are then compared with what the devices really did.
+- Which load goes next is compared with a slow model on small racks, and a run with no faults has to use the fewest loads.
+- The real command runs on a simulated machine, for its defaults, time limits, signals and exit codes, and for what the log holds after a kill.
+- Generated reports are read back. A component that's out of range is tried on each axis.
+- The scripts in test/ run the built program, with up to 2,000 specimens.
+
+## What's checked as it runs
+The program panics if a specimen is missing from the rack, if one is taken away while it waits for the oven, or if a column is missing after the header was accepted. Only a bug could cause those.
