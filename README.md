@@ -66,7 +66,7 @@ The first PUT with an ID starts that job, and a repeat only asks how it's going.
 **At the end**
 - A run that ends has one series for each plan, in order. Printing the report gives exit code 0 exactly when it was written and every specimen finished.
 
-The compiler also refuses any path on which a heated specimen isn't measured, reheated or voided, and any code that starts a job on a device without going through its queue.
+The compiler also refuses any path on which a heated specimen isn't measured, reheated or voided, and any use of the `Oven` or `Magnetometer` port that isn't from that device's queue.
 
 ## Where the proofs stop
 - **Between tasks.** Each queue's two ends are proved, but not the way from one to the other. For the magnetometer that's Stet's server/mailbox, which has to give each reply to the call that it's for. For the oven it's the methods of `OvenRoom`, and that only a specimen's own task and the oven's change its place. So it's only tested that each specimen gets its own answers, and that a run ends.

@@ -153,6 +153,9 @@ fn run_step(take specimen: Specimen, max_firings: MaxFirings) -> Progress {
 
   claim oven_queue.fire.calls.size <= max_firings
 
+  // Earlier steps' records are left alone, however this one ends.
+  claim every at, earlier in old specimen.readings { result.readings().get(at) == earlier }
+
   // What's recorded about this step is what happened.
   claim if result.readings().size > (old specimen.readings.size) {
     result.readings().last()?.firings == firings_so_far()
