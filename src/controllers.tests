@@ -54,9 +54,21 @@ test "each component may be at either end of the range" {
   expect reading_with("z", "{edge}") == :ok(:finished(:read(Vector { x: 0, y: 0, z: edge })))
 }
 
+test "a component may be written with an exponent" {
+  expect reading_with("x", each("5.3E+04", "53e3", "530000e-1"))
+    == :ok(:finished(:read(Vector { x: 53_000, y: 0, z: 0 })))
+}
+
 // Instruments often send 9.9e37 for an overload.
 test "any component beyond the range makes a reading unreadable" {
-  size = each("1000000001", "1000000000.5", "9223372036854775809", "9.9e37", "1e400")
+  size = each(
+    "1000000001",
+    "1000000000.5",
+    "1000000000.00000001",
+    "9223372036854775809",
+    "9.9e37",
+    "1e400",
+  )
   expect reading_with(each("x", "y", "z"), each("", "-") + size) == :ok(:finished(:unreadable))
 }
 
