@@ -72,6 +72,41 @@ test "any component beyond the range makes a reading unreadable" {
   expect reading_with(each("x", "y", "z"), each("", "-") + size) == :ok(:finished(:unreadable))
 }
 
+// One way to write a number in JSON. It's `whole`, then a point and `zeros` zeros, and then a 1 if
+// it has a fraction. The point is then moved, and an exponent makes up for that.
+data Spelling { whole: NearRange, zeros: Count, has_fraction: Bool, point: Count, is_capital: Bool }
+
+type NearRange = Int where -2_000_000_000 <= it <= 2_000_000_000
+type Count = Int where 0 <= it <= 30
+
+fn Spelling.json(self) -> Text {
+  whole_digits = "{@whole.abs()}"
+  digits = whole_digits + "0".repeat(@zeros) + if @has_fraction { "1" } else { "" }
+  point = if @whole == 0 { 1 } else { 1 + @point % digits.size }  // JSON has no leading zeros.
+
+  var text = if @whole < 0 { "-{digits[..point]}" } else { "{digits[..point]}" }
+  if point < digits.size { text.add(".{digits[point..]}") }
+  if point != whole_digits.size {
+    text.add("{if @is_capital { "E" } else { "e" }}{whole_digits.size - point}")
+  }
+
+  text
+}
+
+test "a component is judged by its value, however it's written" (number: Spelling) {
+  axis = each("x", "y", "z")
+  reply = reading_with(axis, number.json())
+  if number.whole.abs() + (if number.has_fraction { 1 } else { 0 }) > 1_000_000_000 {
+    expect reply == :ok(:finished(:unreadable))
+  } else if number.has_fraction {
+    expect reply is :ok(:unavailable(_))
+  } else {
+    :ok(:finished(:read(moment))) = reply else panic("{number.json()} wasn't taken")
+    expect [Int(moment.x), moment.y, moment.z]
+      == ["x", "y", "z"].map(name => if name == axis { Int(number.whole) } else { 0 })
+  }
+}
+
 test "a component that isn't a whole number isn't taken" {
   expect reading_with(each("x", "y", "z"), each("1.5", "-1e-9", `"5"`, "null"))
     is :ok(:unavailable(_))
