@@ -71,9 +71,9 @@ pub MagnetometerController is Magnetometer {
     // A reading has the three numbers that were sent, each on its own axis.
     claim if result is :ok(:finished(:read(moment))) {
       last put<MeasurementState> returned :read(raw)
-        and json.try_decode<Component>(raw.x.source) == moment.x
-        and json.try_decode<Component>(raw.y.source) == moment.y
-        and json.try_decode<Component>(raw.z.source) == moment.z
+        and raw.x.compare(json.Number.from_int(moment.x)) == 0
+        and raw.y.compare(json.Number.from_int(moment.y)) == 0
+        and raw.z.compare(json.Number.from_int(moment.z)) == 0
     }
 
     body = json.encode(MeasurementRequest { specimen: name })
@@ -107,12 +107,17 @@ fn vector_of(raw: RawVector) -> Vector? {
   Vector { x: try component_of(raw.x), y: try component_of(raw.y), z: try component_of(raw.z) }
 }
 
-// Unlike `number.int()`, this accepts 2.0.
-fn component_of(number: json.Number) -> Component? { json.try_decode<Component>(number.source) }
+// Unlike `number.int()` and `json.decode`, this accepts 2.00 and 2e3. A float may have been
+// rounded, so the exact comparison decides.
+fn component_of(number: json.Number) -> Component? {
+  whole = try number.float()?.to_int(-max_component, max_component)
+  if number.compare(json.Number.from_int(whole)) == 0 { whole } else { none }
+}
 
 fn is_overload(number: json.Number) -> Bool {
-  size = number.float() else return true
-  size.abs() > F64(max_component)
+  number.float() is none  // Its exponent may be too long to compare.
+    or number.compare(json.Number.from_int(max_component)) == 1
+    or number.compare(json.Number.from_int(-max_component)) == -1
 }
 
 fn put<T: Json + Owned>(api: web.Client, path: Url, body: Str) -> T {

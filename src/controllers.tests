@@ -68,6 +68,7 @@ test "any component beyond the range makes a reading unreadable" {
     "9223372036854775809",
     "9.9e37",
     "1e400",
+    "1e9999999999999999",
   )
   expect reading_with(each("x", "y", "z"), each("", "-") + size) == :ok(:finished(:unreadable))
 }
