@@ -264,6 +264,17 @@ test "a measurement has an hour, unless --magnetometer-timeout says otherwise"
   })
 }
 
+test "a load that finished while the program was suspended isn't voided" with scenarios {
+  with_lab(() => {
+    process = start_command(arguments())
+    wait(500ms)
+    process.signal(:stop)
+    wait(13h, jumps: 1)
+    process.signal(:cont)
+    expect process.wait_for_exit(1m) == 0 and process.stdout() == full_report
+  })
+}
+
 test "loads are as large as the oven says, with the names as they were written"
     with scenarios, Peers = Controllers { capacity: 3 } {
   with_lab(() => {
