@@ -1,3 +1,4 @@
+import sim
 import system { FakeLog }
 
 with Log = FakeLog {}
@@ -43,4 +44,44 @@ test "trouble that comes back is logged again" {
     `magnetometer: unavailable, and still trying: "no power"`,
     `magnetometer: unavailable, and still trying: "no network"`,
   ]
+}
+
+// Its job ends at `ends`. A reply tells how things stood when it was asked, and is `delay` late.
+type SlowMagnetometer { ends: MonotonicTime, delay: Duration }
+
+SlowMagnetometer is Magnetometer {
+  fn measure(self, _job: Str, _name: Str) -> Magnetometer.measure {
+    has_ended = Clock.monotonic() >= @ends
+    if tasks.sleep(@delay) is not :woke { return :timed_out }
+    :ok(if has_ended { :finished(:unreadable) } else { :working })
+  }
+}
+
+type Milliseconds = Int where 0 <= it <= 20_000
+
+test "a job that ends within its time limit is never given up" (
+  length: Milliseconds,
+  spare: Milliseconds,
+  delay: Milliseconds,
+) {
+  sim.set_max_delay(0ms)
+  ends = Clock.monotonic() + 1ms * length
+  with Magnetometer = SlowMagnetometer { ends, delay: 1ms * delay } {
+    expect measure("A", 1ms * (length + 1 + spare)) == :unreadable
+  }
+}
+
+test "a job that never ends is given up soon after its time limit" (
+  time_limit: Milliseconds,
+  delay: Milliseconds,
+) {
+  sim.set_max_delay(0ms)
+  start = Clock.monotonic()
+  with Magnetometer = SlowMagnetometer { ends: start + 24h, delay: 1ms * delay } {
+    expect measure("A", 1ms * time_limit) is none
+  }
+
+  // One reply may be on its way when the time is up, and the device is then asked once more.
+  overrun = Clock.monotonic() - start - 1ms * time_limit
+  expect 0s <= overrun <= 2ms * delay + 1100ms
 }

@@ -275,6 +275,18 @@ test "a load that finished while the program was suspended isn't voided" with sc
   })
 }
 
+test "a run can be suspended at any moment, for longer than either time limit" with scenarios {
+  with_lab(() => {
+    process = start_command(arguments())
+    wait(250ms * each(1..20))
+    process.signal(:stop)
+    wait(13h, jumps: 1)
+    process.signal(:cont)
+    expect process.wait_for_exit(1m) == 0 and process.stdout() == full_report
+    expect Peers.loads.size == 2 and Peers.measurements.size == 3
+  })
+}
+
 test "loads are as large as the oven says, with the names as they were written"
     with scenarios, Peers = Controllers { capacity: 3 } {
   with_lab(() => {
