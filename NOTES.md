@@ -18,8 +18,9 @@
 - Two names that differ only in case count as the same specimen, and are refused. So is an unknown column.
 - A full load goes as soon as the oven is free, coolest step first, with specimens in the file's order. A load with room waits while a specimen that's due for that step or a cooler one is being measured.
 - A load that overheats, or isn't confirmed in time, is voided, and the oven gets no more loads. Specimens that have already cooled are still measured.
+- When a time limit has passed, the device is asked once more, and a job that has ended by then counts. So a job that ends while the program is suspended, or while nobody reads its log, isn't voided. A device that hangs can hold the run for about a minute past the limit.
 - A specimen that's waiting for a reheat when the oven stops is voided.
-- The magnetometer takes specimens in order of arrival. It tries an unreadable one three times in all, and then that specimen is voided. A component beyond ±1,000,000,000 pA·m² counts as unreadable, however large it is. A reading with a fraction or a missing component counts as no answer yet.
+- The magnetometer takes specimens in order of arrival. It tries an unreadable one three times in all, and then that specimen is voided. A component beyond ±1,000,000,000 pA·m² counts as unreadable, however large it is. A whole number may be written in any way, such as 1234.00 or 5.3E+04. A reading with a fraction or a missing component counts as no answer yet.
 - If a measurement runs out of time, no more loads start, and every specimen that's heated but not measured is voided. Until then the oven goes on.
 - A signal voids the specimens that are in the oven or waiting to be measured. The oven is left to finish its load by itself.
 - The report lists specimens in the file's order, and rounds `moment` down.

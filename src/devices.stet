@@ -69,19 +69,21 @@ pub fn measure(name: Str, time_limit: Duration) -> Measurement? {
 fn run_job<T: Owned>(device: LogLine, time_limit: Duration, ask: fn(Str) -> Status<T>) -> T? {
   // A device remembers the jobs of earlier runs, so a counter wouldn't do.
   job = "{uuid.v4(Random.bytes(16))}"
-  tasks.limit_waits(time_limit, () => {
-    var was_available = true
-    loop {
-      match take ask(job) {
-        :finished(outcome) => return outcome
-        :working => was_available = true
-        :unavailable(reason) => if was_available and not tasks.is_canceled() {
-          Log.line("{device}: unavailable, and still trying: {reason}")
-          was_available = false
-        }
+  deadline = Clock.monotonic() + time_limit
+  var was_available = true
+  loop {
+    // The job may have ended on time while this program was held up, so it's only given up on the
+    // answer to a call that began after the deadline.
+    is_last_try = Clock.monotonic() >= deadline
+    match take ask(job) {
+      :finished(outcome) => return outcome
+      :working => was_available = true
+      :unavailable(reason) => if was_available and not tasks.is_canceled() {
+        Log.line("{device}: unavailable, and still trying: {reason}")
+        was_available = false
       }
-
-      if tasks.sleep(poll_interval) is not :woke { return none }
     }
-  })
+
+    if is_last_try or tasks.sleep(poll_interval) is not :woke { return none }
+  }
 }
