@@ -55,6 +55,10 @@ pub fn run(plans: [Plan], settings: Settings) -> List<Series> {
 fn demagnetize(plan: Plan, max_firings: MaxFirings) -> Series {
   claim result.plan == plan
 
+  // Only a step can end it, and each step has the run's limit on firings.
+  claim any run_step(_, _) returned progress { progress is :ended(series) and series == result }
+  claim before run_step(_, limit) { limit == max_firings }
+
   // Its series has just the readings that the magnetometer gave when it was asked for this
   // specimen, in order. Only the last request may have gone without one.
   claim before magnetometer_queue.measure(name) { name == plan.name }
@@ -164,7 +168,7 @@ fn run_step(take specimen: Specimen, max_firings: MaxFirings) -> Progress {
   claim if result is :ended(series) {
     match series.ending {
       :complete | :demagnetized => true
-      :unfinished(_) => firings_so_far() == 0
+      :unfinished(_) => last oven_queue.fire returned none and firings_so_far() == 0
       :voided(_, firings, reason) =>
         firings == firings_so_far() and is_borne_out(reason, max_firings)
     }

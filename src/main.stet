@@ -23,7 +23,7 @@ import ./specimen { MaxFirings, Series }
 // The claims on these functions would mean little if other code could go around them.
 claim never uses Oven.fire except [oven_queue.serve]
 claim never uses Magnetometer.measure except [magnetometer_queue.serve]
-claim never uses oven_queue.fire except [lab.demagnetize]
+claim never uses oven_queue.fire except [lab.run_step]
 claim never uses magnetometer_queue.measure except [lab.run_step]
 claim never uses lab.run except [run_plans]
 
