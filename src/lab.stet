@@ -29,6 +29,9 @@ pub fn run(plans: [Plan], settings: Settings) -> List<Series> {
   claim before devices.fire(_, time_limit) { time_limit == settings.oven_timeout }
   claim before devices.measure(_, time_limit) { time_limit == settings.magnetometer_timeout }
 
+  // A specimen can't put itself in the oven, or make up how its load went.
+  claim before Room.set_place(_, place) { place is :due(_) | :waiting(_) | :gone }
+
   with Room = oven_queue.new(plans, settings.capacity), Line = mailbox.new() {
     (all_series, _, _) = tasks.all(
       () => {

@@ -23,6 +23,8 @@ import ./specimen { MaxFirings, Series }
 // The claims on these functions would mean little if other code could go around them.
 claim never uses Oven.fire except [oven_queue.serve]
 claim never uses Magnetometer.measure except [magnetometer_queue.serve]
+claim never uses oven_queue.Room.take_load except [oven_queue.serve]
+claim never uses oven_queue.Room.unload except [oven_queue.serve]
 claim never uses oven_queue.fire except [lab.run_step]
 claim never uses magnetometer_queue.measure except [lab.run_step]
 claim never uses lab.run except [run_plans]

@@ -23,21 +23,52 @@ pub fn new(plans: [Plan], capacity: Capacity) -> OvenRoom {
   OvenRoom { rack: Rack.new(plans, capacity) }
 }
 
-fn OvenRoom.place(self, name: Str) -> Place { @rack.place(name) }
-fn OvenRoom.is_open(self) -> Bool { not @is_closed }
-fn OvenRoom.take_load(edit self) -> Load? { @rack.take_load() }
+fn OvenRoom.place(self, name: Str) -> Place {
+  claim @rack.places.get(name) == result
+
+  @rack.place(name)
+}
+
+fn OvenRoom.is_open(self) -> Bool {
+  claim result != @is_closed
+
+  not @is_closed
+}
+
+fn OvenRoom.take_load(edit self) -> Load? {
+  claim every name: Text {
+    if result is some(load) and load.specimens.has(name) {
+      (old @rack.places).get(name) == :waiting(load.step) and @rack.places.get(name) == :in_oven
+    } else {
+      @rack.places.get(name) == (old @rack.places).get(name)
+    }
+  }
+
+  @rack.take_load()
+}
 
 fn OvenRoom.set_place(edit self, name: Str, place: Place) {
+  claim every other: Text {
+    @rack.places.get(other) == if other == name { place } else { (old @rack.places).get(other) }
+  }
+
   @rack.set_place(name, place)
   specimen_moved.wake_all()
 }
 
 fn OvenRoom.unload(edit self, load: Load, firing: Firing) {
+  claim every name: Text {
+    @rack.places.get(name)
+      == if load.specimens.has(name) { :unloaded(firing) } else { (old @rack.places).get(name) }
+  }
+
   @rack.unload(load, firing)
   oven_changed.wake_all()
 }
 
 fn OvenRoom.close(edit self) {
+  claim @is_closed and @rack.places == old @rack.places
+
   @is_closed = true
   specimen_moved.wake_all()
   oven_changed.wake_all()
@@ -50,6 +81,9 @@ fn OvenRoom.close(edit self) {
 // calling this again, `expect_for` or `leave`.
 pub fn fire(name: Str, step: Celsius) -> Firing? {
   claim before Room.set_place(moved, place) { moved == name and place == :waiting(step) }
+
+  // It joins the queue first, so the outcome of its previous load can't be taken for this one's.
+  claim before Room.place(_) { Room.set_place called }
 
   // The result comes from this specimen's own place. It's none only if it never went in the oven.
   claim last Room.place(name) returned place and match result {

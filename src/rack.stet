@@ -31,10 +31,18 @@ pub fn Rack.new(plans: [Plan], capacity: Capacity) -> Rack {
 }
 
 pub fn Rack.place(self, name: Str) -> Place {
+  claim @places.get(name) == result
+
   @places.get(name) else panic("every specimen is in the rack")
 }
 
-pub fn Rack.set_place(edit self, name: Str, place: Place) { @places[name] = place }
+pub fn Rack.set_place(edit self, name: Str, place: Place) {
+  claim every other: Text {
+    @places.get(other) == if other == name { place } else { (old @places).get(other) }
+  }
+
+  @places[name] = place
+}
 
 // Some specimen is waiting, and all the rest are waiting too or are gone.
 spec fn is_held_up(places: Map<Text, Place>) -> Bool {
