@@ -31,6 +31,12 @@ pub OvenController is Oven {
       last put<LoadReply> returned reply and reply.state is :zero_field
     }
 
+    // A stray field leads to more heat, and an overheated load has to stop the oven.
+    claim (result is :ok(:finished(:stray_field)))
+      == (last put<LoadReply> returned reply and reply.state is :stray_field)
+    claim (result is :ok(:finished(:overheated)))
+      == (last put<LoadReply> returned reply and reply.state is :overheated)
+
     body = json.encode(LoadRequest { celsius: load.step, specimens: load.specimens })
     reply = put<LoadReply>(@api, "/oven/loads/{job}", body) catch e {
       return :ok(:unavailable(e.operator_message()))

@@ -28,6 +28,7 @@ spec fn firing_in(reply: Oven.fire) -> Firing? {
 // Returns :unconfirmed if the oven doesn't finish in time, or this task is canceled.
 pub fn fire(load: Load, time_limit: Duration) -> Firing {
   claim before Oven.fire(_, sent) { sent == load }
+  claim before run_job(_, limit, _) { limit == time_limit }
 
   // It's all one job, so asking again can't heat the load twice.
   claim before Oven.fire(job, _) {
@@ -53,6 +54,7 @@ spec fn measurement_in(reply: Magnetometer.measure) -> Measurement? {
 // Returns none if the magnetometer doesn't finish in time, or this task is canceled.
 pub fn measure(name: Str, time_limit: Duration) -> Measurement? {
   claim before Magnetometer.measure(_, sent) { sent == name }
+  claim before run_job(_, limit, _) { limit == time_limit }
 
   // The result is what the magnetometer said, or none if it never did. No answer is passed over.
   claim last Magnetometer.measure returned reply and result == measurement_in(reply)

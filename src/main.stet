@@ -53,6 +53,8 @@ type Timeout = Duration where it > 0s, "has to be above 0"
 data CannotStart { message: Text }
 
 fn read_plans(file: cli.File) -> List<Plan> {
+  claim if succeeds { last plan.parse returned result }
+
   text = io.read_text(file.path()) catch e { fail CannotStart { message: "{e}" } }
   plan.parse(text) catch e { fail CannotStart { message: "{e}" } }
 }
@@ -89,6 +91,8 @@ fn run_plans(options: Options) -> List<Series> {
       and settings.magnetometer_timeout == options.magnetometer_timeout
   }
 
+  claim if succeeds { last lab.run returned result }
+
   // So exit code 2 means that nothing was heated.
   claim if fails { lab.run never called }
 
@@ -123,6 +127,9 @@ fn run_plans(options: Options) -> List<Series> {
 }
 
 fn run(options: Options) -> u8 {
+  claim before print_report(all_series) { last run_plans returned all_series }
+  claim if result == 0 { last print_report returned 0 }
+
   // A signal stops the run, but the readings so far can't be taken again, so they're still
   // reported.
   (all_series, received) = sockets.until_signal(
@@ -141,6 +148,10 @@ fn run(options: Options) -> u8 {
 }
 
 fn print_report(all_series: [Series]) -> u8 {
+  claim before io.write_stdout(data) {
+    last report.to_csv(all_series) returned text and data == text.bytes
+  }
+
   claim (result == 0)
     == (io.write_stdout returned _
       and every series in all_series { series.ending is :complete | :demagnetized })
