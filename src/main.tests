@@ -95,6 +95,13 @@ test "a run logs each reading, and reports each series" with scenarios {
   })
 }
 
+test "a second run isn't given the answers to the first one's jobs" with scenarios {
+  with_lab(() => {
+    for _ in 0..2 { expect run_command(arguments()).stdout == full_report }
+    expect Peers.loads.size == 4 and Peers.measurements.size == 6
+  })
+}
+
 test "after a kill, the log has all the heat so far, and each reading that was taken"
     with scenarios {
   with_lab(() => {
