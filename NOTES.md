@@ -4,6 +4,10 @@
 - **Does a voided specimen go on to its next step?** "Measured, reheated or voided before its next step" could mean that only the step is voided. Heating can't be undone, so here the specimen is withdrawn, and keeps the readings that it has.
 - **Is a specimen measured before it's first heated?** Labs usually do that, but the spec says that it's measured only after it has cooled in zero field, so here it isn't.
 - **What decides whether to go on?** The spec doesn't say. Here a plan may name a moment to stop below, and otherwise every step is run.
+- **Can a reading have a fraction?** Here 1234.5 counts as no answer, so one such reading stops the run when its time is up, and voids all that was heated meanwhile. It could be rounded to a whole pA·m² instead.
+- **Is a load voided if the oven never took it?** Here it is, with one firing counted, even if every request was refused or never got through. Those specimens could be reported as "not heated" instead, if a refusal can be trusted.
+- **Should a run of unreadable specimens stop the oven?** Here it doesn't, so a magnetometer that calls everything unreadable has every specimen heated once and voided.
+- **Should the run stop if its log can't be written?** Here it goes on without a word, since stopping would void specimens. The report is still printed, but a kill would then lose every reading.
 
 ## Rules that must always hold
 1. A specimen's steps only get hotter. A reheat repeats the step that it's at.

@@ -20,7 +20,7 @@ Each load and reading is logged to standard error as it happens. At the end, the
     basalt-2,400,1,18554,-13915,30923,38653,measured
     basalt-2,550,1,3565,-2674,5942,7427,demagnetized
 
-`firings` is how many times the specimen was heated to that step. Its last row says `complete`, `demagnetized`, `voided:` with a reason, or `not heated` if the run stopped before that step.
+`firings` is how many times the specimen was heated to that step, counting a load that the oven didn't confirm, which may never have started. Its last row says `complete`, `demagnetized`, `voided:` with a reason, or `not heated` if the run stopped before that step.
 
 | Option | Default | What it limits |
 |-|-|-|
@@ -28,7 +28,7 @@ Each load and reading is logged to standard error as it happens. At the end, the
 | `--oven-timeout` | 12h | One load, from heating to cooling |
 | `--magnetometer-timeout` | 1h | One measurement |
 
-It exits with 0 if every specimen finished, 1 if some didn't, 2 if it couldn't start and heated nothing, and 3 if the report couldn't be written. Ctrl-C, SIGTERM and SIGHUP stop the run and print the report so far. A run can't be resumed, and after a kill or a power cut the log is the only record, so keep it.
+It exits with 0 if every specimen finished, 1 if some didn't, 2 if it couldn't start and heated nothing, and 3 if the report couldn't be written. Ctrl-C, SIGTERM and SIGHUP stop the run and print the report so far, and the program then ends by that signal. A run can't be resumed, and after a kill or a power cut the log is the only record, so keep it. It isn't synced to disk, so a power cut may take its last lines.
 
 ## The devices
 Both are invented. They speak JSON over plain HTTP, and move the specimens themselves.
@@ -40,7 +40,7 @@ Both are invented. They speak JSON over plain HTTP, and move the specimens thems
 | `GET /magnetometer` | | Any 2xx |
 | `PUT /magnetometer/measurements/ID` | `{"specimen":"a"}` | `{"state":"working"}`, then `unreadable`, or `{"state":"read","x":1,"y":2,"z":3}` |
 
-The first PUT with an ID starts that job, and a repeat only asks how it's going. A device that's busy with another job responds with 409. demag repeats a PUT every second, through any error, until the job ends or its time is up.
+A reading's components have to be whole numbers. The first PUT with an ID starts that job, and a repeat only asks how it's going. A device that's busy with another job responds with 409. demag repeats a PUT every second, through any error, until the job ends or its time is up.
 
 ## What's proved
 **Before any heat**
@@ -51,33 +51,33 @@ The first PUT with an ID starts that job, and a repeat only asks how it's going.
 - Its readings follow its plan with no step left out, so their temperatures strictly increase.
 - It asks for the oven at a step only once all its earlier steps have been read. It asks again at that step only after a stray field, at most `--max-firings` times in all, and never after a load that overheated or wasn't confirmed.
 - It joins the magnetometer's queue only when it's been told that its latest firing, at its current step, cooled in zero field.
-- Its series has exactly the readings that the queue gave it under its own name, in order. After each one, it goes on exactly when it has steps left and that reading isn't below `stop_below`.
+- Its series has exactly the readings that the queue gave it under its own name, in order. After each one, it goes on exactly when it has steps left and that reading isn't below `stop_below`. It's left as `not heated` only if the oven's queue turned it away.
 - Each step's count of firings, and a reason for voiding, agree with what the queues told it.
 
 **The magnetometer**
 - The queue answers a request by measuring the specimen that it names. It passes on the first good reading, and says "unreadable" only after three bad ones.
-- A reading's x, y and z are the numbers in the controller's reply to a request with that name.
+- A reading's x, y and z equal the numbers in the controller's reply to a request with that name. That a good reply is always taken is only tested.
 
 **The oven**
 - A load has at least one specimen and no more than the capacity, and each of them was waiting for that load's step. There's always a load to take when every specimen that's left is waiting.
-- A load is sent with its own step and specimens, and each repeat has the same ID. It counts as cooled in zero field only if the controller said so.
-- The rack marks a load's specimens with that load's outcome, and no others. A load that overheats or isn't confirmed closes the queue.
+- A load is sent with its own step and specimens, and each repeat has the same ID. It counts as cooled in zero field, cooled in a stray field or overheated only if the controller said so.
+- The rack marks a load's specimens with that load's outcome, and no others, and only the oven's task can load or unload a specimen. A load that overheats or isn't confirmed closes the queue.
 
 **At the end**
-- A run that ends has one series for each plan, in order. Printing the report gives exit code 0 exactly when it was written and every specimen finished.
+- A run that ends has one series for each plan, in order, and the report is made from those. Printing the report gives exit code 0 exactly when it was written and every specimen finished.
 
 The compiler also refuses any path on which a heated specimen isn't measured, reheated or voided, and any use of the `Oven` or `Magnetometer` port that isn't from that device's queue.
 
 ## Where the proofs stop
-- **Between tasks.** Each queue's two ends are proved, but not the way from one to the other. For the magnetometer that's Stet's server/mailbox, which has to give each reply to the call that it's for. For the oven it's the methods of `OvenRoom`, and that only a specimen's own task and the oven's change its place. So it's only tested that each specimen gets its own answers, and that a run ends.
-- **At the devices.** They're taken at their word, and HTTP is only tested.
+- **Between tasks.** Each queue's two ends are proved, but not the way from one to the other. For the magnetometer that's Stet's server/mailbox, which has to give each reply to the call that it's for. For the oven it's the waiting and waking, and that no specimen's task changes another's place. So it's only tested that each specimen gets its own answers, that a queue turns a specimen away only once the run is stopping, that the oven stops when the magnetometer is given up, and that a run ends.
+- **At the devices.** They're taken at their word, and have to remember each job's ID. HTTP is only tested, and so is that each job has a new ID, that the ID is in the request's path, and when a job is given up.
 - **At the text.** Reading the plans' cells and the options, and writing the report and the log, are only tested.
 
 ## What's only tested
 - Whole runs on fake devices check the load and step rules at every simulated step, with lost and late calls, device faults and stops at any moment. Each series and its logged readings are then compared with what the devices really did.
 - Which load goes next is compared with a slow model on small racks, and a run with no faults has to use the fewest loads.
-- The real command runs on a simulated machine, for its defaults, time limits, signals and exit codes, and for what the log holds after a kill.
-- Generated reports are read back. A component that's out of range is tried on each axis.
+- The real command runs on a simulated machine, for its defaults, time limits, signals and exit codes, for what the log holds after a kill, and for being suspended at any moment.
+- Generated reports are read back. Generated components, in and out of range, are tried on each axis and in each way of writing a number.
 - The scripts in test/ run the built program, with up to 2,000 specimens.
 
 ## What's checked as it runs
