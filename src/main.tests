@@ -11,6 +11,7 @@ shared type Controllers {
   capacity: Int = 2,
   first_load_states: List<Text> = [],         // The rest cool in zero field.
   first_measurement_states: List<Text> = [],  // The rest are read.
+  first_readings: List<Text> = [],            // These replace the usual x, y and z.
   load_states: Map<Text, Text> = Map(),
   loads: List<Text> = [],
   measurements: Set<Text> = Set(),
@@ -51,6 +52,10 @@ fn Controllers.measure(edit self, job: Str, request: PeerRequest) -> FakeRespons
   if @first_measurement_states.get(@measurements.size - 1) is some(state) { return in_state(state) }
 
   @readings_given += 1
+  if @first_readings.get(@measurements.size - 1) is some(members) {
+    return FakeResponse { body: "\{\"state\":\"read\",{members}\}" }
+  }
+
   name = request.text_at("specimen")
   x = name[0] - 'A' + 1
   z = 1000 - @temperatures[name]
@@ -221,6 +226,81 @@ test "one specimen that can't be read is counted, and the other finishes"
       B,100,1,2,7,-900,900,demagnetized
 
       """
+  })
+}
+
+fn write_plans(rows: [Str]) {
+  write_file("plans.csv", "specimen,steps,stop_below\n{rows.join("\n")}\n")
+}
+
+// Runs these plans, checks that they end within a minute, and returns the log.
+fn expect_run(rows: [Str], exit_code: Int, report_rows: [Str], options: Str = "") -> Text {
+  write_plans(rows)
+  process = start_command(arguments() + options)
+  expect process.wait_for_exit(1m) == exit_code
+  expect process.stdout() == "{heading}{report_rows.join("\n")}\n"
+  process.stderr()
+}
+
+test "a reading with a fraction is rounded, and the run goes on"
+    with scenarios, Peers = Controllers { first_readings: [`"x":1234.5,"y":0,"z":0`] } {
+  with_lab(() => {
+    log = expect_run(["a,100 200,", "b,100 200,", "c,100 200,"], 0, [
+      "a,100,1,1235,0,0,1235,measured",
+      "a,200,1,33,7,-800,800,complete",
+      "b,100,1,34,7,-900,900,measured",
+      "b,200,1,34,7,-800,800,complete",
+      "c,100,1,35,7,-900,900,measured",
+      "c,200,1,35,7,-800,800,complete",
+    ])
+    expect log.lines().has(`"a" at 100 C: 1235 0 0`)
+  })
+}
+
+// The first reading is weaker than 5 as it was sent.
+test "the log, the moment and stop_below all go by the rounded components"
+    with scenarios,
+      Peers = Controllers {
+        first_readings: [
+          `"x":2.5,"y":-3.5,"z":-0.4`,
+          `"x":0.49999999999999999999,"y":2.4e0,"z":-25E-1`,
+        ],
+      } {
+  with_lab(() => {
+    log = expect_run(["a,100 200,5"], 0, [
+      "a,100,1,3,-4,0,5,measured",
+      "a,200,1,0,2,-3,3,demagnetized",
+    ])
+    expect log.lines().filter(line => line.contains(" at "))
+      == [`"a" at 100 C: 3 -4 0`, `"a" at 200 C: 0 2 -3`]
+  })
+}
+
+test "a reading that's out of range as sent, or lacks a component, uses up a try"
+    with scenarios,
+      Peers = Controllers {
+        first_readings: [
+          `"x":1000000000.4,"y":0,"z":0`,
+          `"x":1,"y":2`,
+          `"x":-999999999.5,"y":0,"z":0`,
+        ],
+      } {
+  with_lab(() => {
+    _ = expect_run(["a,100,"], 0, ["a,100,1,-1000000000,0,0,1000000000,complete"])
+    expect Peers.measurements.size == 3
+  })
+}
+
+test "a component that's never a number voids only its own specimen"
+    with scenarios,
+      Peers = Controllers {
+        first_readings: List.filled(3, `"x":null,"y":0,"z":0`) + [`"x":3,"y":4,"z":0`],
+      } {
+  with_lab(() => {
+    _ = expect_run(["a,100,", "b,100,"], 1, [
+      "a,100,1,,,,,voided: the magnetometer couldn't read it",
+      "b,100,1,3,4,0,5,complete",
+    ])
   })
 }
 
