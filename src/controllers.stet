@@ -74,6 +74,9 @@ pub MagnetometerController is Magnetometer {
       json.try_decode<MeasurementRequest>(body) == MeasurementRequest { specimen: name }
     }
 
+    // Once the magnetometer has read a specimen, the run never waits for a better reply.
+    claim if last put<MeasurementState> returned :read(_) { result is :ok(:finished(_)) }
+
     // A reading has the three numbers that were sent, each on its own axis.
     claim if result is :ok(:finished(:read(moment))) {
       last put<MeasurementState> returned :read(raw)

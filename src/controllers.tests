@@ -73,19 +73,31 @@ test "any component beyond the range makes a reading unreadable" {
   expect reading_with(each("x", "y", "z"), each("", "-") + size) == :ok(:finished(:unreadable))
 }
 
-// One way to write a number in JSON. It's `whole`, then a point and `zeros` zeros, and then a 1 if
-// it has a fraction. The point is then moved, and an exponent makes up for that.
-data Spelling { whole: NearRange, zeros: Count, has_fraction: Bool, point: Count, is_capital: Bool }
+// One way to write a number in JSON. It's a sign, `whole` and the fraction's digits. The point is
+// then moved, and an exponent makes up for that.
+data Spelling {
+  is_negative: Bool,
+  whole: NearRange,
+  fraction: List<DigitRun>,
+  point: Count,
+  is_capital: Bool,
+}
 
-type NearRange = Int where -2_000_000_000 <= it <= 2_000_000_000
+data DigitRun { digit: Digit, length: Count }
+type Digit = Int where 0 <= it <= 9
+type NearRange = Int where 0 <= it <= 2_000_000_000
 type Count = Int where 0 <= it <= 30
 
+fn Spelling.fraction_digits(self) -> Text {
+  @fraction.map(run => "{run.digit}".repeat(run.length)).join("")
+}
+
 fn Spelling.json(self) -> Text {
-  whole_digits = "{@whole.abs()}"
-  digits = whole_digits + "0".repeat(@zeros) + if @has_fraction { "1" } else { "" }
+  whole_digits = "{@whole}"
+  digits = whole_digits + @fraction_digits()
   point = if @whole == 0 { 1 } else { 1 + @point % digits.size }  // JSON has no leading zeros.
 
-  var text = if @whole < 0 { "-{digits[..point]}" } else { "{digits[..point]}" }
+  var text = if @is_negative { "-{digits[..point]}" } else { "{digits[..point]}" }
   if point < digits.size { text.add(".{digits[point..]}") }
   if point != whole_digits.size {
     text.add("{if @is_capital { "E" } else { "e" }}{whole_digits.size - point}")
@@ -94,25 +106,69 @@ fn Spelling.json(self) -> Text {
   text
 }
 
-test "a component is judged by its value, however it's written" (number: Spelling) {
+// Rounds it as one would on paper. Returns none if it's out of range.
+fn Spelling.rounded(self) -> Int? {
+  digits = @fraction_digits()
+  has_fraction = digits.bytes.any(digit => digit != '0')
+  if @whole + (if has_fraction { 1 } else { 0 }) > 1_000_000_000 { return none }
+
+  size = @whole + if digits.get(0) is some('5'..='9') { 1 } else { 0 }
+  if @is_negative { -size } else { size }
+}
+
+fn expect_rounded(number: Spelling) {
   axis = each("x", "y", "z")
   reply = reading_with(axis, number.json())
-  if number.whole.abs() + (if number.has_fraction { 1 } else { 0 }) > 1_000_000_000 {
-    expect reply == :ok(:finished(:unreadable))
-  } else if number.has_fraction {
-    expect reply is :ok(:unavailable(_))
-  } else {
+  if number.rounded() is some(expected) {
     :ok(:finished(:read(moment))) = reply else panic("{number.json()} wasn't taken")
     expect [Int(moment.x), moment.y, moment.z]
-      == ["x", "y", "z"].map(name => if name == axis { Int(number.whole) } else { 0 })
+      == ["x", "y", "z"].map(name => if name == axis { expected } else { 0 })
+  } else {
+    expect reply == :ok(:finished(:unreadable))
   }
 }
 
-test "a component that isn't a whole number isn't taken" {
-  expect reading_with(each("x", "y", "z"), each("1.5", "-1e-9", `"5"`, "null"))
-    is :ok(:unavailable(_))
+test "a component is judged by its value, however it's written" (number: Spelling) {
+  expect_rounded(number)
 }
 
-test "a reading with a part missing isn't taken" {
-  expect magnetometer_says(`{"state":"read","x":1,"y":2}`) is :ok(:unavailable(_))
+// A float can't tell these fractions from 0, a half or 1.
+test "a component is rounded exactly, however near it is to a half or to the range's end" {
+  expect_rounded(Spelling {
+    is_negative: each(false, true),
+    whole: each(0, 1, 2, 999_999_999, 1_000_000_000),
+    fraction: [
+      DigitRun { digit: each(0, 4, 5, 9), length: 1 },
+      DigitRun { digit: each(0, 9), length: 30 },
+      DigitRun { digit: each(0, 1), length: 1 },
+    ],
+    point: each(0, 20),
+    is_capital: false,
+  })
+}
+
+test "a component that's next to nothing is 0, however long its exponent is" {
+  size = each("1e-9", "1e-400", "1e-9999999999999999", "0e9999999999999999")
+  expect reading_with(each("x", "y", "z"), each("", "-") + size)
+    == :ok(:finished(:read(Vector { x: 0, y: 0, z: 0 })))
+}
+
+test "a component that isn't a number makes a reading unreadable" {
+  value = each(`"5"`, `"NaN"`, `""`, "null", "true", "[5]", `{"value":5}`)
+  expect reading_with(each("x", "y", "z"), value) == :ok(:finished(:unreadable))
+}
+
+test "a component that's missing makes a reading unreadable" {
+  members = each(`,"x":1,"y":2`, `,"x":1,"z":3`, `,"y":2,"z":3`, "")
+  expect magnetometer_says("\{\"state\":\"read\"{members}\}") == :ok(:finished(:unreadable))
+}
+
+test "a reply that isn't JSON, or has no known state, is no answer" {
+  body = each(
+    `{"state":"read","x":1,"y":2,"z":3`,
+    `{"state":"read","x":NaN,"y":2,"z":3}`,
+    `{"state":"done","x":1,"y":2,"z":3}`,
+    `{"x":1,"y":2,"z":3}`,
+  )
+  expect magnetometer_says(body) is :ok(:unavailable(_))
 }
