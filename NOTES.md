@@ -4,7 +4,6 @@
 - **Does a voided specimen go on to its next step?** "Measured, reheated or voided before its next step" could mean that only the step is voided. Heating can't be undone, so here the specimen is withdrawn, and keeps the readings that it has.
 - **Is a specimen measured before it's first heated?** Labs usually do that, but the spec says that it's measured only after it has cooled in zero field, so here it isn't.
 - **What decides whether to go on?** The spec doesn't say. Here a plan may name a moment to stop below, and otherwise every step is run.
-- **Can a reading have a fraction?** Here 1234.5 counts as no answer, so one such reading stops the run when its time is up, and voids all that was heated meanwhile. It could be rounded to a whole pA·m² instead.
 - **Is a load voided if the oven never took it?** Here it is, with one firing counted, even if every request was refused or never got through. Those specimens could be reported as "not heated" instead, if a refusal can be trusted.
 - **Should a run of unreadable specimens stop the oven?** Here it doesn't, so a magnetometer that calls everything unreadable has every specimen heated once and voided.
 - **Should the run stop if its log can't be written?** Here it goes on without a word, since stopping would void specimens. The report is still printed, but a kill would then lose every reading.
@@ -16,6 +15,7 @@
 4. An oven load never has more specimens than the oven holds.
 5. Every specimen in a load is due for that load's step.
 6. Every specimen is in the report, with each of its readings under the step that it was taken at.
+7. Each reported component is within half a pA·m² of what the magnetometer sent for that axis.
 
 ## Other rules
 - Nothing is heated unless the whole file is valid, both devices answer, and every step is within the oven's `max_celsius`.
@@ -24,7 +24,9 @@
 - A load that overheats, or isn't confirmed in time, is voided, and the oven gets no more loads. Specimens that have already cooled are still measured.
 - When a time limit has passed, the device is asked once more, and a job that has ended by then counts. So a job that ends while the program is suspended, or while nobody reads its log, isn't voided. A device that hangs can hold the run for about a minute past the limit.
 - A specimen that's waiting for a reheat when the oven stops is voided.
-- The magnetometer takes specimens in order of arrival. It tries an unreadable one three times in all, and then that specimen is voided. A component beyond ±1,000,000,000 pA·m² counts as unreadable, however large it is. A whole number may be written in any way, such as 1234.00 or 5.3E+04. A reading with a fraction or a missing component counts as no answer yet.
+- The magnetometer takes specimens in order of arrival. It tries an unreadable one three times in all, and then that specimen is voided.
+- A reading counts as unreadable if a component is missing, isn't a number, or is beyond ±1,000,000,000 pA·m² as it was sent, as 1000000000.4 is. A reply that isn't valid JSON, or that gives its state or a component twice, counts as no answer yet.
+- Each component is rounded to the nearest whole pA·m², with halves away from zero, by its exact value however it's written. Zero has no minus sign. The log, the report, `moment` and the test against `stop_below` all use the rounded components.
 - If a measurement runs out of time, no more loads start, and every specimen that's heated but not measured is voided. Until then the oven goes on.
 - A signal voids the specimens that are in the oven or waiting to be measured. The oven is left to finish its load by itself.
 - The report lists specimens in the file's order, and rounds `moment` down.

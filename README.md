@@ -8,7 +8,7 @@ Build it with `stet build`. demo/bench.py plays both devices, and stops by itsel
     sleep 1
     tmp/main demo/plans.csv --oven http://127.0.0.1:8700 --magnetometer http://127.0.0.1:8700
 
-The plans are a CSV file. Steps are whole degrees Celsius, each hotter than the last. A specimen stops early once its moment is below `stop_below`, which may be blank or left out. Moments are in pA·m².
+The plans are a CSV file. Steps are whole degrees Celsius, each hotter than the last. A specimen stops early once its moment is below `stop_below`, which may be blank or left out. Moments are in whole pA·m².
 
     specimen,steps,stop_below
     basalt-1,200 400 550 600,
@@ -40,7 +40,7 @@ Both are invented. They speak JSON over plain HTTP, and move the specimens thems
 | `GET /magnetometer` | | Any 2xx |
 | `PUT /magnetometer/measurements/ID` | `{"specimen":"a"}` | `{"state":"working"}`, then `unreadable`, or `{"state":"read","x":1,"y":2,"z":3}` |
 
-A reading's components have to be whole numbers. The first PUT with an ID starts that job, and a repeat only asks how it's going. A device that's busy with another job responds with 409. demag repeats a PUT every second, through any error, until the job ends or its time is up.
+A reading's components are rounded to whole numbers. The first PUT with an ID starts that job, and a repeat only asks how it's going. A device that's busy with another job responds with 409. demag repeats a PUT every second, through any error, until the job ends or its time is up.
 
 ## What's proved
 **Before any heat**
@@ -56,7 +56,8 @@ A reading's components have to be whole numbers. The first PUT with an ID starts
 
 **The magnetometer**
 - The queue answers a request by measuring the specimen that it names. It passes on the first good reading, and says "unreadable" only after three bad ones.
-- A reading's x, y and z equal the numbers in the controller's reply to a request with that name. That a good reply is always taken is only tested.
+- A reply that's parsed as `read` ends its job. It's taken exactly when it has three numbers in range.
+- A reading's x, y and z are each within a half of that axis's number in the controller's reply to a request with that name. The code and these claims share the helpers that read a number and compare it, which are only tested. So is which way an exact half goes.
 
 **The oven**
 - A load has at least one specimen and no more than the capacity, and each of them was waiting for that load's step. There's always a load to take when every specimen that's left is waiting.
@@ -77,7 +78,7 @@ The compiler also refuses any path on which a heated specimen isn't measured, re
 - Whole runs on fake devices check the load and step rules at every simulated step, with lost and late calls, device faults and stops at any moment. Each series and its logged readings are then compared with what the devices really did.
 - Which load goes next is compared with a slow model on small racks, and a run with no faults has to use the fewest loads.
 - The real command runs on a simulated machine, for its defaults, time limits, signals and exit codes, for what the log holds after a kill, and for being suspended at any moment.
-- Generated reports are read back. Generated components, in and out of range, are tried on each axis and in each way of writing a number.
+- Generated reports are read back. Generated components, with any fraction and in and out of range, are tried on each axis and in each way of writing a number, and compared with rounding by hand.
 - The scripts in test/ run the built program, with up to 2,000 specimens.
 
 ## What's checked as it runs

@@ -59,8 +59,8 @@ data MeasurementRequest is Json { specimen: Text }
 type MeasurementState = working | unreadable | read(RawVector)
 MeasurementState is Json { tag = :member("state") }
 
-// An overloaded magnetometer may send more than an Int holds.
-data RawVector { x: json.Number, y: json.Number, z: json.Number }
+// A component may be missing or be any value at all, and the reply still ends its job.
+data RawVector { x: json.RawJson?, y: json.RawJson?, z: json.RawJson? }
 
 pub fn MagnetometerController.new(url: Url) -> MagnetometerController {
   MagnetometerController { api: web.Client { site: web.site(url) } }
@@ -77,12 +77,19 @@ pub MagnetometerController is Magnetometer {
     // Once the magnetometer has read a specimen, the run never waits for a better reply.
     claim if last put<MeasurementState> returned :read(_) { result is :ok(:finished(_)) }
 
-    // A reading has the three numbers that were sent, each on its own axis.
+    // Any three numbers in range are taken, and no others are.
+    claim (result is :ok(:finished(:read(_))))
+      == (last put<MeasurementState> returned :read(raw)
+        and is_in_range(raw.x)
+        and is_in_range(raw.y)
+        and is_in_range(raw.z))
+
+    // A reading is within a half of each number that was sent, on that number's own axis.
     claim if result is :ok(:finished(:read(moment))) {
       last put<MeasurementState> returned :read(raw)
-        and raw.x.compare(json.Number.from_int(moment.x)) == 0
-        and raw.y.compare(json.Number.from_int(moment.y)) == 0
-        and raw.z.compare(json.Number.from_int(moment.z)) == 0
+        and is_within_half(raw.x, moment.x)
+        and is_within_half(raw.y, moment.y)
+        and is_within_half(raw.z, moment.z)
     }
 
     body = json.encode(MeasurementRequest { specimen: name })
@@ -98,17 +105,8 @@ fn measurement_status(state: MeasurementState) -> Status<Measurement> {
   match state {
     :working => :working
     :unreadable => :finished(:unreadable)
-    :read(raw) => reading_status(raw)
-  }
-}
-
-fn reading_status(raw: RawVector) -> Status<Measurement> {
-  if vector_of(raw) is some(moment) {
-    :finished(:read(moment))
-  } else if is_overload(raw.x) or is_overload(raw.y) or is_overload(raw.z) {
-    :finished(:unreadable)
-  } else {
-    :unavailable("a reading has to be in whole numbers")
+    :read(raw) =>
+      :finished(if vector_of(raw) is some(moment) { :read(moment) } else { :unreadable })
   }
 }
 
@@ -116,17 +114,47 @@ fn vector_of(raw: RawVector) -> Vector? {
   Vector { x: try component_of(raw.x), y: try component_of(raw.y), z: try component_of(raw.z) }
 }
 
-// Unlike `number.int()` and `json.decode`, this accepts 2.00 and 2e3. A float may have been
-// rounded, so the exact comparison decides.
-fn component_of(number: json.Number) -> Component? {
-  whole = try number.float()?.to_int(-max_component, max_component)
-  if number.compare(json.Number.from_int(whole)) == 0 { whole } else { none }
+spec fn is_in_range(sent: json.RawJson?) -> Bool {
+  number_in(sent) is some(number)
+    and compare_halves(number, -2 * max_component) is some(0 | 1)
+    and compare_halves(number, 2 * max_component) is some(-1 | 0)
 }
 
-fn is_overload(number: json.Number) -> Bool {
-  number.float() is none  // Its exponent may be too long to compare.
-    or number.compare(json.Number.from_int(max_component)) == 1
-    or number.compare(json.Number.from_int(-max_component)) == -1
+// At either end of the range, the number is on its inner side.
+spec fn is_within_half(sent: json.RawJson?, whole: Component) -> Bool {
+  number_in(sent) is some(number)
+    and compare_halves(number, max(2 * whole - 1, -2 * max_component)) != -1
+    and compare_halves(number, min(2 * whole + 1, 2 * max_component)) != 1
+}
+
+// Rounds to the nearest whole number, with halves away from zero. Returns none unless what was sent
+// is a number in range.
+fn component_of(sent: json.RawJson?) -> Component? {
+  number = try number_in(sent)
+  if compare_halves(number, -2 * max_component) is not some(0 | 1) { return none }
+  if compare_halves(number, 2 * max_component) is not some(-1 | 0) { return none }
+
+  // A float would take 0.49999999999999999999 for a half, so this searches by exact comparisons.
+  above_lowest = (2 * max_component).partition_point(at => rounds_above(number, at - max_component))
+  above_lowest - max_component
+}
+
+fn rounds_above(number: json.Number, whole: Component) -> Bool {
+  order = compare_halves(number, 2 * whole + 1)
+  order == 1 or (order == 0 and whole >= 0)
+}
+
+fn number_in(sent: json.RawJson?) -> json.Number? {
+  number = try json.Number.of(try sent?.text())
+
+  // One that's too small for a float rounds to 0, and its exponent may be too long to compare.
+  if number.float() == 0.0 { json.Number.from_int(0) } else { number }
+}
+
+// Compares the number with `halves` / 2, and returns -1, 0 or 1. Returns none only if the number's
+// exponent has over 15 digits.
+fn compare_halves(number: json.Number, halves: Int) -> Int? {
+  number.compare(try json.Number.of("{5 * halves}e-1"))
 }
 
 fn put<T: Json + Owned>(api: web.Client, path: Url, body: Str) -> T {
