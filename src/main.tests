@@ -12,6 +12,9 @@ shared type Controllers {
   first_load_states: List<Text> = [],         // The rest cool in zero field.
   first_measurement_states: List<Text> = [],  // The rest are read.
   first_readings: List<Text> = [],            // These replace the usual x, y and z.
+  busy_after: Int? = none,                    // It starts no more loads than this.
+  first_refusals: List<FakeResponse> = [],    // What it says instead. The rest are 409.
+  refusals_given: Int = 0,
   load_states: Map<Text, Text> = Map(),
   loads: List<Text> = [],
   measurements: Set<Text> = Set(),
@@ -37,6 +40,10 @@ fn in_state(state: Str) -> FakeResponse { FakeResponse { body: "\{\"state\":\"{s
 
 fn Controllers.fire(edit self, job: Str, request: PeerRequest) -> FakeResponse {
   if @load_states.get(job) is some(state) { return in_state(state) }
+  if @busy_after == @loads.size {
+    @refusals_given += 1
+    return @first_refusals.get(@refusals_given - 1) else FakeResponse { status: 409 }
+  }
 
   @load_states[job] = @first_load_states.get(@loads.size) else "zero_field"
   @loads.push(request.body)
@@ -229,12 +236,12 @@ test "one specimen that can't be read is counted, and the other finishes"
   })
 }
 
-fn write_plans(rows: [Str]) {
+fn write_plans(rows: [Text]) {
   write_file("plans.csv", "specimen,steps,stop_below\n{rows.join("\n")}\n")
 }
 
 // Runs these plans, checks that they end within a minute, and returns the log.
-fn expect_run(rows: [Str], exit_code: Int, report_rows: [Str], options: Str = "") -> Text {
+fn expect_run(rows: [Text], exit_code: Int, report_rows: [Text], options: Str = "") -> Text {
   write_plans(rows)
   process = start_command(arguments() + options)
   expect process.wait_for_exit(1m) == exit_code
@@ -301,6 +308,74 @@ test "a component that's never a number voids only its own specimen"
       "a,100,1,,,,,voided: the magnetometer couldn't read it",
       "b,100,1,3,4,0,5,complete",
     ])
+  })
+}
+
+test "Ctrl-C leaves a load that the oven only ever refused as not heated"
+    with scenarios, Peers = Controllers { busy_after: 0 } {
+  with_lab(() => {
+    write_plans(["a,100 200,", "b,100 200,", "c,100 200,"])
+    process = start_command(arguments())
+    wait(2500ms)
+    process.signal(:int)
+    expect process.wait_for_exit(1s) == 130
+    expect process.stdout() == heading + """
+      a,100,0,,,,,not heated
+      b,100,0,,,,,not heated
+      c,100,0,,,,,not heated
+
+      """
+    expect process.stderr().lines().has("oven: the load for 100 C never started")
+  })
+}
+
+const short_limit = " --oven-timeout 2s"
+const one_reading: List<Text> = [`"x":3,"y":4,"z":0`]
+
+test "a load that's refused until its time is up never started"
+    with scenarios, Peers = Controllers { busy_after: 1, first_readings: one_reading } {
+  with_lab(() => {
+    rows: [Text] = ["a,100,1,3,4,0,5,measured", "a,200,0,,,,,not heated"]
+    log = expect_run(["a,100 200,"], 1, rows, short_limit)
+    expect log.lines().has("oven: the load for 200 C never started")
+  })
+}
+
+test "a load that had one other answer may have started"
+    with scenarios,
+      Peers = Controllers {
+        busy_after: 1,
+        first_refusals: [FakeResponse { status: 500 }],
+        first_readings: one_reading,
+      } {
+  with_lab(() => {
+    rows: [Text] = [
+      "a,100,1,3,4,0,5,measured",
+      "a,200,1,,,,,voided: the oven didn't confirm the load",
+    ]
+    log = expect_run(["a,100 200,"], 1, rows, short_limit)
+    expect log.lines().has("oven: the load for 200 C wasn't confirmed")
+  })
+}
+
+test "a reheat that never started isn't counted"
+    with scenarios, Peers = Controllers { busy_after: 1, first_load_states: ["stray_field"] } {
+  with_lab(() => {
+    _ = expect_run(["a,100,"], 1, ["a,100,1,,,,,voided: it cooled in a stray field"], short_limit)
+  })
+}
+
+// The oven is given up while three specimens are still waiting for the magnetometer.
+test "after a load that never started, no other is sent, and cooled specimens are still measured"
+    with scenarios, Peers = Controllers { capacity: 5, busy_after: 1 } {
+  with_lab(() => {
+    names = "a b c d e f g h i j k".words().list()
+    plan_rows = names.map(name => "{name},100,")
+    rows = names[..5].map(name => "{name},100,1,{name[0] - 'A' + 1},7,-900,900,complete")
+      + names[5..].map(name => "{name},100,0,,,,,not heated")
+    log = expect_run(plan_rows, 1, rows, short_limit)
+    expect log.contains(`"j" goes in the oven`) and not log.contains(`"k" goes in the oven`)
+    expect log.cut_text("never started").1?.contains(`"e" at 100 C`) == true
   })
 }
 
