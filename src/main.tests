@@ -1,6 +1,6 @@
 // These tests run the real main on a simulated machine, against fakes of the two controllers.
 import server/scenarios {
-  CommandResult, FakeResponse, PeerRequest, Peers, peer_address, run_command, set_peer,
+  CommandResult, FakeResponse, HostProcess, PeerRequest, Peers, peer_address, run_command, set_peer,
   start_command, wait, write_file,
 }
 import unix { SignalKind }
@@ -362,6 +362,88 @@ test "a reheat that never started isn't counted"
     with scenarios, Peers = Controllers { busy_after: 1, first_load_states: ["stray_field"] } {
   with_lab(() => {
     _ = expect_run(["a,100,"], 1, ["a,100,1,,,,,voided: it cooled in a stray field"], short_limit)
+  })
+}
+
+// Answers that don't finish a load. A status of 0 hangs up, and the client then asks again at once.
+table Answer  | status: Int | body: Str                | delay_ms: Int {
+  busy        | 409         | ""                       | 0
+  busy_slowly | 409         | `{"state":"zero_field"}` | 1000
+  bad_request | 400         | ""                       | 0
+  too_many    | 429         | ""                       | 0
+  broken      | 500         | ""                       | 0
+  down        | 503         | ""                       | 0
+  working     | 200         | `{"state":"working"}`    | 0
+  garbled     | 200         | "?"                      | 0
+  hung_up     | 0           | ""                       | 0
+  too_late    | 409         | ""                       | 40_000
+}
+
+fn Answer.response(self) -> FakeResponse {
+  FakeResponse { status: @status, body: @body, delay_ms: @delay_ms }
+}
+
+// Checks what the report and the log say about A's first load.
+fn expect_verdict(process: HostProcess, may_have_started: Bool) {
+  (row, outcome) = if may_have_started {
+    ("A,100,1,,,,,voided: the oven didn't confirm the load", "wasn't confirmed")
+  } else {
+    ("A,100,0,,,,,not heated", "never started")
+  }
+
+  expect process.stdout().lines()[1] == row
+  expect process.stderr().lines().filter(line => line.starts_with("oven: the load"))
+    == ["oven: the load for 100 C {outcome}"]
+}
+
+// A limit of 2 s has room for three requests, so the odd answer is first, in the middle or last.
+test "a load never started exactly if each of its requests was answered with 409" with scenarios {
+  odd = each(Answer.all)
+  answers = List.filled(each(0..3), Answer.busy) + [odd]
+  is_interrupted = each(false, true)
+  with Peers = Controllers {
+    busy_after: 0,
+    first_refusals: answers.map(answer => answer.response()),
+  } {
+    with_lab(() => {
+      process = start_command(arguments() + if is_interrupted { "" } else { short_limit })
+      if is_interrupted {
+        wait(20_500ms)
+        process.signal(:int)
+      }
+
+      expect process.wait_for_exit(1m) == if is_interrupted { 130 } else { 1 }
+      expect Peers.refusals_given >= answers.size
+      expect_verdict(process, may_have_started: odd is not :busy | :busy_slowly)
+    })
+  }
+}
+
+// The oven takes a second to refuse, and is asked again a second after that.
+test "a load may have started if a signal comes before its request is answered"
+    with scenarios,
+      Peers = Controllers {
+        busy_after: 0,
+        first_refusals: List.filled(3, Answer.busy_slowly.response()),
+      } {
+  with_lab(() => {
+    (signal, exit_code) = each((SignalKind.term, 143), (SignalKind.hup, 129), (SignalKind.int, 130))
+    second = each(0..4)
+    process = start_command(arguments())
+    wait(1s * second + 500ms)
+    process.signal(signal)
+    expect process.wait_for_exit(1s) == exit_code
+    expect_verdict(process, may_have_started: second % 2 == 0)
+  })
+}
+
+test "a load that's refused at first is run once the oven is free"
+    with scenarios, Peers = Controllers { busy_after: 0 } {
+  with_lab(() => {
+    process = start_command(arguments())
+    wait(1m)
+    Peers.busy_after = none
+    expect process.wait_for_exit(1m) == 0 and process.stdout() == full_report
   })
 }
 
