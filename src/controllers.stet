@@ -151,9 +151,11 @@ fn number_in(sent: json.RawJson?) -> json.Number? {
   if number.float() == 0.0 { json.Number.from_int(0) } else { number }
 }
 
+type Halves = Int where -2 * max_component <= it <= 2 * max_component + 1
+
 // Compares the number with `halves` / 2, and returns -1, 0 or 1. Returns none only if the number's
 // exponent has over 15 digits.
-fn compare_halves(number: json.Number, halves: Int) -> Int? {
+fn compare_halves(number: json.Number, halves: Halves) -> Int? {
   number.compare(try json.Number.of("{5 * halves}e-1"))
 }
 
