@@ -20,7 +20,7 @@ Each load and reading is logged to standard error as it happens. At the end, the
     basalt-2,400,1,18554,-13915,30923,38653,measured
     basalt-2,550,1,3565,-2674,5942,7427,demagnetized
 
-`firings` is how many times the specimen was heated to that step, counting a load that the oven didn't confirm, which may never have started. Its last row says `complete`, `demagnetized`, `voided:` with a reason, or `not heated` if the run stopped before that step.
+`firings` is how many times the specimen was heated to that step, counting a load that the oven didn't confirm, unless it answered every request for it with 409. Its last row says `complete`, `demagnetized`, `voided:` with a reason, or `not heated` if the run stopped before that step.
 
 | Option | Default | What it limits |
 |-|-|-|
@@ -51,7 +51,7 @@ A reading's components are rounded to whole numbers. The first PUT with an ID st
 - Its readings follow its plan with no step left out, so their temperatures strictly increase.
 - It asks for the oven at a step only once all its earlier steps have been read. It asks again at that step only after a stray field, at most `--max-firings` times in all, and never after a load that overheated or wasn't confirmed.
 - It joins the magnetometer's queue only when it's been told that its latest firing, at its current step, cooled in zero field.
-- Its series has exactly the readings that the queue gave it under its own name, in order. After each one, it goes on exactly when it has steps left and that reading isn't below `stop_below`. It's left as `not heated` only if the oven's queue turned it away.
+- Its series has exactly the readings that the queue gave it under its own name, in order. After each one, it goes on exactly when it has steps left and that reading isn't below `stop_below`. It's left as `not heated` only if the oven's queue turned it away before any firing at that step.
 - Each step's count of firings, and a reason for voiding, agree with what the queues told it.
 
 **The magnetometer**
@@ -62,7 +62,9 @@ A reading's components are rounded to whole numbers. The first PUT with an ID st
 **The oven**
 - A load has at least one specimen and no more than the capacity, and each of them was waiting for that load's step. There's always a load to take when every specimen that's left is waiting.
 - A load is sent with its own step and specimens, and each repeat has the same ID. It counts as cooled in zero field, cooled in a stray field or overheated only if the controller said so.
-- The rack marks a load's specimens with that load's outcome, and no others, and only the oven's task can load or unload a specimen. A load that overheats or isn't confirmed closes the queue.
+- A load counts as no firing exactly when the oven was busy at every call for it. It's only taken to be busy after a 409, and if no try at that call went unanswered. That a plain 409 always counts as busy is only tested.
+- The rack marks a load's specimens with that load's outcome, and no others, and puts them back to wait only if it was no firing. The queue turns a specimen away only while it's waiting. Only the oven's task can load or unload a specimen.
+- A load that overheats, isn't confirmed or never starts closes the queue.
 
 **At the end**
 - A run that ends has one series for each plan, in order, and the report is made from those. Printing the report gives exit code 0 exactly when it was written and every specimen finished.
@@ -71,15 +73,15 @@ The compiler also refuses any path on which a heated specimen isn't measured, re
 
 ## Where the proofs stop
 - **Between tasks.** Each queue's two ends are proved, but not the way from one to the other. For the magnetometer that's Stet's server/mailbox, which has to give each reply to the call that it's for. For the oven it's the waiting and waking, and that no specimen's task changes another's place. So it's only tested that each specimen gets its own answers, that a queue turns a specimen away only once the run is stopping, that the oven stops when the magnetometer is given up, and that a run ends.
-- **At the devices.** They're taken at their word, and have to remember each job's ID. HTTP is only tested, and so is that each job has a new ID, that the ID is in the request's path, and when a job is given up.
+- **At the devices.** They're taken at their word, and have to remember each job's ID. A run knows nothing of the heat that an earlier run gave. HTTP is only tested, and so is that each job has a new ID, that the ID is in the request's path, and when a job is given up.
 - **At the text.** Reading the plans' cells and the options, and writing the report and the log, are only tested.
 
 ## What's only tested
 - Whole runs on fake devices check the load and step rules at every simulated step, with lost and late calls, device faults and stops at any moment. Each series and its logged readings are then compared with what the devices really did.
 - Which load goes next is compared with a slow model on small racks, and a run with no faults has to use the fewest loads.
-- The real command runs on a simulated machine, for its defaults, time limits, signals and exit codes, for what the log holds after a kill, and for being suspended at any moment.
+- The real command runs on a simulated machine, for its defaults, time limits, signals and exit codes, for each kind of answer from a busy oven, for what the log holds after a kill, and for being suspended at any moment.
 - Generated reports are read back. Generated components, with any fraction and in and out of range, are tried on each axis and in each way of writing a number, and compared with rounding by hand.
 - The scripts in test/ run the built program, with up to 2,000 specimens.
 
 ## What's checked as it runs
-The program panics if a specimen is missing from the rack, if one is taken away while it waits for the oven, or if a column is missing after the header was accepted. Only a bug could cause those.
+The program panics if a specimen is missing from the rack, if one is taken away while it waits for the oven or stops waiting while it's in there, or if a column is missing after the header was accepted. Only a bug could cause those.

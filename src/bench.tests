@@ -16,6 +16,7 @@ pub data MagnetometerJob { name: Text, ends: MonotonicTime, measurement: Measure
 pub shared type Bench {
   pub firings: List<Firing> = [],     // How the first loads end. The rest cool in zero field.
   pub bad_readings: List<Bool> = [],  // Which of the first measurements are unreadable.
+  pub refusals: List<Bool> = [],      // Which of the first calls to start a load are refused.
   pub loads: Map<Text, OvenJob> = Map(),
   pub measurements: Map<Text, MagnetometerJob> = Map(),
   pub in_oven: Set<Text> = Set(),  // These are jobs that haven't finished, and so are the next.
@@ -34,10 +35,12 @@ fn Bench.record(edit self, name: Str, event: Event) {
 
 pub Bench is Oven {
   fn fire(edit self, job: Str, load: Load) -> Oven.fire {
-    if sim.should_fail("fire") { return :ok(:unavailable("it's busy")) }
+    if sim.should_fail("fire") { return :ok(:unavailable("it's down")) }
 
     now = Clock.monotonic()
     if not @loads.has(job) {
+      if not @refusals.is_empty() and @refusals.remove(0) { return :ok(:busy("it has a load")) }
+
       firing = @firings.get(@loads.size) else :zero_field
       @loads[job] = OvenJob {
         step: load.step,
@@ -62,10 +65,12 @@ pub Bench is Oven {
 
 pub Bench is Magnetometer {
   fn measure(edit self, job: Str, name: Str) -> Magnetometer.measure {
-    if sim.should_fail("measure") { return :ok(:unavailable("it's busy")) }
+    if sim.should_fail("measure") { return :ok(:unavailable("it's down")) }
 
     now = Clock.monotonic()
     if not @measurements.has(job) {
+      if sim.should_fail("start measuring") { return :ok(:busy("it has a specimen")) }
+
       measurement: Measurement = if @bad_readings.get(@measurements.size) == true {
         :unreadable
       } else {

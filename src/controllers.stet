@@ -1,4 +1,5 @@
 // The real devices, whose controllers speak the HTTP protocol in README.md.
+import error
 import json { Json }
 import web
 import ./devices { Magnetometer, Measurement, Oven, Status }
@@ -37,9 +38,16 @@ pub OvenController is Oven {
     claim (result is :ok(:finished(:overheated)))
       == (last put<LoadReply> returned reply and reply.state is :overheated)
 
+    // The oven is only taken to be busy after a 409, and if no try at this call can have reached it
+    // unanswered.
+    claim if result is :ok(:busy(_)) {
+      (any put<LoadReply>(_, _, _) failed e { e.code == "409" })
+        and every web.Http.send(_, _, _) returned answer { web.outcome_of(answer).denies_effect() }
+    }
+
     body = json.encode(LoadRequest { celsius: load.step, specimens: load.specimens })
     reply = put<LoadReply>(@api, "/oven/loads/{job}", body) catch e {
-      return :ok(:unavailable(e.operator_message()))
+      return :ok(failure_status(e))
     }
 
     :ok(firing_status(reply.state))
@@ -94,7 +102,7 @@ pub MagnetometerController is Magnetometer {
 
     body = json.encode(MeasurementRequest { specimen: name })
     state = put<MeasurementState>(@api, "/magnetometer/measurements/{job}", body) catch e {
-      return :ok(:unavailable(e.operator_message()))
+      return :ok(failure_status(e))
     }
 
     :ok(measurement_status(state))
@@ -161,4 +169,11 @@ fn compare_halves(number: json.Number, halves: Halves) -> Int? {
 
 fn put<T: Json + Owned>(api: web.Client, path: Url, body: Str) -> T {
   api.request(path, web.Request { method: "PUT", body: :json(body) }).parse_json<T>()
+}
+
+// The client repeats a request by itself if the device hangs up, so a 409 may follow a try that
+// started the job.
+fn failure_status<T>(e: error.Error) -> Status<T> {
+  reason = e.operator_message()
+  if e.code == "409" and e.had_no_effect() { :busy(reason) } else { :unavailable(reason) }
 }

@@ -20,8 +20,14 @@ test oven_says {
 }
 
 test "only a clear answer finishes a load" {
-  expect oven_says(each(409, 500), `{"state":"zero_field"}`) is :ok(:unavailable(_))
+  expect oven_says(409, `{"state":"zero_field"}`) is :ok(:busy(_))
+  expect oven_says(500, `{"state":"zero_field"}`) is :ok(:unavailable(_))
   expect oven_says(200, each("", `{}`, `{"state":"done"}`)) is :ok(:unavailable(_))
+}
+
+test "no status but 409 says that the oven is busy" {
+  status = u16(each(200..600))
+  expect (oven_says(status, "") is :ok(:busy(_))) == (status == 409)
 }
 
 fn magnetometer_says(body: Str) -> Magnetometer.measure {

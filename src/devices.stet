@@ -7,7 +7,12 @@ import uuid
 import ./rack { Load }
 import ./specimen { Firing, Vector }
 
-pub type Status<T> = working | finished(T) | unavailable(Text)
+pub type Status<T> =
+  | working
+  | finished(T)
+  | busy(Text)         // It has another job, so this call started nothing.
+  | unavailable(Text)  // This call may have started the job.
+
 pub type Measurement = read(Vector) | unreadable
 
 pub port Oven {
@@ -25,8 +30,9 @@ spec fn firing_in(reply: Oven.fire) -> Firing? {
   if reply is :ok(:finished(said)) | :cut_short(:ok(:finished(said))) { said } else { none }
 }
 
-// Returns :unconfirmed if the oven doesn't finish in time, or this task is canceled.
-pub fn fire(load: Load, time_limit: Duration) -> Firing {
+// If the oven doesn't finish in time, or this task is canceled, this returns none for a load that
+// never started, and :unconfirmed for one that may have.
+pub fn fire(load: Load, time_limit: Duration) -> Firing? {
   claim before Oven.fire(_, sent) { sent == load }
   claim before run_job(_, limit, _) { limit == time_limit }
 
@@ -35,16 +41,29 @@ pub fn fire(load: Load, time_limit: Duration) -> Firing {
     every Oven.fire(earlier, _) returned _ { earlier == job }
   }
 
-  // The result is what the oven said, or :unconfirmed if it never did. No answer is passed over.
-  claim last Oven.fire returned reply and result == (firing_in(reply) else :unconfirmed)
+  // A load counts as a firing exactly if some call may have started it.
+  claim (result is none)
+    == every Oven.fire(_, _) returned reply { reply is :ok(:busy(_)) | :cut_short(:ok(:busy(_))) }
+
+  // A firing is what the oven said, or :unconfirmed if it never did. No answer is passed over.
+  claim last Oven.fire returned reply
+    and (result else :unconfirmed) == (firing_in(reply) else :unconfirmed)
   claim before Oven.fire(_, _) {
     every Oven.fire(_, _) returned reply { firing_in(reply) is none }
   }
 
-  run_job("oven", time_limit, job => match take Oven.fire(job, load) {
-    :ok(status) | :cut_short(:ok(status)) => status
-    :timed_out | :canceled | :malformed => :unavailable("it didn't answer")
-  }) else :unconfirmed
+  var may_have_started = false
+  firing = run_job("oven", time_limit, job => {
+    status: Status<Firing> = match take Oven.fire(job, load) {
+      :ok(said) | :cut_short(:ok(said)) => said
+      :timed_out | :canceled | :malformed => :unavailable("it didn't answer")
+    }
+
+    if status is not :busy(_) { may_have_started = true }
+    status
+  })
+
+  if may_have_started { firing else :unconfirmed } else { none }
 }
 
 spec fn measurement_in(reply: Magnetometer.measure) -> Measurement? {
@@ -80,7 +99,7 @@ fn run_job<T: Owned>(device: LogLine, time_limit: Duration, ask: fn(Str) -> Stat
     match take ask(job) {
       :finished(outcome) => return outcome
       :working => was_available = true
-      :unavailable(reason) => if was_available and not tasks.is_canceled() {
+      :busy(reason) | :unavailable(reason) => if was_available and not tasks.is_canceled() {
         Log.line("{device}: unavailable, and still trying: {reason}")
         was_available = false
       }

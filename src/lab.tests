@@ -144,6 +144,32 @@ test "a run can be stopped at any moment"
   expect_truthful(three_plans, all_series)
 }
 
+const busy_at_times: List<Bool> = [true, true, false, true, true, true, false, true, true]
+
+// The stops come between the calls, so each call has its answer.
+test "whenever a run is stopped, only a load that the oven took counts as a firing"
+    with Oven, Magnetometer = Bench { firings: [:stray_field], refusals: busy_at_times } {
+  sim.set_max_delay(0ms)
+  time_limit = 500ms + 1s * each(0..25)
+  all_series = checking_rules(three_plans, 2, () => {
+    simulate(only: [], () => tasks.limit_waits(time_limit, () => run(three_plans, settings_for(2))))
+  })
+
+  expect_truthful(three_plans, all_series)
+  for series in all_series {
+    if series.ending is :voided(step, firings, _) {
+      expect Oven.histories[series.plan.name].count(event => event == :heating(step)) == firings
+    }
+  }
+}
+
+test "whatever fails at a busy oven, no specimen's heat is left out of its series"
+    with Oven, Magnetometer = Bench { firings: [:stray_field], refusals: busy_at_times } {
+  impatient = Settings { ..settings_for(2), oven_timeout: each(1s, 5s) }
+  all_series = checking_rules(three_plans, 2, () => simulate(() => run(three_plans, impatient)))
+  expect_truthful(three_plans, all_series)
+}
+
 type Silent {}
 
 Silent is Oven {

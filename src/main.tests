@@ -447,6 +447,17 @@ test "a load that's refused at first is run once the oven is free"
   })
 }
 
+test "a magnetometer that's busy is asked until it's free" with scenarios {
+  with_lab(() => {
+    process = start_command(arguments())
+    wait(500ms)
+    set_peer("magnetometer", :status(409))
+    wait(1m)
+    set_peer("magnetometer", :ok)
+    expect process.wait_for_exit(1m) == 0 and process.stdout() == full_report
+  })
+}
+
 // The oven is given up while three specimens are still waiting for the magnetometer.
 test "after a load that never started, no other is sent, and cooled specimens are still measured"
     with scenarios, Peers = Controllers { capacity: 5, busy_after: 1 } {

@@ -2,7 +2,7 @@
 import tasks
 import ./devices
 import ./plan { Celsius, Plan }
-import ./rack { Capacity, Load, Place, Rack }
+import ./rack { Capacity, Load, Place, Rack, place_after }
 import ./specimen { Firing }
 
 pub shared port Room = OvenRoom { place, set_place, take_load, unload, close, is_open }
@@ -56,10 +56,14 @@ fn OvenRoom.set_place(edit self, name: Str, place: Place) {
   specimen_moved.wake_all()
 }
 
-fn OvenRoom.unload(edit self, load: Load, firing: Firing) {
+fn OvenRoom.unload(edit self, load: Load, firing: Firing?) {
   claim every name: Text {
     @rack.places.get(name)
-      == if load.specimens.has(name) { :unloaded(firing) } else { (old @rack.places).get(name) }
+      == if load.specimens.has(name) {
+        place_after(load, firing)
+      } else {
+        (old @rack.places).get(name)
+      }
   }
 
   @rack.unload(load, firing)
@@ -75,7 +79,7 @@ fn OvenRoom.close(edit self) {
 }
 
 // Waits until the specimen has been heated to this step and has cooled. Returns none if the queue
-// stops before it's loaded.
+// stops before it's in a load that may have started.
 //
 // Loads that aren't full are held back until the caller says what the specimen does next, by
 // calling this again, `expect_for` or `leave`.
@@ -85,23 +89,26 @@ pub fn fire(name: Str, step: Celsius) -> Firing? {
   // It joins the queue first, so the outcome of its previous load can't be taken for this one's.
   claim before Room.place(_) { Room.set_place called }
 
-  // The result comes from this specimen's own place. It's none only if it never went in the oven.
+  // The result comes from this specimen's own place. It's none only if it's still waiting.
   claim last Room.place(name) returned place and match result {
     none => place is :waiting(_)
-    some(firing) => place == :unloaded(firing) or (firing is :unconfirmed and place is :in_oven)
+    some(firing) => place == :unloaded(firing)
   }
 
   Room.set_place(name, :waiting(step))
-  _ = oven_changed.wait_until(() => match Room.place(name) {
+
+  // Only the oven's task knows whether a load started. A cancel reaches that task too, which then
+  // unloads the oven and closes the queue at once.
+  _ = tasks.uncanceled(forever, () => oven_changed.wait_until(() => match Room.place(name) {
     :waiting(_) => not Room.is_open()
     :in_oven => false
     :unloaded(_) | :due(_) | :gone => true
-  })
+  }))
 
   match Room.place(name) {
     :unloaded(firing) => firing
-    :in_oven => :unconfirmed  // This task was canceled.
     :waiting(_) => none
+    :in_oven => panic("the wait lasts until it's out of the oven")
     :due(_) | :gone => panic("only a specimen's own task takes it away")
   }
 }
@@ -124,9 +131,10 @@ pub fn serve(time_limit: Duration) {
   // Its specimens are told what the oven said about that load.
   claim before Room.unload(load, firing) { last devices.fire(load) returned firing }
 
-  // A load that overheats or isn't confirmed closes the queue before another can be taken.
+  // A load that overheats, isn't confirmed or never starts closes the queue before another is
+  // taken.
   claim before Room.is_open() {
-    after devices.fire(_, _) returned :overheated | :unconfirmed { Room.close called }
+    after devices.fire(_, _) returned none | some(:overheated | :unconfirmed) { Room.close called }
   }
 
   while Room.is_open() and not tasks.is_canceled() {
@@ -146,14 +154,15 @@ fn run_load(load: Load, time_limit: Duration) {
   firing = devices.fire(load, time_limit)
   Log.line("oven: the load for {load.step} C {outcome(firing)}")
 
-  // An oven that ruined one load could ruin the next, and one that never answered may be full.
-  if firing is :overheated | :unconfirmed { close() }
+  // An oven that ruined one load could ruin the next, and one that never finished may be full.
+  if firing is none | some(:overheated | :unconfirmed) { close() }
   Room.unload(load, firing)
 }
 
-table outcome(firing: Firing) -> LogLine {
-  :zero_field  => "cooled in zero field"
-  :stray_field => "cooled in a stray field"
-  :overheated  => "overheated"
-  :unconfirmed => "wasn't confirmed"
+table outcome(firing: Firing?) -> LogLine {
+  some(:zero_field)  => "cooled in zero field"
+  some(:stray_field) => "cooled in a stray field"
+  some(:overheated)  => "overheated"
+  some(:unconfirmed) => "wasn't confirmed"
+  none               => "never started"
 }

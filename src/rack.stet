@@ -74,14 +74,24 @@ pub fn Rack.take_load(edit self) -> Load? {
   Load { step, specimens, capacity: @capacity }
 }
 
-pub fn Rack.unload(edit self, load: Load, firing: Firing) {
+pub spec fn place_after(load: Load, firing: Firing?) -> Place {
+  match firing {
+    some(outcome) => :unloaded(outcome)
+    none => :waiting(load.step)
+  }
+}
+
+// `firing` is none if the load never started, and its specimens then go back to waiting.
+pub fn Rack.unload(edit self, load: Load, firing: Firing?) {
   // All of the load's specimens learn how it went, and no others do.
   claim every name: Text {
     @places.get(name)
-      == if load.specimens.has(name) { :unloaded(firing) } else { (old @places).get(name) }
+      == if load.specimens.has(name) { place_after(load, firing) } else { (old @places).get(name) }
   }
 
-  for name in load.specimens { @places[name] = :unloaded(firing) }
+  for name in load.specimens {
+    @places[name] = if firing is some(outcome) { :unloaded(outcome) } else { :waiting(load.step) }
+  }
 }
 
 // A load takes hours and a measurement takes minutes. So a full load goes at once, but a smaller
