@@ -10,10 +10,13 @@ parser = argparse.ArgumentParser(description=__doc__)
 parser.add_argument("port", type=int)
 parser.add_argument("--capacity", type=int, default=2)
 parser.add_argument("--load-seconds", type=float, default=0.5)
+parser.add_argument("--outcomes", nargs="+", default=["zero_field", "stray_field"],
+                    help="how the first loads end; by default the second needs a reheat")
 parser.add_argument("--lifetime", type=float, default=600, help="stop after this many seconds")
 options = parser.parse_args()
 
 loads = {}  # When each load ends, by its id.
+outcomes = {}
 measurements = {}
 hottest = {}
 lock = threading.Lock()
@@ -26,13 +29,13 @@ def fire(job, request):
             return 409, {}
         if len(request["specimens"]) > options.capacity:
             return 400, {}
+        outcomes[job] = options.outcomes.pop(0) if options.outcomes else "zero_field"
         loads[job] = now + options.load_seconds
         for name in request["specimens"]:
             hottest[name] = max(hottest.get(name, 0), request["celsius"])
     if now < loads[job]:
         return 200, {"state": "working"}
-    # The second load goes wrong, to show a reheat.
-    return 200, {"state": "stray_field" if list(loads)[1:2] == [job] else "zero_field"}
+    return 200, {"state": outcomes[job]}
 
 
 def measure(job, request):

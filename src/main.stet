@@ -130,6 +130,10 @@ fn run(options: Options) -> u8 {
   claim before print_report(all_series) { last run_plans returned all_series }
   claim if result == 0 { last print_report returned 0 }
 
+  // A run that hasn't wound down within the grace period is killed, with no report. A large one
+  // takes real time for that, which a simulated clock doesn't show.
+  claim before sockets.until_signal(_, grace, _) { grace >= 30s }
+
   // A signal stops the run, but the readings so far can't be taken again, so they're still
   // reported.
   (all_series, received) = sockets.until_signal(
