@@ -1,12 +1,7 @@
 # Notes
 
 ## Open questions about the spec
-- **Does a voided specimen go on to its next step?** "Measured, reheated or voided before its next step" could mean that only the step is voided. Heating can't be undone, so here the specimen is withdrawn, and keeps the readings that it has.
-- **Is a specimen measured before it's first heated?** Labs usually do that, but the spec says that it's measured only after it has cooled in zero field, so here it isn't.
-- **What decides whether to go on?** The spec doesn't say. Here a plan may name a moment to stop below, and otherwise every step is run.
 - **Is a load voided if the oven couldn't be reached?** Here a request that can't even connect counts as one with no answer, so its load is voided. Such a request can't have started anything, so it could be left out instead, and an oven that's switched off would then cost no specimen.
-- **Should a run of unreadable specimens stop the oven?** Here it doesn't, so a magnetometer that calls everything unreadable has every specimen heated once and voided.
-- **Should the run stop if its log can't be written?** Here it goes on without a word, since stopping would void specimens. The report is still printed, but a kill would then lose every reading.
 
 ## Rules that must always hold
 1. A specimen's steps only get hotter. A reheat repeats the step that it's at.
@@ -20,6 +15,11 @@
 
 ## Other rules
 - Nothing is heated unless the whole file is valid, both devices answer, and every step is within the oven's `max_celsius`.
+- Nothing is measured before its first heating.
+- `stop_below` decides whether a specimen goes on. Without it, every step is run.
+- A voided specimen is withdrawn, and keeps its readings.
+- Unreadable specimens don't stop the oven, however many there are.
+- A log that can't be written doesn't stop the run, and the report is still printed.
 - Two names that differ only in case count as the same specimen, and are refused. So is an unknown column.
 - A full load goes as soon as the oven is free, coolest step first, with specimens in the file's order. A load with room waits while a specimen that's due for that step or a cooler one is being measured.
 - A load never started if every request for it was answered with 409, and then its time ran out or a signal came. It counts as no firing, the log says that it `never started`, and its specimens are `not heated` at that step.

@@ -82,7 +82,7 @@ The compiler also refuses any path on which a heated specimen isn't measured, re
 - Which load goes next is compared with a slow model on small racks, and a run with no faults has to use the fewest loads.
 - The real command runs on a simulated machine, for its defaults, time limits, signals and exit codes, for each kind of answer from a busy oven, for what the log holds after a kill, and for being suspended at any moment.
 - Generated reports are read back. Generated components, with any fraction and in and out of range, are tried on each axis and in each way of writing a number, and compared with rounding by hand.
-- The scripts in test/ run the built program, with up to 2,000 specimens, and press Ctrl-C in a run of that size.
+- The scripts in test/ run the built program, with up to 2,000 specimens, and press Ctrl-C in a run of that size. One gives it a log that can't be written.
 
 ## What's checked as it runs
 The program panics if a specimen is missing from the rack, if one is taken away while it waits for the oven or stops waiting while it's in there, or if a column is missing after the header was accepted. Only a bug could cause those.

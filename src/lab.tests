@@ -63,6 +63,12 @@ test "a specimen that can't be read is voided, and the others go on"
     == [Ending.voided(100, 1, :unreadable), :complete, :demagnetized]
 }
 
+test "the oven goes on however many specimens can't be read"
+    with Oven, Magnetometer = Bench { bad_readings: List.filled(60, true) } {
+  plans = List.filled_by(20, at => Plan { name: "core-{at}", steps: [100, 200] })
+  expect endings(run_checked(plans, 1)) == List.filled(20, Ending.voided(100, 1, :unreadable))
+}
+
 test "after the oven overheats, specimens that are out of it are still measured"
     with Oven, Magnetometer = Bench { firings: [:zero_field, :overheated] } {
   expect endings(run_checked(three_plans, 2))
