@@ -573,6 +573,19 @@ test "nothing is heated if the plans are wrong" with scenarios {
   })
 }
 
+test "a fraction in the plans is refused, and not rounded" with scenarios {
+  with_lab(() => {
+    write_plans(["a,100 200,1234.5"])
+    expect run_command(arguments())
+      == refusal("line 2: stop_below has to be blank, or a whole number from 0 up")
+
+    write_plans(["a,100.5 200,"])
+    expect run_command(arguments())
+      == refusal("line 2: a step has to be whole degrees above 0, but one is 100.5")
+    expect Peers.loads.is_empty()
+  })
+}
+
 test "nothing is heated if a limit is 0" with scenarios {
   with_lab(() => {
     (option, zero) =
