@@ -62,7 +62,7 @@ A reading's components are rounded to whole numbers. The first PUT with an ID st
 **The oven**
 - A load has at least one specimen and no more than the capacity, and each of them was waiting for that load's step. There's always a load to take when every specimen that's left is waiting.
 - A load is sent with its own step and specimens, and each repeat has the same ID. It counts as cooled in zero field, cooled in a stray field or overheated only if the controller said so.
-- A load counts as no firing exactly when the oven was busy at every call for it. It's only taken to be busy after a 409, and if no try at that call went unanswered. That a plain 409 always counts as busy is only tested.
+- A load counts as no firing exactly when the oven was busy at every call for it. It's only taken to be busy after a 409, and if none of the HTTP client's tries at that call can have been carried out. That a plain 409 always counts as busy is only tested.
 - The rack marks a load's specimens with that load's outcome, and no others, and puts them back to wait only if it was no firing. The queue turns a specimen away only while it's waiting. Only the oven's task can load or unload a specimen.
 - A load that overheats, isn't confirmed or never starts closes the queue.
 

@@ -437,6 +437,17 @@ test "a load may have started if a signal comes before its request is answered"
   })
 }
 
+test "a request that can't connect counts as one with no answer"
+    with scenarios, Peers = Controllers { busy_after: 0 } {
+  with_lab(() => {
+    process = start_command(arguments() + short_limit)
+    wait(500ms)
+    set_peer("oven", :down)
+    expect process.wait_for_exit(1m) == 1
+    expect_verdict(process, may_have_started: true)
+  })
+}
+
 test "a load that's refused at first is run once the oven is free"
     with scenarios, Peers = Controllers { busy_after: 0 } {
   with_lab(() => {
