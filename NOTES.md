@@ -1,17 +1,22 @@
 # Notes
 
 ## Open questions about the spec
-- **Is a load voided if the oven couldn't be reached?** Here a request that can't even connect counts as one with no answer, so its load is voided. Such a request can't have started anything, so it could be left out instead, and an oven that's switched off would then cost no specimen.
+None.
 
 ## Rules that must always hold
+With a record, they hold across all of its runs.
+
 1. A specimen's steps only get hotter. A reheat repeats the step that it's at.
 2. A specimen is measured only after it has cooled in zero field at its current step.
-3. A heated specimen is measured, reheated or voided before its next step, and a voided one is never heated again.
+3. A heated specimen is measured, reheated or voided before its next step, and a voided one is never heated again. One that's held stays at its step until one of those happens.
 4. An oven load never has more specimens than the oven holds.
 5. Every specimen in a load is due for that load's step.
 6. Every specimen is in the report, with each of its readings under the step that it was taken at.
 7. Each reported component is within half a pA·m² of what the magnetometer sent for that axis.
 8. A specimen is reported as `not heated` at a step only if the oven can't have heated it to that step.
+9. However a run is stopped and resumed, a specimen that has cooled in zero field at a step is never again heated to that step or a cooler one.
+10. Once a specimen has been heated further, none of its earlier readings is lost or changed.
+11. With a record, a load and every earlier outcome and reading are safely on disk before the oven is asked to start it. After a kill or a power cut, either there's no record and nothing was heated, or it can be resumed.
 
 ## Other rules
 - Nothing is heated unless the whole file is valid, both devices answer, and every step is within the oven's `max_celsius`.
@@ -23,7 +28,7 @@
 - Two names that differ only in case count as the same specimen, and are refused. So is an unknown column.
 - A full load goes as soon as the oven is free, coolest step first, with specimens in the file's order. A load with room waits while a specimen that's due for that step or a cooler one is being measured.
 - A load never started if every request for it was answered with 409, and then its time ran out or a signal came. It counts as no firing, the log says that it `never started`, and its specimens are `not heated` at that step.
-- A load that had any other answer, or none, may have started, and is voided if it isn't confirmed in time. A request that's still on its way when a signal comes has had no answer. A load that overheats is voided too.
+- A load that had any other answer, or none, may have started, and is voided if it isn't confirmed in time. A request that's still on its way when a signal comes has had no answer, and nor has one that can't connect. A load that overheats is voided too.
 - After a load that never started, wasn't confirmed or overheated, the oven gets no more loads. Specimens that have already cooled are still measured, unless a signal stopped the run.
 - When a time limit has passed, the device is asked once more, and a job that has ended by then counts. So a job that ends while the program is suspended, or while nobody reads its log, isn't voided. A device that hangs can hold the run for about a minute past the limit.
 - A specimen that's waiting for a reheat when the oven stops, or whose reheat never started, is voided for its stray field, with only its earlier firings counted.
@@ -33,3 +38,17 @@
 - If a measurement runs out of time, no more loads start, and every specimen that's heated but not measured is voided. Until then the oven goes on.
 - A signal voids the specimens that may be in the oven or are waiting to be measured. The oven is left to finish its load by itself.
 - The report lists specimens in the file's order, and rounds `moment` down.
+
+## Other rules, with a record
+- A specimen is voided only if it overheated, or cooled in a stray field on its last allowed firing. Wherever else the rules above void one, it's `held`, with the same reason, and hasn't finished.
+- On resuming, readings stay, and finished and voided specimens are left alone. One that's `not heated` goes on at that step, and one that's held for a stray field is reheated. Firings add up across runs.
+- One that cooled in zero field but has no reading is measured without more heat, with three fresh tries. If the resumed run stops before those are done, that's the reason that it's held for.
+- An unconfirmed load is asked about before any other, with its own ID, step and specimens, and a fresh time limit. It stays one firing. If it still has no outcome, even if every answer is now 409, it stays held and the oven gets no more loads. Cooled specimens are measured meanwhile.
+- No other trouble in an earlier run stops the oven.
+- A load that was still being refused with 409 at a kill, or is at a `--show`, counts as unconfirmed, since the next request could have started it.
+- A crash may lose outcomes and readings that came after the latest load started. The oven is then asked again, and those specimens are measured again.
+- If the record can't be written, or is removed or replaced during a run, no more loads start, and nothing more is written. Specimens that cool are still measured, the report is printed, and the exit code is 3, even if every specimen finished.
+- A record that has been cut short of what was safely on disk is damaged.
+- The plans have to match the record's in names, order, steps and `stop_below`. A name's case counts here, since the devices know a specimen by it. A blank `stop_below` is the same as 0.
+- A resumed run makes the same checks of the devices as a new one, so even a step that's done has to be within `max_celsius`.
+- A refusal exits with 2, starts no job and leaves the record untouched. A run that can't start leaves no new record.
