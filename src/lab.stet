@@ -6,7 +6,7 @@ import ./magnetometer_queue { Line }
 import ./oven_queue { Room }
 import ./plan { Plan, names_differ }
 import ./rack { Capacity }
-import ./specimen { Heated, MaxFirings, Progress, Series, Specimen, VoidReason, is_weak }
+import ./specimen { Heated, MaxFirings, Progress, Reason, Series, Specimen, is_weak }
 
 pub data Settings {
   capacity: Capacity,
@@ -124,8 +124,8 @@ spec fn firings_so_far() -> Int {
   oven_queue.fire.calls.size - if last oven_queue.fire returned none { 1 } else { 0 }
 }
 
-// Whether the queues' answers bear out the reason for voiding a specimen.
-spec fn is_borne_out(reason: VoidReason, max_firings: Int) -> Bool {
+// Whether the queues' answers bear out the reason for voiding or holding a specimen.
+spec fn is_borne_out(reason: Reason, max_firings: Int) -> Bool {
   match reason {
     :stray_field => oven_queue.fire returned some(:stray_field)
       and (last oven_queue.fire returned none
@@ -172,7 +172,7 @@ fn run_step(take specimen: Specimen, max_firings: MaxFirings) -> Progress {
     match series.ending {
       :complete | :demagnetized => true
       :unfinished(_) => last oven_queue.fire returned none and firings_so_far() == 0
-      :voided(_, firings, reason) =>
+      :voided(_, firings, reason) | :held(_, firings, reason) =>
         firings == firings_so_far() and is_borne_out(reason, max_firings)
     }
   }
@@ -190,8 +190,9 @@ fn run_step(take specimen: Specimen, max_firings: MaxFirings) -> Progress {
     match heated.next_action(max_firings) {
       :measure => return measure(heated)
       :void(reason) => return :ended(heated.voided(reason))
+      :hold(reason) => return :ended(heated.held(reason))
       :reheat => {
-        firing = oven_queue.fire(name, step) else return :ended(heated.voided(:stray_field))
+        firing = oven_queue.fire(name, step) else return :ended(heated.held(:stray_field))
         heated = heated.reheated(firing)
       }
     }
@@ -214,7 +215,7 @@ fn measure(take heated: Heated) -> Progress {
       Log.line("{name} at {heated.specimen.step()} C: {moment.x} {moment.y} {moment.z}")
       heated.measured(moment)
     }
-    some(:unreadable) => :ended(heated.voided(:unreadable))
-    none => :ended(heated.voided(:not_measured))
+    some(:unreadable) => :ended(heated.held(:unreadable))
+    none => :ended(heated.held(:not_measured))
   }
 }

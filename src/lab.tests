@@ -4,7 +4,7 @@ import ./bench { Bench, Event, hottest, moment_at }
 import ./devices { Magnetometer, Oven }
 import ./plan { Celsius, Steps }
 import ./rack { Load }
-import ./specimen { Ending, Firing, Reading, VoidReason }
+import ./specimen { Ending, Firing, Reading, Reason }
 
 with Oven, Magnetometer = Bench {}, Log = FakeLog {}
 
@@ -57,16 +57,16 @@ test "a specimen is voided after its last firing, and the others go on"
     == [Ending.voided(100, 3, :stray_field), :voided(100, 3, :stray_field), :demagnetized]
 }
 
-test "a specimen that can't be read is voided, and the others go on"
+test "a specimen that can't be read is held, and the others go on"
     with Oven, Magnetometer = Bench { bad_readings: [true, true, true] } {
   expect endings(run_checked(three_plans, 1))
-    == [Ending.voided(100, 1, :unreadable), :complete, :demagnetized]
+    == [Ending.held(100, 1, :unreadable), :complete, :demagnetized]
 }
 
 test "the oven goes on however many specimens can't be read"
     with Oven, Magnetometer = Bench { bad_readings: List.filled(60, true) } {
   plans = List.filled_by(20, at => Plan { name: "core-{at}", steps: [100, 200] })
-  expect endings(run_checked(plans, 1)) == List.filled(20, Ending.voided(100, 1, :unreadable))
+  expect endings(run_checked(plans, 1)) == List.filled(20, Ending.held(100, 1, :unreadable))
 }
 
 test "after the oven overheats, specimens that are out of it are still measured"
@@ -75,10 +75,10 @@ test "after the oven overheats, specimens that are out of it are still measured"
     == [Ending.unfinished(200), :unfinished(300), :voided(100, 1, :overheated)]
 }
 
-test "a specimen that's waiting for a reheat when the oven stops is voided for its stray field"
+test "a specimen that's waiting for a reheat when the oven stops is held for its stray field"
     with Oven, Magnetometer = Bench { firings: [:stray_field, :overheated] } {
   expect endings(run_checked(three_plans, 1))
-    == [Ending.voided(100, 1, :stray_field), :voided(100, 1, :overheated), :unfinished(100)]
+    == [Ending.held(100, 1, :stray_field), :voided(100, 1, :overheated), :unfinished(100)]
 }
 
 test "a run with no specimens ends at once" { expect run_checked([], 1).is_empty() }
@@ -95,9 +95,9 @@ fn expect_truthful(plans: [Plan], all_series: [Series]) {
       expect history.count(event => event == :heating(reading.step)) == reading.firings
     }
 
-    // Only a voided specimen may have had heat that no reading shows.
+    // Only a voided or held specimen may have had heat that no reading shows.
     last_read = series.readings.last()?.step else 0
-    if series.ending is :voided(step, firings, reason) {
+    if series.ending is :voided(step, firings, reason) | :held(step, firings, reason) {
       expect hottest(history) <= step
       expect_reason_is_true(history, step, reason)
 
@@ -116,7 +116,7 @@ fn expect_truthful(plans: [Plan], all_series: [Series]) {
   }
 }
 
-fn expect_reason_is_true(history: [Event], step: Int, reason: VoidReason) {
+fn expect_reason_is_true(history: [Event], step: Int, reason: Reason) {
   match reason {
     :stray_field => expect history.last() == :cooled(step, :stray_field)
     :overheated => expect history.last() == :cooled(step, :overheated)
@@ -163,7 +163,7 @@ test "whenever a run is stopped, only a load that the oven took counts as a firi
 
   expect_truthful(three_plans, all_series)
   for series in all_series {
-    if series.ending is :voided(step, firings, _) {
+    if series.ending is :voided(step, firings, _) | :held(step, firings, _) {
       expect Oven.histories[series.plan.name].count(event => event == :heating(step)) == firings
     }
   }
@@ -188,13 +188,13 @@ Silent is Magnetometer {
 
 test "an oven that never finishes costs only the load that's in it" with Oven = Silent {} {
   expect endings(run(three_plans, settings_for(2)))
-    == [Ending.voided(100, 1, :unconfirmed), :voided(100, 1, :unconfirmed), :unfinished(100)]
+    == [Ending.held(100, 1, :unconfirmed), :held(100, 1, :unconfirmed), :unfinished(100)]
 }
 
 test "once the magnetometer is given up, nothing more is heated" with Magnetometer = Silent {} {
   impatient = Settings { ..settings_for(1), magnetometer_timeout: 2s }
   expect endings(run(three_plans, impatient))
-    == [Ending.voided(100, 1, :not_measured), :voided(100, 1, :not_measured), :unfinished(100)]
+    == [Ending.held(100, 1, :not_measured), :held(100, 1, :not_measured), :unfinished(100)]
 }
 
 fn loads_while_measuring(first_steps: Steps) -> List<Text> {
@@ -278,11 +278,13 @@ test "on a bad day, the rules hold and the series are true" (
       history = Oven.histories.get(series.plan.name) else List<Event>()
       expect series.readings.size == history.count(event => event is :measured(:read(_)))
       match series.ending {
-        :complete | :demagnetized | :voided(_, _, :overheated | :unreadable) => {}
+        :complete | :demagnetized | :voided(_, _, :overheated) | :held(_, _, :unreadable) => {}
         :unfinished(_) => expect oven_failed_at is not none
-        :voided(_, times, :stray_field) => expect times == 3 or oven_failed_at is not none
-        :voided(step, _, :unconfirmed) => expect history.last() == :cooled(step, :unconfirmed)
-        :voided(_, _, :not_measured) => panic("a specimen cooled, but wasn't measured")
+        :voided(_, times, :stray_field) => expect times == 3
+        :held(_, times, :stray_field) => expect times < 3 and oven_failed_at is not none
+        :held(step, _, :unconfirmed) => expect history.last() == :cooled(step, :unconfirmed)
+        :held(_, _, :not_measured) => panic("a specimen cooled, but wasn't measured")
+        :voided(_, _, _) | :held(_, _, :overheated) => panic("that reason has the other verdict")
       }
     }
   }

@@ -153,18 +153,18 @@ fn run(options: Options) -> u8 {
 
 fn print_report(all_series: [Series]) -> u8 {
   claim before io.write_stdout(data) {
-    last report.to_csv(all_series) returned text and data == text.bytes
+    last report.to_csv(all_series, false) returned text and data == text.bytes
   }
 
   claim (result == 0)
     == (io.write_stdout returned _
       and every series in all_series { series.ending is :complete | :demagnetized })
 
-  io.write_stdout(report.to_csv(all_series)) catch e {
+  io.write_stdout(report.to_csv(all_series, false)) catch e {
     return complain(3, "the report is incomplete: {e}")
   }
 
-  cut_short = all_series.count(series => series.ending is :voided(_, _, _) | :unfinished(_))
+  cut_short = all_series.count(series => series.ending is not :complete | :demagnetized)
   if cut_short == 0 { return 0 }
   complain(1, "{cut_short} of {all_series.size.with_noun("specimen", "specimens")} didn't finish")
 }

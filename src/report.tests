@@ -23,12 +23,15 @@ fn spoil(take specimen: Specimen) -> Series {
 }
 
 test "each ending has its rows" {
-  expect to_csv([
-    series_of(Plan { name: "A", steps: [100, 200] }, 2, leave),
-    series_of(Plan { name: "B", steps: [100, 200], stop_below: 6 }, 2, leave),
-    series_of(Plan { name: "C", steps: [100, 200] }, 1, spoil),
-    series_of(Plan { name: "D", steps: [100, 200] }, 0, leave),
-  ]) == heading + """
+  expect to_csv(
+    [
+      series_of(Plan { name: "A", steps: [100, 200] }, 2, leave),
+      series_of(Plan { name: "B", steps: [100, 200], stop_below: 6 }, 2, leave),
+      series_of(Plan { name: "C", steps: [100, 200] }, 1, spoil),
+      series_of(Plan { name: "D", steps: [100, 200] }, 0, leave),
+    ],
+    has_record: each(false, true),
+  ) == heading + """
     A,100,1,3,-4,0,5,measured
     A,200,1,3,-4,0,5,complete
     B,100,1,3,-4,0,5,demagnetized
@@ -39,12 +42,25 @@ test "each ending has its rows" {
     """
 }
 
+test "a specimen is only reported as held if there's a record to resume" {
+  (has_record, verdict) = each((true, "held"), (false, "voided"))
+  series = series_of(Plan { name: "A", steps: [100, 200] }, 1, specimen => {
+    specimen.heated(:zero_field).held(:unreadable)
+  })
+
+  expect to_csv([series], has_record) == heading + """
+    A,100,1,3,-4,0,5,measured
+    A,200,1,,,,,{verdict}: the magnetometer couldn't read it
+
+    """
+}
+
 test "a name is kept as it is, and can't break its row" {
-  text = to_csv([series_of(Plan { name: "A, \"top\"", steps: [100] }, 1, leave)])
+  text = to_csv([series_of(Plan { name: "A, \"top\"", steps: [100] }, 1, leave)], false)
   expect csv.rows(text, ',')[1] == ["A, \"top\"", "100", "1", "3", "-4", "0", "5", "complete"]
 }
 
-test "an empty report has its heading" { expect to_csv([]) == heading }
+test "an empty report has its heading" { expect to_csv([], false) == heading }
 
 // A specimen's story. It's read at each step but the last, and the run stops before that one.
 data Story { name: Text, measurements: List<Measured> }
@@ -70,7 +86,7 @@ fn series_for(story: Story) -> Series {
 }
 
 test "every specimen and reading is read back from the report, in order" (stories: List<Story>) {
-  rows = csv.rows(to_csv(stories.map(story => series_for(story))), ',')
+  rows = csv.rows(to_csv(stories.map(story => series_for(story)), false), ',')
   var next = 1
   for story in stories {
     for at, measured in story.measurements {

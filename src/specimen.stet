@@ -1,6 +1,6 @@
 // One specimen's way through its plan. A Specimen becomes Heated in the oven, and has to be
-// measured, reheated or voided from there. Neither can be copied or dropped, so each specimen ends
-// as exactly one Series.
+// measured, reheated, voided or held from there. Neither can be copied or dropped, so each specimen
+// ends as exactly one Series.
 must only panic explicitly
 
 import ./plan { Celsius, Plan, Strength }
@@ -25,12 +25,13 @@ pub type Firing =
 // How many times a specimen may be heated to one step.
 pub type MaxFirings = Int where it >= 1
 
-pub table VoidReason | message: Str {
-  stray_field        | "it cooled in a stray field"
-  overheated         | "the oven overheated"
-  unconfirmed        | "the oven didn't confirm the load"
-  unreadable         | "the magnetometer couldn't read it"
-  not_measured       | "the run stopped before it was measured"
+// Why a heated specimen has no reading.
+pub table Reason | message: Str {
+  stray_field    | "it cooled in a stray field"
+  overheated     | "the oven overheated"
+  unconfirmed    | "the oven didn't confirm the load"
+  unreadable     | "the magnetometer couldn't read it"
+  not_measured   | "the run stopped before it was measured"
 }
 
 pub data Reading { step: Celsius, firings: Int, moment: Vector }
@@ -38,7 +39,8 @@ pub data Reading { step: Celsius, firings: Int, moment: Vector }
 pub type Ending =
   | complete
   | demagnetized
-  | voided(step: Celsius, firings: Int, reason: VoidReason)
+  | voided(step: Celsius, firings: Int, reason: Reason)
+  | held(step: Celsius, firings: Int, reason: Reason)  // A later run could go on with it.
   | unfinished(step: Celsius)  // The run stopped before it was heated to this step.
 
 // The readings are for the plan's first steps, in order, with none left out.
@@ -65,8 +67,11 @@ pub type Series {
       and @readings.last() is some(last)
       and not is_weak(last.moment, @plan)
     :demagnetized => @readings.last() is some(last) and is_weak(last.moment, @plan)
-    :voided(step, _, _) | :unfinished(step) => @plan.steps.get(@readings.size) == step
+    :voided(step, _, _) | :held(step, _, _) | :unfinished(step) =>
+      @plan.steps.get(@readings.size) == step
   }
+  claim if @ending is :voided(_, _, reason) { reason is :overheated | :stray_field }
+  claim @ending is not :held(_, _, :overheated)
 
 // A specimen that's ready for the oven.
 pub unique type Specimen {
@@ -86,7 +91,7 @@ pub unique type Heated {
 } must finish
 
 pub type Progress = going_on(Specimen) | ended(Series)
-pub type Action = measure | reheat | void(VoidReason)
+pub type Action = measure | reheat | void(Reason) | hold(Reason)
 
 pub spec fn Progress.readings(self) -> [Reading] {
   match self {
@@ -120,12 +125,14 @@ pub fn Specimen.leave_unfinished(take self) -> Series {
 pub fn Heated.next_action(self, max_firings: MaxFirings) -> Action {
   claim (result is :measure) == (@firing is :zero_field)
   claim (result is :reheat) == (@firing is :stray_field and @firings < max_firings)
+  claim (result is :void(_))
+    == (@firing is :overheated or (@firing is :stray_field and @firings >= max_firings))
 
   match @firing {
     :zero_field => :measure
     :stray_field => if @firings < max_firings { :reheat } else { :void(:stray_field) }
     :overheated => :void(:overheated)
-    :unconfirmed => :void(:unconfirmed)
+    :unconfirmed => :hold(:unconfirmed)
   }
 }
 
@@ -161,9 +168,23 @@ pub fn Heated.reheated(take self, firing: Firing) -> Heated {
   Heated { specimen, firing, firings: firings + 1 }
 }
 
-// Withdraws the specimen from the run. It keeps its earlier readings.
-pub fn Heated.voided(take self, reason: VoidReason) -> Series {
+// Withdraws the specimen for good. It keeps its earlier readings.
+pub fn Heated.voided(take self, reason: Reason) -> Series {
+  proved require reason is :overheated | :stray_field
+
   ending = Ending.voided(@specimen.step(), @firings, reason)
+  @ended(ending)
+}
+
+// Withdraws the specimen from this run only.
+pub fn Heated.held(take self, reason: Reason) -> Series {
+  proved require reason is not :overheated
+
+  ending = Ending.held(@specimen.step(), @firings, reason)
+  @ended(ending)
+}
+
+inline fn Heated.ended(take self, ending: Ending) -> Series {
   Heated { specimen, .. } = take self
   Specimen { plan, readings } = take specimen
   Series { plan, readings, ending }

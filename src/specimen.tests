@@ -41,7 +41,7 @@ test "the strongest moment has a strength" {
 fn action_after(firing: Firing, max_firings: MaxFirings) -> Action {
   heated = Specimen.new(two_steps).heated(firing)
   action = heated.next_action(max_firings)
-  _ = heated.voided(:not_measured)
+  _ = heated.held(:not_measured)
   action
 }
 
@@ -50,7 +50,7 @@ test action_after {
   :stray_field, 2 => :reheat
   :stray_field, 1 => :void(:stray_field)
   :overheated, 2  => :void(:overheated)
-  :unconfirmed, 2 => :void(:unconfirmed)
+  :unconfirmed, 2 => :hold(:unconfirmed)
 }
 
 test "a reheat stays at its step, and is counted" {
