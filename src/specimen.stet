@@ -72,6 +72,8 @@ pub type Series {
   }
   claim if @ending is :voided(_, _, reason) { reason is :overheated | :stray_field }
   claim @ending is not :held(_, _, :overheated)
+  claim @ending is :demagnetized
+    or every reading in @readings { not is_weak(reading.moment, @plan) }
 
 // A specimen that's ready for the oven.
 pub unique type Specimen {
@@ -173,7 +175,9 @@ pub fn Heated.voided(take self, reason: Reason) -> Series {
   proved require reason is :overheated | :stray_field
 
   ending = Ending.voided(@specimen.step(), @firings, reason)
-  @ended(ending)
+  Heated { specimen, .. } = take self
+  Specimen { plan, readings } = take specimen
+  Series { plan, readings, ending }
 }
 
 // Withdraws the specimen from this run only.
@@ -181,11 +185,83 @@ pub fn Heated.held(take self, reason: Reason) -> Series {
   proved require reason is not :overheated
 
   ending = Ending.held(@specimen.step(), @firings, reason)
-  @ended(ending)
-}
-
-inline fn Heated.ended(take self, ending: Ending) -> Series {
   Heated { specimen, .. } = take self
   Specimen { plan, readings } = take specimen
   Series { plan, readings, ending }
+}
+
+// A specimen that hasn't been heated at all.
+pub fn Series.new(plan: Plan) -> Series { Specimen.new(plan).leave_unfinished() }
+
+// The hottest step at which it has cooled in zero field, or 0.
+pub spec fn Series.cooled_to(self) -> Int {
+  if @ending is :held(step, _, :not_measured | :unreadable) {
+    step
+  } else {
+    @readings.last()?.step else 0
+  }
+}
+
+// Whether nothing that `earlier` says has been lost or changed.
+pub spec fn Series.keeps(self, earlier: Series) -> Bool {
+  @plan == earlier.plan
+    and @cooled_to() >= earlier.cooled_to()
+    and (every at, reading in earlier.readings { @readings.get(at) == reading })
+    and (earlier.ending is :held(_, _, _) | :unfinished(_) or self == earlier)
+}
+
+// What a record can say about one specimen.
+pub type Change =
+  | loaded(Celsius)
+  | unloaded(Firing?)  // It's none if the load never started.
+  | read(Vector)
+  | unreadable
+  | resumed
+
+// Returns the series as it would be if the run stopped just after this change, or none if the
+// specimen isn't ready for that change.
+pub fn Series.after(self, change: Change, max_firings: MaxFirings) -> Series? {
+  claim if result is some(next) { next.keeps(self) }
+  claim if result is not none and change is :loaded(step) { step > @cooled_to() }
+  claim if result is some(next) and change is :unloaded(some(:zero_field)) {
+    @ending is :held(step, _, :unconfirmed) and next.cooled_to() == step
+  }
+
+  ending: Ending = match (@ending, change) {
+    (:unfinished(due), :loaded(step)) if step == due => :held(step, 1, :unconfirmed)
+    (:held(due, firings, :stray_field), :loaded(step)) if step == due and firings < max_firings =>
+      :held(step, firings + 1, :unconfirmed)
+    (:held(step, firings, :unconfirmed), :unloaded(firing)) =>
+      ending_after(firing, step, firings, max_firings)
+    (:held(_, firings, :not_measured), :read(moment)) => return @with_reading(firings, moment)
+    (:held(step, firings, :not_measured), :unreadable) => :held(step, firings, :unreadable)
+    (:held(step, firings, :unreadable), :resumed) => :held(step, firings, :not_measured)
+    (_, :resumed) => @ending
+    else => return none
+  }
+
+  Series { ..self, ending }
+}
+
+// `firings` counts the load that has just ended, even if it never started.
+fn ending_after(firing: Firing?, step: Celsius, firings: Int, max_firings: MaxFirings) -> Ending {
+  match firing {
+    none if firings > 1 => :held(step, firings - 1, :stray_field)
+    none => :unfinished(step)
+    some(:zero_field) => :held(step, firings, :not_measured)
+    some(:stray_field) if firings < max_firings => :held(step, firings, :stray_field)
+    some(:stray_field) => :voided(step, firings, :stray_field)
+    some(:overheated) => :voided(step, firings, :overheated)
+    some(:unconfirmed) => :held(step, firings, :unconfirmed)
+  }
+}
+
+fn Series.with_reading(self, firings: Int, moment: Vector) -> Series {
+  proved require @ending is :held(_, _, :not_measured)
+
+  specimen = Specimen { plan: @plan, readings: @readings }
+  match take Heated { specimen, firing: :zero_field, firings }.measured(moment) {
+    :going_on(next) => next.leave_unfinished()
+    :ended(series) => series
+  }
 }

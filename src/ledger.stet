@@ -1,0 +1,89 @@
+// What a record's entries add up to: each specimen's series, as if the run had stopped there.
+must only panic explicitly
+
+import ./plan { Celsius, Plan, names_differ }
+import ./specimen { Change, Firing, MaxFirings, Series, Vector }
+
+pub type Entry =
+  | load(LoadEntry)   // The oven is about to be asked to start it.
+  | outcome(Outcome)  // How the latest load went.
+  | reading(ReadingEntry)
+  | unreadable(Text)  // This specimen used up its tries.
+  | resumed           // Another run begins.
+
+pub data LoadEntry { job: Text, celsius: Celsius, specimens: List<Text> }
+pub data ReadingEntry { specimen: Text, moment: Vector }
+
+pub table Outcome | firing: Firing? {
+  zero_field      | some(:zero_field)
+  stray_field     | some(:stray_field)
+  overheated      | some(:overheated)
+  never_started   | none
+}
+
+// No run could have written this entry after the earlier ones.
+pub data OutOfOrder {}
+
+pub type Ledger {
+  pub readonly plans: List<Plan>,
+  pub readonly max_firings: MaxFirings,
+  pub readonly by_name: Map<Text, Series>,
+  pub readonly unconfirmed: LoadEntry? = none,  // The latest load, if it has no outcome.
+}
+  claim names_differ(@plans)
+  claim every plan in @plans { @by_name.get(plan.name)?.plan == plan }
+  claim every method { @plans == old @plans and @max_firings == old @max_firings }
+
+  // No entry takes back a reading, or forgets that a specimen has cooled in zero field.
+  claim every method {
+    every name, earlier in old @by_name { @by_name.get(name) is some(now) and now.keeps(earlier) }
+  }
+
+// Nothing has been heated yet.
+pub fn Ledger.new(plans: [Plan], max_firings: MaxFirings) -> Ledger {
+  proved require names_differ(plans)
+  claim result.plans == plans and result.max_firings == max_firings
+
+  Ledger { plans, max_firings, by_name: Map.of(plans, plan => (plan.name, Series.new(plan))) }
+}
+
+// Returns a series for each plan, in order.
+pub fn Ledger.all_series(self) -> List<Series> {
+  claim result.size == @plans.size and every at, series in result { series.plan == @plans[at] }
+
+  @plans.map(plan => @by_name[plan.name])
+}
+
+// After a failure, part of the entry may have been applied.
+pub fn Ledger.add(edit self, entry: Entry) {
+  // A load is only taken if it's hotter than every step at which its specimens have cooled in zero
+  // field, and the one before it has an outcome.
+  claim if succeeds and entry is :load(load) {
+    (old @unconfirmed) is none and @unconfirmed == load and every name in load.specimens {
+      (old @by_name).get(name) is some(earlier) and load.celsius > earlier.cooled_to()
+    }
+  }
+
+  match entry {
+    :load(load) => {
+      if @unconfirmed is not none or load.specimens.is_empty() { fail OutOfOrder {} }
+      for name in load.specimens { @apply(name, :loaded(load.celsius)) }
+      @unconfirmed = load
+    }
+    :outcome(outcome) => {
+      load = @unconfirmed.take() else fail OutOfOrder {}
+      for name in load.specimens { @apply(name, :unloaded(outcome.firing)) }
+    }
+    :reading(reading) => @apply(reading.specimen, :read(reading.moment))
+    :unreadable(name) => @apply(name, :unreadable)
+    :resumed => for name in @by_name.keys() { @apply(name, :resumed) }
+  }
+}
+
+fn Ledger.apply(edit self, name: Str, change: Change) {
+  claim every other: Text {
+    other == name or @by_name.get(other) == (old @by_name).get(other)
+  }
+
+  @by_name[name] = @by_name.get(name)?.after(change, @max_firings) else fail OutOfOrder {}
+}
