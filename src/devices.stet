@@ -26,20 +26,21 @@ pub port Magnetometer {
 
 const poll_interval = 1s
 
+// A device remembers the jobs of earlier runs, so a counter wouldn't do.
+pub fn new_job() -> Text { "{uuid.v4(Random.bytes(16))}" }
+
 spec fn firing_in(reply: Oven.fire) -> Firing? {
   if reply is :ok(:finished(said)) | :cut_short(:ok(:finished(said))) { said } else { none }
 }
 
 // If the oven doesn't finish in time, or this task is canceled, this returns none for a load that
 // never started, and :unconfirmed for one that may have.
-pub fn fire(load: Load, time_limit: Duration) -> Firing? {
+pub fn fire(job: Str, load: Load, time_limit: Duration) -> Firing? {
   claim before Oven.fire(_, sent) { sent == load }
   claim before run_job(_, limit, _) { limit == time_limit }
 
   // It's all one job, so asking again can't heat the load twice.
-  claim before Oven.fire(job, _) {
-    every Oven.fire(earlier, _) returned _ { earlier == job }
-  }
+  claim before Oven.fire(sent, _) { sent == job }
 
   // A load counts as a firing exactly if some call may have started it.
   claim (result is none)
@@ -53,7 +54,7 @@ pub fn fire(load: Load, time_limit: Duration) -> Firing? {
   }
 
   var may_have_started = false
-  firing = run_job("oven", time_limit, job => {
+  firing = run_job("oven", time_limit, () => {
     status: Status<Firing> = match take Oven.fire(job, load) {
       :ok(said) | :cut_short(:ok(said)) => said
       :timed_out | :canceled | :malformed => :unavailable("it didn't answer")
@@ -81,22 +82,21 @@ pub fn measure(name: Str, time_limit: Duration) -> Measurement? {
     every Magnetometer.measure(_, _) returned reply { measurement_in(reply) is none }
   }
 
-  run_job("magnetometer", time_limit, job => match take Magnetometer.measure(job, name) {
+  job = new_job()
+  run_job("magnetometer", time_limit, () => match take Magnetometer.measure(job, name) {
     :ok(status) | :cut_short(:ok(status)) => status
     :timed_out | :canceled | :malformed => :unavailable("it didn't answer")
   })
 }
 
-fn run_job<T: Owned>(device: LogLine, time_limit: Duration, ask: fn(Str) -> Status<T>) -> T? {
-  // A device remembers the jobs of earlier runs, so a counter wouldn't do.
-  job = "{uuid.v4(Random.bytes(16))}"
+fn run_job<T: Owned>(device: LogLine, time_limit: Duration, ask: fn() -> Status<T>) -> T? {
   deadline = Clock.monotonic() + time_limit
   var was_available = true
   loop {
     // The job may have ended on time while this program was held up, so it's only given up on the
     // answer to a call that began after the deadline.
     is_last_try = Clock.monotonic() >= deadline
-    match take ask(job) {
+    match take ask() {
       :finished(outcome) => return outcome
       :working => was_available = true
       :busy(reason) | :unavailable(reason) => if was_available and not tasks.is_canceled() {

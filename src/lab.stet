@@ -2,41 +2,54 @@
 import tasks
 import server/mailbox
 import ./devices
+import ./ledger { Ledger }
 import ./magnetometer_queue { Line }
 import ./oven_queue { Room }
-import ./plan { Plan, names_differ }
-import ./rack { Capacity }
+import ./rack { Capacity, Load }
 import ./specimen { Heated, MaxFirings, Progress, Reason, Series, Specimen, is_weak }
 
-pub data Settings {
-  capacity: Capacity,
-  max_firings: MaxFirings,
-  oven_timeout: Duration,
-  magnetometer_timeout: Duration,
-}
+pub data Settings { capacity: Capacity, oven_timeout: Duration, magnetometer_timeout: Duration }
 
-// Returns a series for each plan, in order, even if a device fails or this task is canceled.
-pub fn run(plans: [Plan], settings: Settings) -> List<Series> {
-  proved require names_differ(plans)  // The queues and the devices know a specimen by its name.
-  claim result.size == plans.size and every at, series in result { series.plan == plans[at] }
+// Goes on from the ledger. Returns a series for each plan, in order, even if a device fails or this
+// task is canceled.
+pub fn run(ledger: Ledger, settings: Settings) -> List<Series> {
+  proved require if ledger.unconfirmed is some(load) { load.specimens.size <= settings.capacity }
+  claim result.size == ledger.plans.size
+    and every at, series in result { series.plan == ledger.plans[at] }
+
+  // Each goes on from what the ledger says about its own specimen, and keeps all of that.
+  claim before resume(earlier, _) { ledger.by_name.get(earlier.plan.name) == earlier }
   claim every series in result {
-    any demagnetize(_, _) returned ended { ended == series }
+    ledger.by_name.get(series.plan.name) is some(earlier) and series.keeps(earlier)
+  }
+
+  claim every series in result {
+    any resume(_, _) returned ended { ended == series }
   }
 
   // Each setting goes where it's meant to.
-  claim before demagnetize(_, max_firings) { max_firings == settings.max_firings }
+  claim before resume(_, max_firings) { max_firings == ledger.max_firings }
   claim before oven_queue.new(_, capacity) { capacity == settings.capacity }
-  claim before devices.fire(_, time_limit) { time_limit == settings.oven_timeout }
+  claim before devices.fire(_, _, time_limit) { time_limit == settings.oven_timeout }
   claim before devices.measure(_, time_limit) { time_limit == settings.magnetometer_timeout }
+
+  // An unconfirmed load is asked about before any other, just as it was first sent.
+  claim before oven_queue.serve(_) { ledger.unconfirmed is none or oven_queue.confirm returned _ }
+  claim before oven_queue.confirm(job, load, _) {
+    ledger.unconfirmed is some(entry)
+      and job == entry.job
+      and load.step == entry.celsius
+      and load.specimens == entry.specimens
+  }
 
   // A specimen can't put itself in the oven, or make up how its load went.
   claim before Room.set_place(_, place) { place is :due(_) | :waiting(_) | :gone }
 
-  with Room = oven_queue.new(plans, settings.capacity), Line = mailbox.new() {
+  with Room = oven_queue.new(ledger.plans, settings.capacity), Line = mailbox.new() {
     (all_series, _, _) = tasks.all(
       () => {
-        ended = tasks.map(plans, plan => {
-          series = demagnetize(plan, settings.max_firings)
+        ended = tasks.map(ledger.plans, plan => {
+          series = resume(ledger.by_name[plan.name], ledger.max_firings)
           oven_queue.leave(plan.name)
           series
         })
@@ -45,7 +58,14 @@ pub fn run(plans: [Plan], settings: Settings) -> List<Series> {
         magnetometer_queue.close()
         ended
       },
-      () => oven_queue.serve(settings.oven_timeout),
+      () => {
+        if ledger.unconfirmed is some(entry) {
+          load = Load.restored(entry.celsius, entry.specimens, settings.capacity)
+          oven_queue.confirm(entry.job, load, settings.oven_timeout)
+        }
+
+        oven_queue.serve(settings.oven_timeout)
+      },
       () => {
         magnetometer_queue.serve(settings.magnetometer_timeout)
         oven_queue.close()  // Heating what can't be measured would only destroy it.
@@ -55,19 +75,40 @@ pub fn run(plans: [Plan], settings: Settings) -> List<Series> {
   }
 }
 
-fn demagnetize(plan: Plan, max_firings: MaxFirings) -> Series {
+// Takes a specimen up where the earlier runs left it, if there were any.
+fn resume(earlier: Series, max_firings: MaxFirings) -> Series {
+  claim result.keeps(earlier)
+
+  progress: Progress = match take earlier.resumed() {
+    :ready(specimen) => :going_on(specimen)
+    :heated(heated) => resume_step(heated, max_firings)
+    :ended(series) => :ended(series)
+  }
+
+  match take progress {
+    :going_on(specimen) => demagnetize(specimen, max_firings)
+    :ended(series) => series
+  }
+}
+
+fn demagnetize(take start: Specimen, max_firings: MaxFirings) -> Series {
+  spec plan = (old start).plan
+  spec done = (old start).readings.size
   claim result.plan == plan
+  claim every at, earlier in old start.readings { result.readings.get(at) == earlier }
 
   // Only a step can end it, and each step has the run's limit on firings.
   claim any run_step(_, _) returned progress { progress is :ended(series) and series == result }
   claim before run_step(_, limit) { limit == max_firings }
 
-  // Its series has just the readings that the magnetometer gave when it was asked for this
+  // Its series gains just the readings that the magnetometer gave when it was asked for this
   // specimen, in order. Only the last request may have gone without one.
   claim before magnetometer_queue.measure(name) { name == plan.name }
-  claim result.readings.size <= magnetometer_queue.measure.calls.size <= result.readings.size + 1
+  claim result.readings.size
+    <= done + magnetometer_queue.measure.calls.size
+    <= result.readings.size + 1
   claim every at, call in magnetometer_queue.measure.calls {
-    if result.readings.get(at) is some(reading) {
+    if result.readings.get(done + at) is some(reading) {
       call.result == some(:read(reading.moment))
     } else {
       call.result is not some(:read(_))
@@ -89,16 +130,16 @@ fn demagnetize(plan: Plan, max_firings: MaxFirings) -> Series {
   // It's heated to its plan's next step only once every earlier one has been read.
   claim before oven_queue.fire(name, step) {
     name == plan.name
-      and plan.steps.get(magnetometer_queue.measure.calls.size) == step
+      and plan.steps.get(done + magnetometer_queue.measure.calls.size) == step
       and every magnetometer_queue.measure(_) returned reply { reply is some(:read(_)) }
   }
 
-  var specimen = Specimen.new(plan)
+  var specimen = start
   loop {
     invariant specimen.plan == plan
-    invariant specimen.readings.size == magnetometer_queue.measure.calls.size
+    invariant specimen.readings.size == done + magnetometer_queue.measure.calls.size
     invariant every at, call in magnetometer_queue.measure.calls {
-      call.result == some(:read(specimen.readings[at].moment))
+      call.result == some(:read(specimen.readings[done + at].moment))
     }
 
     invariant every oven_queue.fire(_, _) returned firing {
@@ -110,7 +151,7 @@ fn demagnetize(plan: Plan, max_firings: MaxFirings) -> Series {
       :going_on(next) => {
         // These steps only make the proof quicker.
         prove every at in 0..earlier.size { next.readings[at].moment == earlier[at].moment }
-        prove magnetometer_queue.measure.calls[earlier.size].result
+        prove magnetometer_queue.measure.calls[earlier.size - done].result
           == some(:read(next.readings[earlier.size].moment))
         specimen = next
       }
@@ -177,16 +218,24 @@ fn run_step(take specimen: Specimen, max_firings: MaxFirings) -> Progress {
     }
   }
 
-  name = copy specimen.plan.name
-  step = specimen.step()
-  first = oven_queue.fire(name, step) else return :ended(specimen.leave_unfinished())
-  var heated = specimen.heated(first)
-  loop {
-    invariant heated.firings == oven_queue.fire.calls.size
-    invariant every oven_queue.fire(_, _) returned firing {
-      firing is some(:stray_field) or firing == heated.firing
-    }
+  first = oven_queue.fire(specimen.plan.name, specimen.step())
+    else return :ended(specimen.leave_unfinished())
+  finish_step(specimen.heated(first), max_firings)
+}
 
+// Goes on with a step that an earlier run began.
+fn resume_step(take heated: Heated, max_firings: MaxFirings) -> Progress {
+  if heated.firing is not :unconfirmed { return finish_step(heated, max_firings) }
+
+  firing = oven_queue.wait_for_outcome(heated.specimen.plan.name)
+  finish_step(heated.confirmed(firing), max_firings)
+}
+
+fn finish_step(take start: Heated, max_firings: MaxFirings) -> Progress {
+  name = copy start.specimen.plan.name
+  step = start.specimen.step()
+  var heated = start
+  loop {
     match heated.next_action(max_firings) {
       :measure => return measure(heated)
       :void(reason) => return :ended(heated.voided(reason))

@@ -2,14 +2,18 @@ import sim
 import system { FakeLog }
 import ./bench { Bench, Event, hottest, moment_at }
 import ./devices { Magnetometer, Oven }
-import ./plan { Celsius, Steps }
-import ./rack { Load }
+import ./ledger { Entry, LoadEntry, ReadingEntry }
+import ./plan { Celsius, Plan, Steps }
 import ./specimen { Ending, Firing, Reading, Reason }
 
 with Oven, Magnetometer = Bench {}, Log = FakeLog {}
 
 fn settings_for(capacity: Capacity) -> Settings {
-  Settings { capacity, max_firings: 3, oven_timeout: 2m, magnetometer_timeout: 1m }
+  Settings { capacity, oven_timeout: 2m, magnetometer_timeout: 1m }
+}
+
+fn run_new(plans: [Plan], settings: Settings) -> List<Series> {
+  run(Ledger.new(plans, 3), settings)
 }
 
 // Checks the rules at every simulated step of `work`.
@@ -19,7 +23,7 @@ fn checking_rules(plans: [Plan], capacity: Int, work: fn() -> List<Series>) -> L
 }
 
 fn run_checked(plans: [Plan], capacity: Capacity) -> List<Series> {
-  checking_rules(plans, capacity, () => run(plans, settings_for(capacity)))
+  checking_rules(plans, capacity, () => run_new(plans, settings_for(capacity)))
 }
 
 fn endings(all_series: [Series]) -> List<Ending> { all_series.map(series => series.ending) }
@@ -129,13 +133,13 @@ fn expect_reason_is_true(history: [Event], step: Int, reason: Reason) {
 test "whatever fails, the rules hold and the series are true"
     with Oven, Magnetometer = Bench { firings: [:stray_field], bad_readings: [true] } {
   all_series =
-    checking_rules(three_plans, 2, () => { simulate(() => run(three_plans, settings_for(2))) })
+    checking_rules(three_plans, 2, () => { simulate(() => run_new(three_plans, settings_for(2))) })
   expect_truthful(three_plans, all_series)
 }
 
 test "lost and late calls cost no specimen, given time" {
   patient = Settings { ..settings_for(2), oven_timeout: 12h, magnetometer_timeout: 1h }
-  all_series = checking_rules(three_plans, 2, () => simulate(() => run(three_plans, patient)))
+  all_series = checking_rules(three_plans, 2, () => simulate(() => run_new(three_plans, patient)))
   expect endings(all_series) == [Ending.complete, :complete, :demagnetized]
   expect Oven.loads.size == 4 and Oven.measurements.size == 7
 }
@@ -144,7 +148,7 @@ test "a run can be stopped at any moment"
     with Oven, Magnetometer = Bench { firings: [:zero_field, :stray_field] } {
   time_limit = 125ms * each(0..200)
   all_series = checking_rules(three_plans, 2, () => {
-    tasks.limit_waits(time_limit, () => run(three_plans, settings_for(2)))
+    tasks.limit_waits(time_limit, () => run_new(three_plans, settings_for(2)))
   })
 
   expect_truthful(three_plans, all_series)
@@ -158,7 +162,10 @@ test "whenever a run is stopped, only a load that the oven took counts as a firi
   sim.set_max_delay(0ms)
   time_limit = 500ms + 1s * each(0..25)
   all_series = checking_rules(three_plans, 2, () => {
-    simulate(only: [], () => tasks.limit_waits(time_limit, () => run(three_plans, settings_for(2))))
+    simulate(
+      only: [],
+      () => tasks.limit_waits(time_limit, () => run_new(three_plans, settings_for(2))),
+    )
   })
 
   expect_truthful(three_plans, all_series)
@@ -172,7 +179,7 @@ test "whenever a run is stopped, only a load that the oven took counts as a firi
 test "whatever fails at a busy oven, no specimen's heat is left out of its series"
     with Oven, Magnetometer = Bench { firings: [:stray_field], refusals: busy_at_times } {
   impatient = Settings { ..settings_for(2), oven_timeout: each(1s, 5s) }
-  all_series = checking_rules(three_plans, 2, () => simulate(() => run(three_plans, impatient)))
+  all_series = checking_rules(three_plans, 2, () => simulate(() => run_new(three_plans, impatient)))
   expect_truthful(three_plans, all_series)
 }
 
@@ -187,19 +194,19 @@ Silent is Magnetometer {
 }
 
 test "an oven that never finishes costs only the load that's in it" with Oven = Silent {} {
-  expect endings(run(three_plans, settings_for(2)))
+  expect endings(run_new(three_plans, settings_for(2)))
     == [Ending.held(100, 1, :unconfirmed), :held(100, 1, :unconfirmed), :unfinished(100)]
 }
 
 test "once the magnetometer is given up, nothing more is heated" with Magnetometer = Silent {} {
   impatient = Settings { ..settings_for(1), magnetometer_timeout: 2s }
-  expect endings(run(three_plans, impatient))
+  expect endings(run_new(three_plans, impatient))
     == [Ending.held(100, 1, :not_measured), :held(100, 1, :not_measured), :unfinished(100)]
 }
 
 fn loads_while_measuring(first_steps: Steps) -> List<Text> {
   plans = [Plan { name: "A", steps: first_steps }, Plan { name: "B", steps: [200] }]
-  with Magnetometer = Silent {} { _ = run(plans, settings_for(2)) }
+  with Magnetometer = Silent {} { _ = run_new(plans, settings_for(2)) }
   loads()
 }
 
@@ -288,4 +295,84 @@ test "on a bad day, the rules hold and the series are true" (
       }
     }
   }
+}
+
+// A ledger in which these specimens have been in one load for 100 C. The bench has had it too.
+fn after_a_load(plans: [Plan], names: [Text], later: [Entry]) -> Ledger {
+  _ = Oven.fire("first", Load.restored(100, names, names.size))
+  var ledger = Ledger.new(plans, 3)
+  ledger.add(:load(LoadEntry { job: "first", celsius: 100, specimens: names }))
+  if not later.is_empty() {
+    _ = tasks.sleep(bench.load_time)
+    _ = Oven.fire("first", Load.restored(100, names, names.size))
+  }
+
+  for entry in later { ledger.add(entry) }
+  ledger
+}
+
+fn resume_checked(ledger: Ledger) -> List<Series> {
+  all_series = checking_rules(ledger.plans, 2, () => run(ledger, settings_for(2)))
+  for series in all_series {
+    for reading in series.readings {
+      expect reading.moment == moment_at(series.plan.name, reading.step)
+    }
+  }
+
+  all_series
+}
+
+test "a specimen that has cooled is measured without more heat" {
+  ledger = after_a_load(three_plans, ["A", "B"], [:outcome(:zero_field), :unreadable("B")])
+  expect endings(resume_checked(ledger)) == [Ending.complete, :complete, :demagnetized]
+  expect loads() == ["100: A B", "100: C", "200: A C", "300: A B"]
+}
+
+test "a resumed specimen keeps its readings, and goes on at its next step" {
+  earlier = ReadingEntry { specimen: "A", moment: moment_at("A", 100) }
+  ledger = after_a_load(three_plans[..1], ["A"], [:outcome(:zero_field), :reading(earlier)])
+  expect run(ledger, settings_for(2))[0].readings.map(reading => Int(reading.step))
+    == [100, 200, 300]
+  expect loads() == ["100: A", "200: A", "300: A"] and Oven.measurements.size == 2
+}
+
+test "firings add up across runs"
+    with Oven, Magnetometer = Bench { firings: List.filled(9, Firing.stray_field) } {
+  ledger = after_a_load(three_plans[..1], ["A"], each<List<Entry>>([], [:outcome(:stray_field)]))
+  expect endings(resume_checked(ledger)) == [Ending.voided(100, 3, :stray_field)]
+  expect Oven.loads.size == 3
+}
+
+test "an earlier overheat doesn't stop the oven, and its specimens are left alone"
+    with Oven, Magnetometer = Bench { firings: [:overheated] } {
+  ledger = after_a_load(three_plans, ["A", "B"], [:outcome(:overheated)])
+  expect endings(resume_checked(ledger))
+    == [Ending.voided(100, 1, :overheated), :voided(100, 1, :overheated), :demagnetized]
+}
+
+test "an unconfirmed load is asked about first, and stays one firing" {
+  ledger = after_a_load(three_plans, ["C"], [])
+  all_series = simulate(only: [], () => resume_checked(ledger))
+  expect all_series[2].readings.map(reading => reading.firings) == [1, 1]
+  expect loads() == ["100: C", "100: A B", "200: A C", "300: A B"]
+}
+
+test "an unconfirmed load that turns out to have overheated stops the oven"
+    with Oven, Magnetometer = Bench { firings: [:overheated] } {
+  expect endings(resume_checked(after_a_load(three_plans, ["C"], [])))
+    == [Ending.unfinished(100), :unfinished(100), :voided(100, 1, :overheated)]
+}
+
+test "a load that still has no outcome stays held, while cooled specimens are measured" {
+  var ledger = after_a_load(three_plans, ["A"], [:outcome(:zero_field)])
+  ledger.add(:load(LoadEntry { job: "second", celsius: 100, specimens: ["B"] }))
+  Oven.refusals = List.filled(200, true)
+  expect endings(resume_checked(ledger))
+    == [Ending.unfinished(200), :held(100, 1, :unconfirmed), :unfinished(100)]
+  expect Log.lines[1..] == [
+    `oven: unavailable, and still trying: "it has a load"`,
+    `"A" at 100 C: 900 -7 65`,
+    "oven: the load for 100 C wasn't confirmed",
+  ]
+  expect Oven.fire.calls[2..].all(call => call.args.job == "second")
 }

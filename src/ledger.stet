@@ -32,6 +32,7 @@ pub type Ledger {
 }
   claim names_differ(@plans)
   claim every plan in @plans { @by_name.get(plan.name)?.plan == plan }
+  claim if @unconfirmed is some(load) { not load.specimens.is_empty() }
   claim every method { @plans == old @plans and @max_firings == old @max_firings }
 
   // No entry takes back a reading, or forgets that a specimen has cooled in zero field.

@@ -14,19 +14,23 @@ import tls
 import ./controllers { MagnetometerController, OvenController }
 import ./devices { Magnetometer, Oven }
 import ./lab
+import ./ledger { Ledger }
 import ./magnetometer_queue
 import ./oven_queue
 import ./plan { Celsius, Plan }
+import ./rack
 import ./report
 import ./specimen { MaxFirings, Series }
 
 // The claims on these functions would mean little if other code could go around them.
-claim never uses Oven.fire except [oven_queue.serve]
+claim never uses Oven.fire except [oven_queue.serve, oven_queue.confirm]
 claim never uses Magnetometer.measure except [magnetometer_queue.serve]
 claim never uses oven_queue.Room.take_load except [oven_queue.serve]
-claim never uses oven_queue.Room.unload except [oven_queue.serve]
-claim never uses oven_queue.fire except [lab.run_step]
-claim never uses magnetometer_queue.measure except [lab.run_step]
+claim never uses oven_queue.Room.unload except [oven_queue.serve, oven_queue.confirm]
+claim never uses oven_queue.confirm except [lab.run]
+claim never uses rack.Load.restored except [lab.run]
+claim never uses oven_queue.fire except [lab.run_step, lab.resume_step]
+claim never uses magnetometer_queue.measure except [lab.run_step, lab.resume_step]
 claim never uses lab.run except [run_plans]
 
 // Demagnetizes rock specimens in steps, and reports their measurements.
@@ -75,18 +79,18 @@ fn check_temperatures(plans: [Plan], max_celsius: Celsius) {
 
 // Heating can't be undone, so all that can be checked is checked first.
 fn run_plans(options: Options) -> List<Series> {
-  claim before lab.run(plans, settings) {
-    last read_plans returned plans
+  claim before lab.run(ledger, settings) {
+    last read_plans returned ledger.plans
       and MagnetometerController.check_ready returned _
       and last OvenController.limits returned limits
       and settings.capacity == limits.capacity
-      and every plan in plans {
+      and every plan in ledger.plans {
         every step in plan.steps { step <= limits.max_celsius }
       }
   }
 
-  claim before lab.run(_, settings) {
-    settings.max_firings == options.max_firings
+  claim before lab.run(ledger, settings) {
+    ledger.max_firings == options.max_firings
       and settings.oven_timeout == options.oven_timeout
       and settings.magnetometer_timeout == options.magnetometer_timeout
   }
@@ -117,9 +121,8 @@ fn run_plans(options: Options) -> List<Series> {
 
   check_temperatures(plans, limits.max_celsius)
   with Oven = oven, Magnetometer = magnetometer {
-    lab.run(plans, lab.Settings {
+    lab.run(Ledger.new(plans, options.max_firings), lab.Settings {
       capacity: limits.capacity,
-      max_firings: options.max_firings,
       oven_timeout: options.oven_timeout,
       magnetometer_timeout: options.magnetometer_timeout,
     })

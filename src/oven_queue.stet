@@ -113,28 +113,57 @@ pub fn fire(name: Str, step: Celsius) -> Firing? {
   }
 }
 
+// Waits to hear about the load that an earlier run left this specimen in.
+pub fn wait_for_outcome(name: Str) -> Firing {
+  claim last Room.place(name) returned :unloaded(result)
+
+  _ = tasks.uncanceled(
+    forever,
+    () => oven_changed.wait_until(() => Room.place(name) is :unloaded(_)),
+  )
+  :unloaded(firing) = Room.place(name) else panic("the wait lasts until it's out of the oven")
+  firing
+}
+
 pub fn expect_for(name: Str, step: Celsius) { Room.set_place(name, :due(step)) }
 pub fn leave(name: Str) { Room.set_place(name, :gone) }
 
 // No more loads start, but one that's in the oven goes on.
 pub fn close() { Room.close() }
 
+// Asks about a load that an earlier run left unconfirmed. Call this before `serve`.
+pub fn confirm(job: Str, load: Load, time_limit: Duration) {
+  claim before devices.fire(sent_job, sent, _) { sent_job == job and sent == load }
+
+  // The earlier run may have started it, even if the oven now only says that it's busy.
+  claim before Room.unload(unloaded, firing) {
+    unloaded == load and last devices.fire returned said and firing == some(said else :unconfirmed)
+  }
+
+  claim last devices.fire returned some(:zero_field | :stray_field) or Room.close called
+
+  Log.line("oven: asking again about the load for {load.step} C")
+  end_load(load, devices.fire(job, load, time_limit) else :unconfirmed)
+}
+
 // Runs until the queue is closed, this task is canceled or the oven can't be trusted.
 pub fn serve(time_limit: Duration) {
   // Each load comes from the rack while the queue is open, and goes in the oven once.
-  claim before devices.fire(load, _) {
+  claim before devices.fire(_, load, _) {
     last Room.is_open returned true
       and last Room.take_load returned some(load)
-      and after devices.fire(_, _) returned _ { Room.is_open called and Room.take_load called }
+      and after devices.fire(_, _, _) returned _ { Room.is_open called and Room.take_load called }
   }
 
   // Its specimens are told what the oven said about that load.
-  claim before Room.unload(load, firing) { last devices.fire(load) returned firing }
+  claim before Room.unload(load, firing) { last devices.fire(_, load) returned firing }
 
   // A load that overheats, isn't confirmed or never starts closes the queue before another is
   // taken.
   claim before Room.is_open() {
-    after devices.fire(_, _) returned none | some(:overheated | :unconfirmed) { Room.close called }
+    after devices.fire(_, _, _) returned none | some(:overheated | :unconfirmed) {
+      Room.close called
+    }
   }
 
   while Room.is_open() and not tasks.is_canceled() {
@@ -151,7 +180,10 @@ pub fn serve(time_limit: Duration) {
 fn run_load(load: Load, time_limit: Duration) {
   // If the program is killed, these lines are the only record of the heat that a specimen has had.
   for name in load.specimens { Log.line("{name} goes in the oven for {load.step} C") }
-  firing = devices.fire(load, time_limit)
+  end_load(load, devices.fire(devices.new_job(), load, time_limit))
+}
+
+fn end_load(load: Load, firing: Firing?) {
   Log.line("oven: the load for {load.step} C {outcome(firing)}")
 
   // An oven that ruined one load could ruin the next, and one that never finished may be full.

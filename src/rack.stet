@@ -6,13 +6,20 @@ import ./specimen { Firing }
 
 pub type Capacity = Int where it >= 1
 
-// Only a Rack can make one.
+// A new one can only come from a Rack.
 pub type Load {
   pub readonly step: Celsius,
   pub readonly specimens: List<Text>,
   pub readonly capacity: Capacity,
 }
   claim 1 <= @specimens.size <= @capacity
+
+// A load that an earlier run took from its rack.
+pub fn Load.restored(step: Celsius, specimens: [Text], capacity: Capacity) -> Load {
+  proved require 1 <= specimens.size <= capacity
+
+  Load { step, specimens, capacity }
+}
 
 pub type Place =
   | due(Celsius)  // It's elsewhere, but may come for this step.

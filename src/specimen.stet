@@ -93,6 +93,7 @@ pub unique type Heated {
 } must finish
 
 pub type Progress = going_on(Specimen) | ended(Series)
+pub type Start = ready(Specimen) | heated(Heated) | ended(Series)
 pub type Action = measure | reheat | void(Reason) | hold(Reason)
 
 pub spec fn Progress.readings(self) -> [Reading] {
@@ -170,6 +171,14 @@ pub fn Heated.reheated(take self, firing: Firing) -> Heated {
   Heated { specimen, firing, firings: firings + 1 }
 }
 
+// Records how a load turned out that an earlier run left unconfirmed. It stays one firing.
+pub fn Heated.confirmed(take self, firing: Firing) -> Heated {
+  proved require @firing is :unconfirmed
+
+  Heated { specimen, firings, .. } = take self
+  Heated { specimen, firing, firings }
+}
+
 // Withdraws the specimen for good. It keeps its earlier readings.
 pub fn Heated.voided(take self, reason: Reason) -> Series {
   proved require reason is :overheated | :stray_field
@@ -192,6 +201,28 @@ pub fn Heated.held(take self, reason: Reason) -> Series {
 
 // A specimen that hasn't been heated at all.
 pub fn Series.new(plan: Plan) -> Series { Specimen.new(plan).leave_unfinished() }
+
+// Where a run takes the specimen up.
+pub fn Series.resumed(self) -> Start {
+  claim (result is :ended(_)) == (@ending is :complete | :demagnetized | :voided(_, _, _))
+
+  match @ending {
+    :complete | :demagnetized | :voided(_, _, _) => :ended(self)
+    :unfinished(_) => :ready(Specimen { plan: @plan, readings: @readings })
+    :held(_, firings, reason) => :heated(Heated {
+      specimen: Specimen { plan: @plan, readings: @readings },
+      firing: last_firing(reason),
+      firings,
+    })
+  }
+}
+
+table last_firing(reason: Reason) -> Firing {
+  :stray_field                 => :stray_field
+  :overheated                  => :overheated
+  :unconfirmed                 => :unconfirmed
+  :unreadable or :not_measured => :zero_field
+}
 
 // The hottest step at which it has cooled in zero field, or 0.
 pub spec fn Series.cooled_to(self) -> Int {
