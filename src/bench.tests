@@ -89,6 +89,15 @@ pub Bench is Magnetometer {
   }
 }
 
+// The job of a run that was stopped ends with nobody to hear of it.
+pub fn Bench.abandon_measurement(edit self) {
+  for job in @in_magnetometer.keys() {
+    @record(copy @measurements[job].name, :measured(:unreadable))
+  }
+
+  @in_magnetometer = Set()
+}
+
 // The hottest step that the specimen has been in the oven for, or 0.
 pub fn hottest(history: [Event]) -> Int {
   history.filter_map(event => if event is :heating(step) { step } else { none }).max() else 0

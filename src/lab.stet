@@ -260,7 +260,7 @@ fn measure(take heated: Heated) -> Progress {
 
   match magnetometer_queue.measure(name) {
     some(:read(moment)) => {
-      // The report only comes at the end, so this is the record if the program is killed.
+      // The report only comes at the end, so with no record, this is all that a kill leaves.
       Log.line("{name} at {heated.specimen.step()} C: {moment.x} {moment.y} {moment.z}")
       heated.measured(moment)
     }

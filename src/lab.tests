@@ -2,8 +2,9 @@ import sim
 import system { FakeLog }
 import ./bench { Bench, Event, hottest, moment_at }
 import ./devices { Magnetometer, Oven }
-import ./ledger { Entry, LoadEntry, ReadingEntry }
+import ./ledger { Entry, LoadEntry, Outcome, ReadingEntry }
 import ./plan { Celsius, Plan, Steps }
+import ./record { Record }
 import ./specimen { Ending, Firing, Reading, Reason }
 
 with Oven, Magnetometer = Bench {}, Log = FakeLog {}
@@ -375,4 +376,114 @@ test "a load that still has no outcome stays held, while cooled specimens are me
     "oven: the load for 100 C wasn't confirmed",
   ]
   expect Oven.fire.calls[2..].all(call => call.args.job == "second")
+}
+
+// A record in memory, which fails once it has `room` entries.
+shared type FakeRecord {
+  ledger: Ledger,
+  room: Int = 1000,
+  jobs: List<Text> = [],
+  has_failed: Bool = false,
+}
+
+FakeRecord is Record {
+  fn add(edit self, entry: Entry) {
+    if @room == 0 {
+      @has_failed = true
+    } else {
+      @room -= 1
+      if entry is :load(load) { @jobs.push(load.job) }
+      expect @ledger.add(entry) succeeds
+    }
+  }
+
+  fn sync(self) -> Bool { not @has_failed }
+}
+
+fn resume_record(take ledger: Ledger, settings: Settings) -> List<Series> {
+  Record.add(:resumed)
+  run(ledger, settings)
+}
+
+test "whenever runs are stopped, the record says what the report does, and the next run goes on"
+    with Oven, Magnetometer = Bench { firings: [:zero_field, :stray_field] },
+      Record = FakeRecord { ledger: Ledger.new(three_plans, 3) } {
+  time_limit = 250ms * each(0..100)
+  _ = checking_rules(three_plans, 2, () => {
+    for _ in 0..3 {
+      stopped = tasks.limit_waits(time_limit, () => resume_record(Record.ledger, settings_for(2)))
+      expect stopped == Record.ledger.all_series()
+      Magnetometer.abandon_measurement()
+    }
+
+    resume_record(Record.ledger, settings_for(2))
+  })
+
+  expect endings(Record.ledger.all_series()) == [Ending.complete, :complete, :demagnetized]
+  expect_heat_is_counted(Record.ledger.all_series())
+}
+
+fn expect_heat_is_counted(all_series: [Series]) {
+  for series in all_series {
+    history = Oven.histories.get(series.plan.name) else List<Event>()
+    for reading in series.readings {
+      expect reading.moment == moment_at(series.plan.name, reading.step)
+      expect history.count(event => event == :heating(reading.step)) == reading.firings
+    }
+  }
+}
+
+test "whatever fails, the record says what the report does"
+    with Oven, Magnetometer = Bench {
+      firings: [:stray_field],
+      bad_readings: [true],
+      refusals: busy_at_times,
+    },
+      Record = FakeRecord { ledger: Ledger.new(three_plans, 3) } {
+  impatient = Settings { ..settings_for(2), oven_timeout: each(1s, 2m) }
+  expect simulate(() => resume_record(Record.ledger, impatient)) == Record.ledger.all_series()
+}
+
+test "on bad days, the rules hold across runs, and each specimen ends as the record says" (
+  requests: Requests,
+  capacity: SmallCapacity,
+  outcomes: List<Outcome>,
+  bad_readings: List<Bool>,
+) {
+  plans = plans_for(requests)
+  firings = outcomes.filter_map(outcome => outcome.firing)
+  with Oven, Magnetometer = Bench { firings, bad_readings },
+      Record = FakeRecord { ledger: Ledger.new(plans, 3) } {
+    // Each run that leaves work to do has met at least one of the faults.
+    for _ in 0..=firings.size + bad_readings.size {
+      all_series =
+        checking_rules(plans, capacity, () => resume_record(Record.ledger, settings_for(capacity)))
+      expect all_series == Record.ledger.all_series()
+      expect_heat_is_counted(all_series)
+      if all_series.all(series => series.ending is :complete | :demagnetized | :voided(_, _, _)) {
+        return
+      }
+    }
+
+    panic("the runs never finished")
+  }
+}
+
+test "once the record fails no load starts, and every specimen that cools is measured" {
+  with Record = FakeRecord { ledger: Ledger.new(three_plans, 3), room: each(0..14) } {
+    all_series = checking_rules(three_plans, 2, () => resume_record(Record.ledger, settings_for(2)))
+    expect_truthful(three_plans, all_series)
+    expect all_series.all(series => series.ending is not :held(_, _, _))
+    expect Record.has_failed and Oven.loads.keys() == Record.jobs
+  }
+}
+
+test "an unconfirmed load isn't asked about if the record has failed" {
+  ledger = after_a_load(three_plans, ["C"], [])
+  with Record = FakeRecord { ledger, room: 0 } {
+    expect endings(resume_record(Record.ledger, settings_for(2)))
+      == [Ending.unfinished(100), :unfinished(100), :held(100, 1, :unconfirmed)]
+  }
+
+  expect Oven.fire.calls.size == 1
 }

@@ -1,6 +1,9 @@
 // The line for the magnetometer. One task owns it, and measures specimens in order of arrival.
+import tasks
 import server/mailbox
 import ./devices { Measurement }
+import ./ledger { ReadingEntry }
+import ./record { Record }
 
 // A specimen's name goes in. The reply is none if the magnetometer didn't answer.
 pub shared port Line = mailbox.Mailbox<Text, Measurement?>
@@ -14,7 +17,9 @@ pub fn measure(name: Str) -> Measurement? {
   claim if result is not none { last mailbox.call<Text, Measurement?> returned result }
   claim every mailbox.call<Text, Measurement?>(_, _, _) returned reply { reply == result }
 
-  mailbox.call(Line, name) catch _ { none }  // It only fails after a cancel or a close.
+  // A reading that's in the record has to reach the report too. A cancel also reaches the queue's
+  // task, which then closes the queue at once, and only that fails the call.
+  tasks.uncanceled(forever, () => mailbox.call(Line, name)) catch _ { none }
 }
 
 // Runs until the queue is closed, this task is canceled or the magnetometer stops answering. A job
@@ -30,8 +35,28 @@ pub fn serve(time_limit: Duration) {
       and mailbox.receive<Text, Measurement?>.calls.size == Line.reply.calls.size + 1
   }
 
+  // The record gets just what the magnetometer said, under that specimen's name. It has a reading
+  // before the specimen does, and so before that specimen can ask for more heat.
+  claim before Record.add(entry) {
+    last measure_until_readable(name) returned measurement and match entry {
+      :reading(reading) => reading.specimen == name and measurement == :read(reading.moment)
+      :unreadable(specimen) => specimen == name and measurement == :unreadable
+      :load(_) | :outcome(_) | :resumed => false
+    }
+  }
+
+  claim before Line.reply(_, reply) {
+    reply is none or Record.add.calls.size == measure_until_readable.calls.size
+  }
+
   while mailbox.receive(Line) is some((ticket, name)) {
     measurement = measure_until_readable(name, time_limit)
+    match measurement {
+      some(:read(moment)) => Record.add(:reading(ReadingEntry { specimen: name, moment }))
+      some(:unreadable) => Record.add(:unreadable(name))
+      none => {}
+    }
+
     Line.reply(ticket, measurement)
     if measurement is none { break }
   }

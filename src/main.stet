@@ -19,6 +19,7 @@ import ./magnetometer_queue
 import ./oven_queue
 import ./plan { Celsius, Plan }
 import ./rack
+import ./record { NoRecord, Record }
 import ./report
 import ./specimen { MaxFirings, Series }
 
@@ -120,7 +121,7 @@ fn run_plans(options: Options) -> List<Series> {
   }
 
   check_temperatures(plans, limits.max_celsius)
-  with Oven = oven, Magnetometer = magnetometer {
+  with Oven = oven, Magnetometer = magnetometer, Record = NoRecord {} {
     lab.run(Ledger.new(plans, options.max_firings), lab.Settings {
       capacity: limits.capacity,
       oven_timeout: options.oven_timeout,

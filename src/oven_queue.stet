@@ -1,8 +1,10 @@
 // Specimens wait here for the oven, and one task runs its loads.
 import tasks
 import ./devices
+import ./ledger { LoadEntry, Outcome }
 import ./plan { Celsius, Plan }
 import ./rack { Capacity, Load, Place, Rack, place_after }
+import ./record { Record }
 import ./specimen { Firing }
 
 pub shared port Room = OvenRoom { place, set_place, take_load, unload, close, is_open }
@@ -133,14 +135,24 @@ pub fn close() { Room.close() }
 
 // Asks about a load that an earlier run left unconfirmed. Call this before `serve`.
 pub fn confirm(job: Str, load: Load, time_limit: Duration) {
-  claim before devices.fire(sent_job, sent, _) { sent_job == job and sent == load }
+  claim before devices.fire(sent_job, sent, _) {
+    sent_job == job and sent == load and last Record.sync returned true
+  }
 
   // The earlier run may have started it, even if the oven now only says that it's busy.
   claim before Room.unload(unloaded, firing) {
-    unloaded == load and last devices.fire returned said and firing == some(said else :unconfirmed)
+    unloaded == load
+      and if last devices.fire returned some(said) {
+        firing == said
+      } else {
+        firing == :unconfirmed
+      }
   }
 
   claim last devices.fire returned some(:zero_field | :stray_field) or Room.close called
+
+  // Asking may start it.
+  if not Record.sync() { return end_load(load, :unconfirmed) }
 
   Log.line("oven: asking again about the load for {load.step} C")
   end_load(load, devices.fire(job, load, time_limit) else :unconfirmed)
@@ -155,8 +167,22 @@ pub fn serve(time_limit: Duration) {
       and after devices.fire(_, _, _) returned _ { Room.is_open called and Room.take_load called }
   }
 
-  // Its specimens are told what the oven said about that load.
-  claim before Room.unload(load, firing) { last devices.fire(_, load) returned firing }
+  // The load is on disk first, just as it's sent, and so is all that was recorded before it.
+  claim before devices.fire(job, load, _) {
+    last Record.add(entry) returned _
+      and entry == :load(LoadEntry { job, celsius: load.step, specimens: load.specimens })
+      and last Record.sync returned true
+      and after Record.add(_) returned _ { Record.sync called }
+  }
+
+  // Its specimens are told what the oven said about that load, unless it couldn't be recorded.
+  claim before Room.unload(load, firing) {
+    if last Record.sync returned true {
+      last devices.fire(_, load) returned firing
+    } else {
+      firing is none
+    }
+  }
 
   // A load that overheats, isn't confirmed or never starts closes the queue before another is
   // taken.
@@ -178,12 +204,25 @@ pub fn serve(time_limit: Duration) {
 }
 
 fn run_load(load: Load, time_limit: Duration) {
-  // If the program is killed, these lines are the only record of the heat that a specimen has had.
+  job = devices.new_job()
+  Record.add(:load(LoadEntry { job, celsius: load.step, specimens: load.specimens }))
+  if not Record.sync() { return end_load(load, none) }
+
+  // If a run with no record is killed, only these lines show the heat that a specimen has had.
   for name in load.specimens { Log.line("{name} goes in the oven for {load.step} C") }
-  end_load(load, devices.fire(devices.new_job(), load, time_limit))
+  end_load(load, devices.fire(job, load, time_limit))
 }
 
 fn end_load(load: Load, firing: Firing?) {
+  // The record gets the same outcome as the specimens, before they do. Only an unconfirmed load has
+  // none.
+  claim before Record.add(entry) { entry is :outcome(recorded) and recorded.firing == firing }
+  claim before Room.unload(_, _) { firing == :unconfirmed or Record.add called }
+
+  if Outcome.all.first_where(known => known.firing == firing) is some(known) {
+    Record.add(:outcome(known))
+  }
+
   Log.line("oven: the load for {load.step} C {outcome(firing)}")
 
   // An oven that ruined one load could ruin the next, and one that never finished may be full.
