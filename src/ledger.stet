@@ -1,6 +1,7 @@
 // What a record's entries add up to: each specimen's series, as if the run had stopped there.
 must only panic explicitly
 
+import json { Json }
 import ./plan { Celsius, Plan, names_differ }
 import ./specimen { Change, Firing, MaxFirings, Series, Vector }
 
@@ -10,6 +11,8 @@ pub type Entry =
   | reading(ReadingEntry)
   | unreadable(Text)  // This specimen used up its tries.
   | resumed           // Another run begins.
+
+pub Entry is Json { is_saved = true }
 
 pub data LoadEntry { job: Text, celsius: Celsius, specimens: List<Text> }
 pub data ReadingEntry { specimen: Text, moment: Vector }

@@ -1,0 +1,109 @@
+// A record's form on disk, which README.md describes: a header, and then lines that are only ever
+// added to.
+//
+// The header says how much is safely on disk. A crash can only tear what comes after that, so any
+// flaw before it is damage, and so is a file that ends there too soon.
+must only panic explicitly
+
+import crc
+import json { Json }
+import ./ledger { Entry, Ledger }
+import ./plan { Plan, names_differ }
+import ./specimen { MaxFirings }
+
+const signature = "demag record 1"
+pub const header_size = signature.size + 27
+
+// The first line. Each later one is an Entry.
+data Setup { max_firings: MaxFirings, plans: List<Plan> }
+Setup is Json { is_saved = true }
+
+// The end of a line, and the checksum of all the JSON up to there.
+pub data Mark { size: Size = header_size, checksum: u32 = 0 }
+
+// The header of a record that's safely on disk up to this mark.
+pub fn Mark.header(self) -> Text { "{signature} {@size.hex(16)} {@checksum.hex(8)}\n" }
+
+// Returns the entry's line, and moves past it.
+pub fn Mark.add(edit self, entry: Entry) -> List<u8> { @add_line(json.encode(entry)) }
+
+fn Mark.add_line(edit self, body: [u8]) -> List<u8> {
+  @checksum = crc.crc32(@checksum, body)
+  line = concat(["{@checksum.hex(8)} ", body, "\n"])
+  @size = Size.of(@size + line.size) else panic("no disk holds a record that large")
+  line
+}
+
+// Returns the JSON of the line that starts here and moves past it, unless that line is flawed.
+fn Mark.read_line(edit self, text: [u8]) -> Text? {
+  rest = try text.slice(@size, text.size)
+  body = try rest.cut('\n').0.cut(' ').1?.utf8()
+  var next = self
+  if not rest.starts_with(next.add_line(body)) { return none }
+  self = next
+  body
+}
+
+// A record of a run that has heated nothing yet.
+pub fn new(plans: [Plan], max_firings: MaxFirings) -> List<u8> {
+  var end = Mark {}
+  line = end.add_line(json.encode(Setup { max_firings, plans }))
+  concat([end.header(), line])
+}
+
+// Whole lines go on past `safe` as far as `end`. Anything after that is what a crash left.
+pub data Contents { ledger: Ledger, safe: Mark, end: Mark }
+
+// Why a record can't be used for this run.
+pub data Unusable { problem: Text }
+
+// If `max_firings` is none, the record's applies.
+pub fn parse(text: [u8], plans: [Plan], max_firings: MaxFirings?) -> Contents {
+  proved require names_differ(plans)
+  claim if succeeds {
+    result.ledger.plans == plans
+      and (max_firings is none or result.ledger.max_firings == max_firings)
+      and last json.try_decode<Setup> returned some(setup)
+      and setup.plans == plans
+      and setup.max_firings == result.ledger.max_firings
+  }
+
+  if not text.starts_with("{signature} ") { fail Unusable { problem: "it isn't a record" } }
+
+  var end = Mark {}, found: Mark? = none, bodies = List<Text>()
+  while end.read_line(text) is some(body) {
+    bodies.push(body)
+    if text.starts_with(end.header()) { found = end }
+  }
+
+  safe = found else fail damage()
+  setup = json.try_decode<Setup>(bodies.first() else fail damage()) else fail damage()
+  if first_difference(plans, setup.plans) is some(problem) { fail Unusable { problem } }
+  if max_firings is some(given) and given != setup.max_firings {
+    fail Unusable { problem: "its --max-firings is {setup.max_firings}, and not {given}" }
+  }
+
+  var ledger = Ledger.new(plans, setup.max_firings)
+  for body in bodies[1..] {
+    ledger.add(json.try_decode<Entry>(body) else fail damage()) catch _ { fail damage() }
+  }
+
+  Contents { ledger, safe, end }
+}
+
+fn damage() -> Unusable { Unusable { problem: "the record is damaged" } }
+
+fn first_difference(plans: [Plan], recorded: [Plan]) -> Text? {
+  claim (result is none) == (plans == recorded)
+
+  for at, plan in plans {
+    earlier = recorded.get(at) else return "the plans have {plan.name}, which the record doesn't"
+    if plan.name != earlier.name {
+      return "the plans have {plan.name} where the record has {earlier.name}"
+    }
+
+    if plan != earlier { return "the plan for {plan.name} differs from the record's" }
+  }
+
+  "the record has {(try recorded.get(plans.size)).name}, which the plans don't"
+}

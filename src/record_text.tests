@@ -1,0 +1,126 @@
+import ./ledger { LoadEntry, ReadingEntry }
+import ./specimen { Ending, Vector }
+
+const plans: List<Plan> = [
+  Plan { name: "a", steps: [100, 200] },
+  Plan { name: "b", steps: [100], stop_below: 6 },
+]
+
+const entries: List<Entry> = [
+  :load(LoadEntry { job: "first", celsius: 100, specimens: ["a", "b"] }),
+  :outcome(:zero_field),
+  :reading(ReadingEntry { specimen: "a", moment: Vector { x: 3, y: -4, z: 0 } }),
+  :unreadable("b"),
+  :resumed,
+]
+
+// A record of these entries, of which the first `safe_count` are safely on disk.
+fn record_of(added: [Entry], safe_count: Int) -> List<u8> {
+  var text = new(plans, 3)
+  var end = parse(text, plans, none).end, safe = end
+  for at, entry in added {
+    text.append(end.add(entry))
+    if at < safe_count { safe = end }
+  }
+
+  concat([safe.header(), text[header_size..]])
+}
+
+fn series_after(count: Int) -> List<specimen.Series> {
+  var ledger = Ledger.new(plans, 3)
+  for entry in entries[..count] { ledger.add(entry) }
+  ledger.all_series()
+}
+
+// Later releases have to go on reading this.
+const sample = [
+  `demag record 1 00000000000000ec 92d116c0`,
+  `4947d52d {"max_firings":3,"plans":[{"name":"a","steps":[100,200],"stop_below":0},{"name":"b","steps":[100],"stop_below":6}]}`,
+  `92d116c0 {"load":{"job":"first","celsius":100,"specimens":["a","b"]}}`,
+  `b82c0bdf {"outcome":"zero_field"}`,
+  `c3afedaf {"reading":{"specimen":"a","moment":{"x":3,"y":-4,"z":0}}}`,
+  `1d23900c {"unreadable":"b"}`,
+  `1a79e707 "resumed"`,
+  "",
+].join("\n")
+
+test "a record is written in the form that README.md gives, and read back" {
+  expect record_of(entries, 1).utf8() == sample
+  contents = parse(sample, plans, each(none, some(3)))
+  expect contents.ledger.all_series() == series_after(5) and contents.end.size == sample.size
+}
+
+test "any plans are read back, whatever their names hold" (plan: Plan, max_firings: MaxFirings) {
+  ledger = parse(new([plan], max_firings), [plan], none).ledger
+  expect ledger.plans == [plan] and ledger.max_firings == max_firings
+}
+
+test "a record that's cut short is damaged, unless it still has all that was safely on disk" {
+  safe_count = each(0..=5)
+  text = record_of(entries, safe_count)
+  for size in 0..=text.size {
+    whole_entries = text[..size].count(byte => byte == '\n') - 2
+    if whole_entries < safe_count {
+      expect parse(text[..size], plans, none) fails Unusable { .. }
+    } else {
+      expect parse(text[..size], plans, none).ledger.all_series() == series_after(whole_entries)
+    }
+  }
+}
+
+test "a changed byte is damage, or else loses only what wasn't safely on disk" {
+  (safe_count, flip) = (each(1, 5), each<u8>(1, 0x20, 0x80))
+  text = record_of(entries, safe_count)
+  for at in 0..text.size {
+    var changed = copy text
+    changed[at] ^= flip
+    whole_entries = text[..at].count(byte => byte == '\n') - 2
+    if whole_entries < safe_count {
+      expect parse(changed, plans, none) fails Unusable { .. }
+    } else {
+      expect parse(changed, plans, none).ledger.all_series() == series_after(whole_entries)
+    }
+  }
+}
+
+test "a line that's removed or moved is damage" {
+  var lines = record_of(entries, 5).split('\n').map(line => copy line)
+  if each(false, true) { lines.swap(4, 5) } else { _ = lines.remove(4) }
+  expect parse(lines.join("\n"), plans, none) fails Unusable { problem: "the record is damaged" }
+}
+
+test "an entry that no run could have written is damage, though its checksum is right" {
+  expect parse(record_of(entries[1..], each(0, 4)), plans, none) fails Unusable {
+    problem: "the record is damaged",
+  }
+}
+
+test "other files aren't records" {
+  expect parse(each("", "kept\n", "demag record 2 "), plans, none) fails Unusable {
+    problem: "it isn't a record",
+  }
+}
+
+fn problem_with(rows: Str, max_firings: MaxFirings? = none) -> Text {
+  _ = parse(
+    sample,
+    plan.parse("specimen,steps,stop_below\n{rows}"),
+    max_firings,
+  ) catch Unusable(e) {
+    return e.problem
+  }
+
+  "none"
+}
+
+test problem_with {
+  " a , 100  200 ,0\n\nb,100,6" => "none"
+  "a,100 200,\nb,100,7"         => "the plan for b differs from the record's"
+  "a,100 200 300,\nb,100,7"     => "the plan for a differs from the record's"
+  "b,100,6\na,100 200,"         => "the plans have b where the record has a"
+  "A,100 200,\nb,100,6"         => "the plans have A where the record has a"
+  "a,100 200,"                  => "the record has b, which the plans don't"
+  "a,100 200,\nb,100,6\nc,100," => "the plans have c, which the record doesn't"
+}
+
+expect problem_with("a,100 200,\nb,100,6", 4) == "its --max-firings is 3, and not 4"
