@@ -20,6 +20,8 @@ import ./oven_queue
 import ./plan { Celsius, Plan }
 import ./rack
 import ./record { NoRecord, Record }
+import ./record_file { RecordFile }
+import ./record_text { Unusable }
 import ./report
 import ./specimen { MaxFirings, Series }
 
@@ -36,18 +38,27 @@ claim never uses lab.run except [run_plans]
 
 // Demagnetizes rock specimens in steps, and reports their measurements.
 data Options {
-  plans: cli.File,                     // a CSV file with the columns specimen, steps and stop_below
-  oven: cli.Setting,                   // the address of the oven's controller
-  magnetometer: cli.Setting,           // the address of the magnetometer's controller
-  max_firings: MaxFirings = 3,         // heat a specimen to one step at most N times
-  oven_timeout: Timeout = 12h,         // the time limit for one load
+  plans: cli.File,  // a CSV file with the columns specimen, steps and stop_below
+  oven: cli.Setting?,  // the address of the oven's controller (required for a run)
+  magnetometer: cli.Setting?,  // the address of the magnetometer's controller (required for a run)
+  record: cli.File?,  // keep a record of the run in this new file
+  show: cli.File?,  // print this record's report, and run nothing
+  max_firings: MaxFirings?,  // heat a specimen to one step at most N times, 3 by default
+  oven_timeout: Timeout = 12h,  // the time limit for one load
   magnetometer_timeout: Timeout = 1h,  // the time limit for one measurement
 }
+  where record is none or show is none, "only one of --record and --show can be given",
+    oven is not none or show is not none, "--oven is needed",
+    magnetometer is not none or show is not none, "--magnetometer is needed"
+
+const default_max_firings = 3
 
 Options is cli.Cli {
   plans as "PLANS"
   oven as "--oven URL"
   magnetometer as "--magnetometer URL"
+  record as "--record FILE"
+  show as "--show FILE"
   oven_timeout as "--oven-timeout DURATION"
   magnetometer_timeout as "--magnetometer-timeout DURATION"
 }
@@ -57,6 +68,12 @@ type Timeout = Duration where it > 0s, "has to be above 0"
 // Why the run didn't start. Nothing has been heated.
 data CannotStart { message: Text }
 
+data Results {
+  all_series: List<Series>,
+  has_record: Bool = false,
+  record_failure: io.Error? = none,
+}
+
 fn read_plans(file: cli.File) -> List<Plan> {
   claim if succeeds { last plan.parse returned result }
 
@@ -64,7 +81,20 @@ fn read_plans(file: cli.File) -> List<Plan> {
   plan.parse(text) catch e { fail CannotStart { message: "{e}" } }
 }
 
-fn url_of(option: Str, value: cli.Setting) -> Url {
+// Says which record couldn't be used, and why.
+fn naming<T: Owned>(file: cli.File, use_record: fn() -> T fails io.Error | Unusable) -> T {
+  use_record() catch e {
+    fail CannotStart {
+      message: match e {
+        io.Error(reason) => "{reason}"
+        Unusable(reason) => "\"{file.path().display()}\": {reason.problem}"
+      },
+    }
+  }
+}
+
+fn url_of(option: Str, given: cli.Setting?) -> Url {
+  value = given else panic("only --show can do without an address")
   settings.parse_url(value.setting()) else fail CannotStart { message: "{option} isn't a URL" }
 }
 
@@ -79,7 +109,7 @@ fn check_temperatures(plans: [Plan], max_celsius: Celsius) {
 }
 
 // Heating can't be undone, so all that can be checked is checked first.
-fn run_plans(options: Options) -> List<Series> {
+fn run_plans(options: Options) -> Results {
   claim before lab.run(ledger, settings) {
     last read_plans returned ledger.plans
       and MagnetometerController.check_ready returned _
@@ -91,17 +121,19 @@ fn run_plans(options: Options) -> List<Series> {
   }
 
   claim before lab.run(ledger, settings) {
-    ledger.max_firings == options.max_firings
+    ledger.max_firings == (options.max_firings else 3)
       and settings.oven_timeout == options.oven_timeout
       and settings.magnetometer_timeout == options.magnetometer_timeout
   }
 
-  claim if succeeds { last lab.run returned result }
+  claim if succeeds { last lab.run returned result.all_series }
 
   // So exit code 2 means that nothing was heated.
   claim if fails { lab.run never called }
 
   plans = read_plans(options.plans)
+  if options.record is some(file) { naming(file, () => record_file.check_absent(file.path())) }
+
   oven_url = url_of("--oven", options.oven)
   magnetometer_url = url_of("--magnetometer", options.magnetometer)
 
@@ -121,17 +153,57 @@ fn run_plans(options: Options) -> List<Series> {
   }
 
   check_temperatures(plans, limits.max_celsius)
-  with Oven = oven, Magnetometer = magnetometer, Record = NoRecord {} {
-    lab.run(Ledger.new(plans, options.max_firings), lab.Settings {
-      capacity: limits.capacity,
-      oven_timeout: options.oven_timeout,
-      magnetometer_timeout: options.magnetometer_timeout,
-    })
+  lab_settings = lab.Settings {
+    capacity: limits.capacity,
+    oven_timeout: options.oven_timeout,
+    magnetometer_timeout: options.magnetometer_timeout,
+  }
+
+  max_firings = options.max_firings else default_max_firings
+  with Oven = oven, Magnetometer = magnetometer {
+    if options.record is some(file) {
+      created = naming(file, () => record_file.create(file.path(), plans, max_firings))
+      run_recorded(created, lab_settings)
+    } else {
+      with Record = NoRecord {} {
+        Results { all_series: lab.run(Ledger.new(plans, max_firings), lab_settings) }
+      }
+    }
   }
 }
 
+fn run_recorded(take opened: RecordFile, lab_settings: lab.Settings) -> Results {
+  var file = opened
+  ledger = copy file.ledger
+  all_series = with Record = edit file {
+    ended = lab.run(ledger, lab_settings)
+    _ = Record.sync()
+    ended
+  }
+
+  Results { all_series, has_record: true, record_failure: file.failure }
+}
+
+fn show(options: Options, file: cli.File) -> Results {
+  claim never uses network
+  claim never uses files except [files.read]
+
+  plans = read_plans(options.plans)
+  ledger = naming(file, () => record_file.read(file.path(), plans, options.max_firings))
+  Results { all_series: ledger.all_series(), has_record: true }
+}
+
+fn results_for(options: Options) -> Results {
+  if options.show is some(file) { show(options, file) } else { run_plans(options) }
+}
+
 fn run(options: Options) -> u8 {
-  claim before print_report(all_series) { last run_plans returned all_series }
+  claim before print_report(all_series, has_record) {
+    last results_for returned results
+      and all_series == results.all_series
+      and has_record == results.has_record
+  }
+
   claim if result == 0 { last print_report returned 0 }
 
   // A run that hasn't wound down within the grace period is killed, with no report. A large one
@@ -140,31 +212,32 @@ fn run(options: Options) -> u8 {
 
   // A signal stops the run, but the readings so far can't be taken again, so they're still
   // reported.
-  (all_series, received) = sockets.until_signal(
+  (results, received) = sockets.until_signal(
     [:int, :term, :hup],
     30s,
-    () => run_plans(options),
+    () => results_for(options),
   ) catch e {
     return complain(2, e.message)
   }
 
-  exit_code = print_report(all_series)
+  var exit_code = print_report(results.all_series, results.has_record)
+  if results.record_failure is some(e) { exit_code = complain(3, "the record is incomplete: {e}") }
 
   // Shells expect a program to end by the signal that it received.
   if received is some(signal) { Signals.exit_with_signal(signal) }
   exit_code
 }
 
-fn print_report(all_series: [Series]) -> u8 {
+fn print_report(all_series: [Series], has_record: Bool) -> u8 {
   claim before io.write_stdout(data) {
-    last report.to_csv(all_series, false) returned text and data == text.bytes
+    last report.to_csv(all_series, has_record) returned text and data == text.bytes
   }
 
   claim (result == 0)
     == (io.write_stdout returned _
       and every series in all_series { series.ending is :complete | :demagnetized })
 
-  io.write_stdout(report.to_csv(all_series, false)) catch e {
+  io.write_stdout(report.to_csv(all_series, has_record)) catch e {
     return complain(3, "the report is incomplete: {e}")
   }
 

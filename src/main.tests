@@ -216,8 +216,10 @@ test "a specimen that isn't heated counts as unfinished too"
 
 test "the exit code is 1 even if no specimen was voided"
     with Stdout = system.FakeStdout {}, Log = system.FakeLog {} {
-  expect print_report([specimen.Specimen.new(Plan { name: "A", steps: [100] }).leave_unfinished()])
-    == 1
+  expect print_report(
+    [specimen.Specimen.new(Plan { name: "A", steps: [100] }).leave_unfinished()],
+    false,
+  ) == 1
   expect Log.lines == ["demag: 1 of 1 specimen didn't finish"]
 }
 

@@ -51,6 +51,8 @@ pub fn new(plans: [Plan], max_firings: MaxFirings) -> List<u8> {
   concat([end.header(), line])
 }
 
+pub fn has_signature(text: [u8]) -> Bool { text.starts_with("{signature} ") }
+
 // Whole lines go on past `safe` as far as `end`. Anything after that is what a crash left.
 pub data Contents { ledger: Ledger, safe: Mark, end: Mark }
 
@@ -68,7 +70,7 @@ pub fn parse(text: [u8], plans: [Plan], max_firings: MaxFirings?) -> Contents {
       and setup.max_firings == result.ledger.max_firings
   }
 
-  if not text.starts_with("{signature} ") { fail Unusable { problem: "it isn't a record" } }
+  if not has_signature(text) { fail Unusable { problem: "it isn't a record" } }
 
   var end = Mark {}, found: Mark? = none, bodies = List<Text>()
   while end.read_line(text) is some(body) {

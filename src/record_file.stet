@@ -1,0 +1,121 @@
+// The file that holds a record.
+must only panic explicitly
+
+import io
+import system
+import ./ledger { Entry, Ledger }
+import ./plan { Plan, names_differ }
+import ./record { Record }
+import ./record_text { Mark, Unusable, header_size }
+import ./specimen { MaxFirings }
+
+// It holds the file's lock, which ends with the process however that ends.
+pub shared type RecordFile {
+  file: io.File,
+  end: Mark,
+  pub readonly ledger: Ledger,
+  pub readonly failure: io.Error? = none,  // After one, nothing more is written.
+}
+
+pub fn check_absent(path: Path) {
+  if io.stat_no_follow(path) is not none { fail io.error(path, :exists) }
+}
+
+// The file appears whole, and a failure leaves none.
+pub fn create(path: Path, plans: [Plan], max_firings: MaxFirings) -> RecordFile {
+  proved require names_differ(plans)
+  claim if succeeds {
+    result.ledger.plans == plans and result.ledger.max_firings == max_firings
+  }
+
+  text = record_text.new(plans, max_firings)
+  {
+    io.save_new(path, text, wait: 0s)
+    opened = open(path, plans, max_firings)
+
+    // Another run could have resumed it before this one had the lock.
+    if opened.end.size != text.size { fail in_use() }
+    opened
+  } catch io.Error(e) {
+    // After these two, the file is another run's.
+    if e.reason is not :exists | :busy {
+      as_cleanup(() => if io.read(path) == text { io.remove(path) }) catch _ {}
+    }
+
+    fail e
+  }
+}
+
+// Changes nothing yet.
+fn open(path: Path, plans: [Plan], max_firings: MaxFirings?) -> RecordFile {
+  proved require names_differ(plans)
+  claim if succeeds { io.File.lock returned _ }
+
+  file = io.open_to_write(path, create: false)
+  file.lock(wait: 0s) catch io.Error { reason: :busy, .. } { fail in_use() }
+  contents = record_text.parse(read_text(file), plans, max_firings)
+  RecordFile { file, end: contents.end, ledger: contents.ledger }
+}
+
+fn in_use() -> Unusable { Unusable { problem: "another run is using it" } }
+
+// Takes no lock, so it works during a run.
+pub fn read(path: Path, plans: [Plan], max_firings: MaxFirings?) -> Ledger {
+  proved require names_differ(plans)
+
+  file = io.open(path)
+
+  // The run may have been rewriting the header at that very moment.
+  contents = record_text.parse(read_text(file), plans, max_firings) catch _ {
+    record_text.parse(read_text(file), plans, max_firings)
+  }
+
+  contents.ledger
+}
+
+// The header comes first, so all that it counts is already in the file when the rest is read.
+fn read_text(file: io.File) -> List<u8> {
+  var text = file.read_exact(0, header_size) else return file.read_all()
+  if record_text.has_signature(text) {
+    file.read_with(at: header_size, piece => text.extend(piece))
+  }
+
+  text
+}
+
+// These block and don't wait, so no other task's entry can come in the middle of a sync.
+pub RecordFile is Record {
+  fn add(edit self, entry: Entry) {
+    if @failure is not none { return }
+
+    @ledger.add(entry) catch _ { panic("a run only does what its record allows") }
+    at = @end.size
+    line = @end.add(entry)
+    @file.write_at(at, line) catch e { @give_up(e) }
+  }
+
+  fn sync(edit self) -> Bool {
+    if @failure is not none { return false }
+
+    // The header mustn't reach the disk before the lines that it counts.
+    {
+      sync_file(@file)
+      @file.write_at(0, @end.header())
+      sync_file(@file)
+    } catch e {
+      @give_up(e)
+    }
+
+    @failure is none
+  }
+}
+
+fn RecordFile.give_up(edit self, failure: io.Error) {
+  Log.line("record: it can't be written, so no more loads start: {failure}")
+  @failure = failure
+}
+
+// It also fails if the file has been removed or replaced.
+fn sync_file(file: io.File) {
+  if Disk.sync(file.handle, false) is :failed(reason) { fail file.error(reason) }
+}

@@ -1,0 +1,209 @@
+// These tests run the real main with a record, against devices that remember each job from run to
+// run, and that fail the test if a specimen gets heat that it mustn't.
+import server/scenarios {
+  CommandResult, FakeResponse, HostProcess, PeerRequest, Peers, checkpoint, main_host, peer_address,
+  read_file, remove_file, run_command, set_disk_fault, set_peer, start_command, wait, write_file,
+}
+import ./main
+
+data Job { body: Text, ends: MonotonicTime, reply: Text }
+
+// A job finishes by itself, between its first request and its second.
+shared type Devices {
+  capacity: Int = 2,
+  first_outcomes: List<Text> = [],  // The other loads cool in zero field.
+  unreadable_tries: Int = 0,        // The other measurements are read.
+  max_loads: Int? = none,           // It refuses any more with 409.
+  loads: Map<Text, Job> = Map(),
+  measurements: Map<Text, Job> = Map(),
+  cooled_to: Map<Text, Int> = Map(),
+}
+
+Devices is Peers {
+  fn respond(edit self, request: PeerRequest) -> FakeResponse {
+    match request.route {
+      ["GET", "oven"] => FakeResponse { body: "\{\"capacity\":{@capacity},\"max_celsius\":700\}" }
+      ["PUT", "oven", "loads", id] => {
+        if not @loads.has(id) and is_idle(@loads) and @max_loads != @loads.size {
+          @heat(id, request)
+        }
+
+        answer(@loads.get(id), request)
+      }
+      ["GET", "magnetometer"] => FakeResponse {}
+      ["PUT", "magnetometer", "measurements", id] => {
+        if not @measurements.has(id) and is_idle(@measurements) { @measure(id, request) }
+        answer(@measurements.get(id), request)
+      }
+      else => FakeResponse { status: 404 }
+    }
+  }
+}
+
+fn is_idle(jobs: Map<Text, Job>) -> Bool { jobs.all((_, job) => job.ends <= Clock.monotonic()) }
+
+fn new_job(request: PeerRequest, reply: Str) -> Job {
+  Job { body: request.body, ends: Clock.monotonic() + 750ms, reply }
+}
+
+fn answer(known: Job?, request: PeerRequest) -> FakeResponse {
+  job = known else return FakeResponse { status: 409 }
+  expect request.body == job.body
+  FakeResponse {
+    body: if Clock.monotonic() < job.ends { `{"state":"working"}` } else { job.reply },
+  }
+}
+
+fn Devices.heat(edit self, id: Str, request: PeerRequest) {
+  outcome = copy @first_outcomes.get(@loads.size) else "zero_field"
+  celsius = request.int_at("celsius")
+  expect request.int_at("specimens.size") <= @capacity
+  for at in 0..request.int_at("specimens.size") {
+    name = request.text_at("specimens.{at}")
+    expect celsius > (@cooled_to.get(name) else 0)
+    if outcome == "zero_field" { @cooled_to[name] = celsius }
+    if outcome == "overheated" { @cooled_to[name] = 700 }
+  }
+
+  @loads[id] = new_job(request, "\{\"state\":\"{outcome}\"\}")
+}
+
+fn Devices.measure(edit self, id: Str, request: PeerRequest) {
+  expect @cooled_to.has(request.text_at("specimen"))
+  is_readable = @measurements.size >= @unreadable_tries
+  reply = if is_readable { `{"state":"read","x":3,"y":4,"z":0}` } else { `{"state":"unreadable"}` }
+  @measurements[id] = new_job(request, reply)
+}
+
+with scenarios, Peers = Devices {}
+
+fn plans_of(rows: Str) -> Text { "specimen,steps,stop_below\n{rows}\n" }
+
+fn with_plans(rows: Str, story: fn()) {
+  scenarios.run(main.main, autostart: false, files: [("plans.csv", plans_of(rows))], story)
+}
+
+fn command(options: Str) -> Text {
+  "plans.csv --oven {peer_address("oven")} --magnetometer {peer_address("magnetometer")} {options}"
+}
+
+const record = "--record site.rec"
+const show = "plans.csv --show site.rec"
+
+fn report_of(rows: [Text]) -> Text {
+  "specimen,celsius,firings,x,y,z,moment,outcome\n{rows.join("\n")}\n"
+}
+
+fn expect_shown(exit_code: Int, rows: [Text]) {
+  (earlier, since) = (read_file("site.rec"), checkpoint())
+  shown = run_command(show)
+  expect (shown.exit_code, shown.stdout) == (exit_code, report_of(rows))
+  expect read_file("site.rec") == earlier and since.outgoing_calls("GET").is_empty()
+}
+
+// The record has to show just what the run reported.
+fn expect_run(options: Str, exit_code: Int, rows: [Text]) {
+  result = run_command(command(options))
+  expect (result.exit_code, result.stdout) == (exit_code, report_of(rows))
+  expect_shown(exit_code, rows)
+}
+
+// Checks too that no device was asked, and that the record is as it was.
+fn expect_refused(arguments: Str, message: Str) {
+  (earlier, since) = (read_file("site.rec"), checkpoint())
+  expect run_command(arguments) == CommandResult { exit_code: 2, stderr: "demag: {message}\n" }
+  expect read_file("site.rec") == earlier and since.outgoing_calls("GET").is_empty()
+}
+
+// Plan a's first load ends at 1 s, its reading at 2 s, and its second load at 3 s.
+fn start_until(options: Str, time: Duration) -> HostProcess {
+  process = start_command(command(options))
+  wait(time)
+  process
+}
+
+const measured = "a,100,1,3,4,0,5,measured"
+const finished: List<Text> = [measured, "a,200,1,3,4,0,5,complete"]
+const unconfirmed: List<Text> = [measured, "a,200,1,,,,,held: the oven didn't confirm the load"]
+const not_measured: List<Text> = ["a,100,1,,,,,held: the run stopped before it was measured"]
+
+test "a record can be shown at each stage of its run, which goes on undisturbed" {
+  with_plans("a,100 200,", () => {
+    process = start_until(record, 1500ms)
+    expect_shown(1, not_measured)
+    wait(1s)
+    expect_shown(1, unconfirmed)
+    expect process.wait_for_exit(1m) == 0 and process.stdout() == report_of(finished)
+    expect_shown(0, finished)
+  })
+}
+
+test "a signal holds what it would have voided" {
+  with_plans("a,100 200,", () => {
+    (time, rows) = each((1500ms, not_measured), (2500ms, unconfirmed))
+    process = start_until(record, time)
+    process.signal(:int)
+    expect process.wait_for_exit(1s) == 130 and process.stdout() == report_of(rows)
+    expect_shown(1, rows)
+  })
+}
+
+test "a record that exists is kept" {
+  with_plans("a,100 200,", () => {
+    write_file("site.rec", "kept\n")
+    expect_refused(command(record), `"site.rec": it already exists`)
+  })
+}
+
+test "a run that can't start leaves no record" {
+  with_plans("a,701,", () => {
+    arguments = command(record)
+    expect run_command(arguments).stderr.contains("the oven only reaches 700 C")
+
+    device = each("oven", "magnetometer")
+    set_peer(device, :down)
+    result = run_command(arguments)
+    expect result.exit_code == 2 and result.stderr.contains("the {device} isn't ready")
+    expect_refused(show, `"site.rec": no such file or folder`)
+  })
+}
+
+test "nothing is heated if the record can't be created" {
+  with_plans("a,100,", () => {
+    result = run_command(command("--record lost/site.rec"))
+    expect result.exit_code == 2 and result.stderr.contains("lost/site.rec")
+
+    set_disk_fault(each(:full, :error, :error_after(1)))
+    refused = run_command(command(record))
+    expect refused.exit_code == 2 and refused.stderr.contains("site.rec")
+    expect read_file("site.rec") is none and Peers.loads.is_empty()
+  })
+}
+
+test "only --show can do without the devices' addresses" {
+  with_plans("a,100,", () => {
+    options = each("", record)
+    expect_refused("plans.csv {options}", "--oven is needed (see --help)")
+    expect_refused("plans.csv --oven x {options}", "--magnetometer is needed (see --help)")
+  })
+}
+
+test "no load starts once the record has been removed or replaced" {
+  with_plans("a,100 200,", () => {
+    process = start_until(record, 500ms)
+    earlier = read_file("site.rec") else panic("the run has a record")
+    remove_file("site.rec")
+    if each(false, true) { write_file("site.rec", earlier) }
+    expect process.wait_for_exit(1m) == 3
+    expect process.stdout() == report_of([measured, "a,200,0,,,,,not heated"])
+  })
+}
+
+test "the exit code is 3 if only the record's end is lost" {
+  with_plans("a,100 200,", () => {
+    process = start_until(record, 3500ms)
+    set_disk_fault(:full)
+    expect process.wait_for_exit(1m) == 3 and process.stdout() == report_of(finished)
+    expect process.stderr().contains(`demag: the record is incomplete: "site.rec": `)
+  })
+}
