@@ -42,12 +42,14 @@ data Options {
   oven: cli.Setting?,  // the address of the oven's controller (required for a run)
   magnetometer: cli.Setting?,  // the address of the magnetometer's controller (required for a run)
   record: cli.File?,  // keep a record of the run in this new file
+  resume: cli.File?,  // go on from this record, and keep it up to date
   show: cli.File?,  // print this record's report, and run nothing
   max_firings: MaxFirings?,  // heat a specimen to one step at most N times, 3 by default
   oven_timeout: Timeout = 12h,  // the time limit for one load
   magnetometer_timeout: Timeout = 1h,  // the time limit for one measurement
 }
-  where record is none or show is none, "only one of --record and --show can be given",
+  where [record is not none, resume is not none, show is not none].count(is_given => is_given) <= 1,
+    "only one of --record, --resume and --show can be given",
     oven is not none or show is not none, "--oven is needed",
     magnetometer is not none or show is not none, "--magnetometer is needed"
 
@@ -58,6 +60,7 @@ Options is cli.Cli {
   oven as "--oven URL"
   magnetometer as "--magnetometer URL"
   record as "--record FILE"
+  resume as "--resume FILE"
   show as "--show FILE"
   oven_timeout as "--oven-timeout DURATION"
   magnetometer_timeout as "--magnetometer-timeout DURATION"
@@ -108,6 +111,14 @@ fn check_temperatures(plans: [Plan], max_celsius: Celsius) {
   }
 }
 
+fn check_capacity(ledger: Ledger, capacity: Int) {
+  if ledger.unconfirmed is some(load) and load.specimens.size > capacity {
+    fail CannotStart {
+      message: "the record's unconfirmed load has {load.specimens.size} specimens, but the oven only holds {capacity}",
+    }
+  }
+}
+
 // Heating can't be undone, so all that can be checked is checked first.
 fn run_plans(options: Options) -> Results {
   claim before lab.run(ledger, settings) {
@@ -133,6 +144,11 @@ fn run_plans(options: Options) -> Results {
 
   plans = read_plans(options.plans)
   if options.record is some(file) { naming(file, () => record_file.check_absent(file.path())) }
+  resumed = if options.resume is some(file) {
+    naming(file, () => record_file.open(file.path(), plans, options.max_firings))
+  } else {
+    none
+  }
 
   oven_url = url_of("--oven", options.oven)
   magnetometer_url = url_of("--magnetometer", options.magnetometer)
@@ -164,6 +180,11 @@ fn run_plans(options: Options) -> Results {
     if options.record is some(file) {
       created = naming(file, () => record_file.create(file.path(), plans, max_firings))
       run_recorded(created, lab_settings)
+    } else if take resumed is some(opened) {
+      check_capacity(opened.ledger, limits.capacity)
+      var file = opened
+      file.resume()
+      run_recorded(file, lab_settings)
     } else {
       with Record = NoRecord {} {
         Results { all_series: lab.run(Ledger.new(plans, max_firings), lab_settings) }

@@ -13,6 +13,7 @@ import ./specimen { MaxFirings }
 pub shared type RecordFile {
   file: io.File,
   end: Mark,
+  unsynced: List<u8>,  // The lines that the header doesn't count yet.
   pub readonly ledger: Ledger,
   pub readonly failure: io.Error? = none,  // After one, nothing more is written.
 }
@@ -46,15 +47,42 @@ pub fn create(path: Path, plans: [Plan], max_firings: MaxFirings) -> RecordFile 
   }
 }
 
-// Changes nothing yet.
-fn open(path: Path, plans: [Plan], max_firings: MaxFirings?) -> RecordFile {
+// Changes nothing yet. Call `resume` once the run is sure to start.
+pub fn open(path: Path, plans: [Plan], max_firings: MaxFirings?) -> RecordFile {
   proved require names_differ(plans)
   claim if succeeds { io.File.lock returned _ }
 
   file = io.open_to_write(path, create: false)
   file.lock(wait: 0s) catch io.Error { reason: :busy, .. } { fail in_use() }
-  contents = record_text.parse(read_text(file), plans, max_firings)
-  RecordFile { file, end: contents.end, ledger: contents.ledger }
+  text = read_text(file)
+  contents = record_text.parse(text, plans, max_firings)
+
+  // The run that created it may have been killed before it synced the name.
+  io.sync_parent(path)
+  RecordFile {
+    file,
+    end: contents.end,
+    unsynced: text[contents.safe.size..contents.end.size],
+    ledger: contents.ledger,
+  }
+}
+
+// Cuts off what a crash has torn. Whole lines that weren't synced are cut off too and written
+// again, since after a failed sync they read back but never reach the disk.
+pub fn RecordFile.resume(edit self) {
+  // This comes first, so that a disk with no room fails before any line is cut off.
+  @add(:resumed)
+  if @failure is not none { return }
+
+  safe_size = @end.size - @unsynced.size
+  {
+    @file.resize(safe_size)
+    @file.write_at(safe_size, @unsynced)
+  } catch e {
+    @give_up(e)
+  }
+
+  _ = @sync()
 }
 
 fn in_use() -> Unusable { Unusable { problem: "another run is using it" } }
@@ -91,6 +119,7 @@ pub RecordFile is Record {
     @ledger.add(entry) catch _ { panic("a run only does what its record allows") }
     at = @end.size
     line = @end.add(entry)
+    @unsynced.extend(line)
     @file.write_at(at, line) catch e { @give_up(e) }
   }
 
@@ -102,6 +131,7 @@ pub RecordFile is Record {
       sync_file(@file)
       @file.write_at(0, @end.header())
       sync_file(@file)
+      @unsynced.clear()
     } catch e {
       @give_up(e)
     }

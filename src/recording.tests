@@ -1,8 +1,9 @@
 // These tests run the real main with a record, against devices that remember each job from run to
 // run, and that fail the test if a specimen gets heat that it mustn't.
 import server/scenarios {
-  CommandResult, FakeResponse, HostProcess, PeerRequest, Peers, checkpoint, main_host, peer_address,
-  read_file, remove_file, run_command, set_disk_fault, set_peer, start_command, wait, write_file,
+  CommandResult, FakeResponse, HostProcess, PeerRequest, Peers, checkpoint, power_loss,
+  peer_address, read_file, remove_file, run_command, set_disk_fault, set_peer, start_command, wait,
+  write_file,
 }
 import ./main
 
@@ -14,6 +15,7 @@ shared type Devices {
   first_outcomes: List<Text> = [],  // The other loads cool in zero field.
   unreadable_tries: Int = 0,        // The other measurements are read.
   max_loads: Int? = none,           // It refuses any more with 409.
+  refuses_all: Bool = false,        // It even refuses to say how a load went.
   loads: Map<Text, Job> = Map(),
   measurements: Map<Text, Job> = Map(),
   cooled_to: Map<Text, Int> = Map(),
@@ -23,6 +25,7 @@ Devices is Peers {
   fn respond(edit self, request: PeerRequest) -> FakeResponse {
     match request.route {
       ["GET", "oven"] => FakeResponse { body: "\{\"capacity\":{@capacity},\"max_celsius\":700\}" }
+      ["PUT", "oven", "loads", _] if @refuses_all => FakeResponse { status: 409 }
       ["PUT", "oven", "loads", id] => {
         if not @loads.has(id) and is_idle(@loads) and @max_loads != @loads.size {
           @heat(id, request)
@@ -88,6 +91,7 @@ fn command(options: Str) -> Text {
 }
 
 const record = "--record site.rec"
+const resume = "--resume site.rec"
 const show = "plans.csv --show site.rec"
 
 fn report_of(rows: [Text]) -> Text {
@@ -205,5 +209,174 @@ test "the exit code is 3 if only the record's end is lost" {
     set_disk_fault(:full)
     expect process.wait_for_exit(1m) == 3 and process.stdout() == report_of(finished)
     expect process.stderr().contains(`demag: the record is incomplete: "site.rec": `)
+  })
+}
+
+test "after an overheat, only the sound specimen is heated"
+    with Peers = Devices { first_outcomes: ["overheated"] } {
+  with_plans("a,100 200,\nb,100 200,\nc,100 200,", () => {
+    voided: List<Text> = [
+      "a,100,1,,,,,voided: the oven overheated",
+      "b,100,1,,,,,voided: the oven overheated",
+    ]
+    expect_run(record, 1, voided + ["c,100,0,,,,,not heated"])
+    for _ in 0..2 {
+      expect_run(resume, 1, voided + ["c,100,1,3,4,0,5,measured", "c,200,1,3,4,0,5,complete"])
+      expect Peers.loads.values()[1..].map(job => job.body)
+        == [`{"celsius":100,"specimens":["c"]}`, `{"celsius":200,"specimens":["c"]}`]
+      expect Peers.measurements.size == 2
+    }
+  })
+}
+
+fn kill_during_second_load() {
+  process = start_until(record, 2500ms)
+  process.signal(:kill)
+  _ = process.wait_for_exit(1s)
+}
+
+test "a load that was under way at a kill is asked about, and not started again" {
+  with_plans("a,100 200,", () => {
+    kill_during_second_load()
+    expect_shown(1, unconfirmed)
+    expect_run(resume, 0, finished)
+    expect Peers.loads.size == 2 and Peers.measurements.size == 2
+  })
+}
+
+test "an unconfirmed load stays held through any number of 409s, until the oven says how it went"
+    with Peers = Devices { first_outcomes: ["zero_field", "overheated"] } {
+  with_plans("a,100 200,", () => {
+    kill_during_second_load()
+    Peers.refuses_all = true
+    expect_run("{resume} --oven-timeout 2s", 1, unconfirmed)
+    Peers.refuses_all = false
+    expect_run(resume, 1, [measured, "a,200,1,,,,,voided: the oven overheated"])
+  })
+}
+
+test "an unreadable specimen gets three fresh tries, and no more heat" {
+  Peers.unreadable_tries = 5
+  with_plans("a,100 200,", () => {
+    expect_run(record, 1, ["a,100,1,,,,,held: the magnetometer couldn't read it"])
+    expect_run(resume, 0, finished)
+    expect Peers.loads.size == 2
+  })
+}
+
+test "a resumed run that stops before its fresh tries are done says so" {
+  Peers.unreadable_tries = 9
+  with_plans("a,100 200,", () => {
+    expect run_command(command(record)).exit_code == 1
+    process = start_until(resume, 1500ms)
+    process.signal(:term)
+    expect process.wait_for_exit(1s) == 143 and process.stdout() == report_of(not_measured)
+    expect_shown(1, not_measured)
+  })
+}
+
+test "firings add up across runs, to the record's limit"
+    with Peers = Devices { first_outcomes: List.filled(9, "stray_field"), max_loads: 1 } {
+  with_plans("a,100,", () => {
+    expect_run("{record} --max-firings 4 --oven-timeout 2s", 1, [
+      "a,100,1,,,,,held: it cooled in a stray field",
+    ])
+    for arguments in [command(resume), show] {
+      expect_refused("{arguments} --max-firings 3", `"site.rec": its --max-firings is 4, and not 3`)
+      write_file("plans.csv", plans_of("a,100 200,"))
+      expect_refused(arguments, `"site.rec": the plan for a differs from the record's`)
+      write_file("plans.csv", "Steps, specimen\n 100 ,a\n")
+    }
+
+    Peers.max_loads = none
+    expect_run(resume + each("", " --max-firings 4"), 1, [
+      "a,100,4,,,,,voided: it cooled in a stray field",
+    ])
+    expect Peers.loads.size == 4
+  })
+}
+
+test "a record that's in use can't be resumed" {
+  with_plans("a,100 200,", () => {
+    process = start_until(record, 1500ms)
+    expect_refused(command(resume), `"site.rec": another run is using it`)
+    expect process.wait_for_exit(1m) == 0 and process.stdout() == report_of(finished)
+  })
+}
+
+test "a record that failed can be resumed once the disk is well" {
+  with_plans("a,100 200,", () => {
+    process = start_until(record, 500ms)
+    set_disk_fault(each(:full, :error, :error_after(1)))
+    expect process.wait_for_exit(1m) == 3 and Peers.loads.size == 1
+    expect process.stdout() == report_of([measured, "a,200,0,,,,,not heated"])
+
+    set_disk_fault(:ok)
+    expect_run(resume, 0, finished)
+    power_loss()
+    expect_shown(0, finished)
+    expect Peers.loads.size == 2
+  })
+}
+
+test "resuming on a full disk starts no load, and loses no reading" {
+  with_plans("a,100,\nb,100,", () => {
+    process = start_until(record, 2500ms)
+    process.signal(:kill)
+    _ = process.wait_for_exit(1s)
+
+    set_disk_fault(:full)
+    expect run_command(command(resume)).exit_code == 3
+    expect_shown(1, [
+      "a,100,1,3,4,0,5,complete",
+      "b,100,1,,,,,held: the run stopped before it was measured",
+    ])
+  })
+}
+
+test "a file that's missing, damaged or no record at all is refused" {
+  with_plans("a,100 200,", () => {
+    arguments = each(command(resume), show)
+    expect_refused(arguments, `"site.rec": no such file or folder`)
+
+    expect_run(record, 0, finished)
+    whole = read_file("site.rec") else panic("the run has a record")
+    without_last_line = whole.trim().cut_last('\n').0 + "\n"
+    for damaged in [whole.replace("200,", "300,"), without_last_line] {
+      write_file("site.rec", damaged)
+      expect_refused(arguments, `"site.rec": the record is damaged`)
+    }
+
+    for other in ["", report_of(finished)] {
+      write_file("site.rec", other)
+      expect_refused(arguments, `"site.rec": it isn't a record`)
+    }
+  })
+}
+
+test "an oven that's too small for the unconfirmed load is refused" {
+  with_plans("a,100,\nb,100,", () => {
+    process = start_until(record, 500ms)
+    process.signal(:kill)
+    _ = process.wait_for_exit(1s)
+
+    Peers.capacity = 1
+    (earlier, since) = (read_file("site.rec"), checkpoint())
+    expect run_command(command(resume)) == CommandResult {
+      exit_code: 2,
+      stderr: "demag: the record's unconfirmed load has 2 specimens, but the oven only holds 1\n",
+    }
+
+    expect read_file("site.rec") == earlier and since.outgoing_calls("PUT").is_empty()
+  })
+}
+
+test "no two of the three options go together" {
+  with_plans("a,100,", () => {
+    options = each("--record a --resume b", "--record a --show b", "--resume a --show b")
+    expect_refused(
+      command(options),
+      "only one of --record, --resume and --show can be given (see --help)",
+    )
   })
 }
