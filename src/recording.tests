@@ -5,6 +5,7 @@ import server/scenarios {
   peer_address, read_file, remove_file, run_command, set_disk_fault, set_peer, start_command, wait,
   write_file,
 }
+import tasks
 import ./main
 
 data Job { body: Text, ends: MonotonicTime, reply: Text }
@@ -16,6 +17,7 @@ shared type Devices {
   unreadable_tries: Int = 0,        // The other measurements are read.
   max_loads: Int? = none,           // It refuses any more with 409.
   refuses_all: Bool = false,        // It even refuses to say how a load went.
+  reads_celsius: Bool = false,      // A reading then shows which step it was taken at.
   loads: Map<Text, Job> = Map(),
   measurements: Map<Text, Job> = Map(),
   cooled_to: Map<Text, Int> = Map(),
@@ -72,9 +74,15 @@ fn Devices.heat(edit self, id: Str, request: PeerRequest) {
 }
 
 fn Devices.measure(edit self, id: Str, request: PeerRequest) {
-  expect @cooled_to.has(request.text_at("specimen"))
-  is_readable = @measurements.size >= @unreadable_tries
-  reply = if is_readable { `{"state":"read","x":3,"y":4,"z":0}` } else { `{"state":"unreadable"}` }
+  celsius = @cooled_to.get(request.text_at("specimen")) else panic("it hasn't cooled in zero field")
+  reply = if @measurements.size < @unreadable_tries {
+    `{"state":"unreadable"}`
+  } else if @reads_celsius {
+    "\{\"state\":\"read\",\"x\":0,\"y\":0,\"z\":{celsius}\}"
+  } else {
+    `{"state":"read","x":3,"y":4,"z":0}`
+  }
+
   @measurements[id] = new_job(request, reply)
 }
 
@@ -378,5 +386,96 @@ test "no two of the three options go together" {
       command(options),
       "only one of --record, --resume and --show can be given (see --help)",
     )
+  })
+}
+
+const two_plans = "a,100 200,\nb,200,"
+
+const true_rows: List<Text> = [
+  "a,100,2,0,0,100,100,measured",
+  "a,200,1,0,0,200,200,complete",
+  "b,200,1,0,0,200,200,complete",
+]
+
+fn with_a_reheat(story: fn()) {
+  (Peers.first_outcomes, Peers.reads_celsius) = (["stray_field"], true)
+  with_plans(two_plans, story)
+}
+
+// Does what a technician would after trouble, and expects the report of a run that had none.
+fn expect_recovery() {
+  has_record = read_file("site.rec") is not none
+  expect has_record or Peers.loads.is_empty()
+  expect_run(if has_record { resume } else { record }, 0, true_rows)
+  expect Peers.loads.size == 3
+
+  power_loss()
+  expect_shown(0, true_rows)
+}
+
+test "whatever fails in a new run, it can be finished" {
+  with_a_reheat(() => {
+    arguments = command(record)
+    result = simulate(() => run_command(arguments))
+    if result.exit_code == 2 { expect Peers.loads.is_empty() }
+    expect_recovery()
+  })
+}
+
+test "whatever fails in a resumed run, it can be finished" {
+  with_a_reheat(() => {
+    process = start_until(record, each(500ms, 2500ms))
+    process.signal(:kill)
+    _ = process.wait_for_exit(1s)
+
+    arguments = command(resume)
+    _ = simulate(() => run_command(arguments))
+    expect_recovery()
+  })
+}
+
+test "a run can be stopped again and again, at any moment and in any way" {
+  with_a_reheat(() => {
+    (time, way) = (250ms + 500ms * each(0..12), each("signal", "kill", "power"))
+    for options in [record, resume, resume] {
+      process = start_until(options, time)
+      match way {
+        "signal" => process.signal(:term)
+        "kill" => process.signal(:kill)
+        else => power_loss()
+      }
+
+      expect process.wait_for_exit(1s) is not none
+      if way == "signal" { expect run_command(show).stdout == process.stdout() }
+    }
+
+    expect_recovery()
+  })
+}
+
+test "of several runs that start at once on one record, only one heats at a time" {
+  with_a_reheat(() => {
+    commands = [command(record), command(record), command(resume), command(resume)]
+    wait(1s)  // Otherwise a run could ask the fake devices before they're listening.
+    results = simulate(only: [], () => tasks.map(commands, arguments => run_command(arguments)))
+    expect results.count(result => result.exit_code == 0) == 1
+    expect results.all(
+      result => result.exit_code == 0
+        or (result.exit_code == 2 and result.stderr.contains("site.rec"))
+    )
+    expect_recovery()
+  })
+}
+
+test "a resumed record is locked too, and two that race for it don't both run" {
+  with_a_reheat(() => {
+    process = start_until(record, 500ms)
+    process.signal(:kill)
+    _ = process.wait_for_exit(1s)
+
+    commands = [command(resume), command(resume), show]
+    results = simulate(only: [], () => tasks.map(commands, arguments => run_command(arguments)))
+    expect results.map(result => result.exit_code).sorted() == [0, 1, 2]
+    expect_recovery()
   })
 }
