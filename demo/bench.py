@@ -1,5 +1,6 @@
 """A pretend oven and magnetometer on one local port, to try demag without a lab."""
 import argparse
+import contextlib
 import json
 import threading
 import time
@@ -17,6 +18,7 @@ options = parser.parse_args()
 
 loads = {}  # When each load ends, by its id.
 outcomes = {}
+started = []  # The request for each load, which a test can get from /loads.
 measurements = {}
 hottest = {}
 lock = threading.Lock()
@@ -30,6 +32,7 @@ def fire(job, request):
         if len(request["specimens"]) > options.capacity:
             return 400, {}
         outcomes[job] = options.outcomes.pop(0) if options.outcomes else "zero_field"
+        started.append(request)
         loads[job] = now + options.load_seconds
         for name in request["specimens"]:
             hottest[name] = max(hottest.get(name, 0), request["celsius"])
@@ -52,8 +55,12 @@ class Handler(BaseHTTPRequestHandler):
     protocol_version = "HTTP/1.1"
     disable_nagle_algorithm = True
 
+    def handle(self):
+        with contextlib.suppress(ConnectionError):  # demag may be killed at any moment.
+            super().handle()
+
     def do_GET(self):
-        bodies = {"/oven": {"capacity": options.capacity, "max_celsius": 700}, "/magnetometer": {}}
+        bodies = {"/oven": {"capacity": options.capacity, "max_celsius": 700}, "/magnetometer": {}, "/loads": started}
         self.respond(200 if self.path in bodies else 404, bodies.get(self.path, {}))
 
     def do_PUT(self):
