@@ -6,7 +6,7 @@ import ./ledger { Ledger }
 import ./magnetometer_queue { Line }
 import ./oven_queue { Room }
 import ./rack { Capacity, Load }
-import ./specimen { Heated, MaxFirings, Progress, Reason, Series, Specimen, is_weak }
+import ./specimen { Firing, Heated, MaxFirings, Progress, Reason, Series, Specimen, is_weak }
 
 pub data Settings { capacity: Capacity, oven_timeout: Duration, magnetometer_timeout: Duration }
 
@@ -45,11 +45,17 @@ pub fn run(ledger: Ledger, settings: Settings) -> List<Series> {
   // A specimen can't put itself in the oven, or make up how its load went.
   claim before Room.set_place(_, place) { place is :due(_) | :waiting(_) | :gone }
 
+  unconfirmed = if ledger.unconfirmed is some(entry) {
+    (entry.job, Load.restored(entry.celsius, entry.specimens, settings.capacity))
+  } else {
+    none
+  }
+
   with Room = oven_queue.new(ledger.plans, settings.capacity), Line = mailbox.new() {
     (all_series, _, _) = tasks.all(
       () => {
         ended = tasks.map(ledger.plans, plan => {
-          series = resume(ledger.by_name[plan.name], ledger.max_firings)
+          series = resume(ledger.series_of(plan.name), ledger.max_firings)
           oven_queue.leave(plan.name)
           series
         })
@@ -59,11 +65,7 @@ pub fn run(ledger: Ledger, settings: Settings) -> List<Series> {
         ended
       },
       () => {
-        if ledger.unconfirmed is some(entry) {
-          load = Load.restored(entry.celsius, entry.specimens, settings.capacity)
-          oven_queue.confirm(entry.job, load, settings.oven_timeout)
-        }
-
+        if unconfirmed is some((job, load)) { oven_queue.confirm(job, load, settings.oven_timeout) }
         oven_queue.serve(settings.oven_timeout)
       },
       () => {
@@ -78,6 +80,18 @@ pub fn run(ledger: Ledger, settings: Settings) -> List<Series> {
 // Takes a specimen up where the earlier runs left it, if there were any.
 fn resume(earlier: Series, max_firings: MaxFirings) -> Series {
   claim result.keeps(earlier)
+  claim before demagnetize(_, limit) { limit == max_firings }
+  claim before resume_step(_, limit) { limit == max_firings }
+
+  // It's never heated to a step at which it had cooled in zero field, or to a cooler one.
+  claim before oven_queue.fire(name, step) {
+    name == earlier.plan.name and step > earlier.cooled_to()
+  }
+
+  // One that's finished or voided is left alone.
+  claim if earlier.ending is :complete | :demagnetized | :voided(_, _, _) {
+    oven_queue.fire never called and magnetometer_queue.measure never called
+  }
 
   progress: Progress = match take earlier.resumed() {
     :ready(specimen) => :going_on(specimen)
@@ -225,17 +239,103 @@ fn run_step(take specimen: Specimen, max_firings: MaxFirings) -> Progress {
 
 // Goes on with a step that an earlier run began.
 fn resume_step(take heated: Heated, max_firings: MaxFirings) -> Progress {
+  claim result.plan() == (old heated).specimen.plan
+  claim every at, earlier in (old heated).specimen.readings { result.readings().get(at) == earlier }
+
+  // One that has cooled in zero field is read, or else is still known to have cooled.
+  claim if (old heated).firing is :zero_field {
+    result.readings().size > (old heated).specimen.readings.size
+      or (result is :ended(series) and series.ending is :held(_, _, :not_measured | :unreadable))
+  }
+
+  // Only the oven's word on an unconfirmed load changes what's known about it.
+  claim before finish_step(start, limit) {
+    start.specimen.plan == heated.specimen.plan
+      and start.specimen.readings == heated.specimen.readings
+      and start.firings == heated.firings
+      and limit == max_firings
+      and if heated.firing is :unconfirmed {
+        last oven_queue.wait_for_outcome(heated.specimen.plan.name) returned start.firing
+      } else {
+        start.firing == heated.firing
+      }
+  }
+
   if heated.firing is not :unconfirmed { return finish_step(heated, max_firings) }
 
   firing = oven_queue.wait_for_outcome(heated.specimen.plan.name)
   finish_step(heated.confirmed(firing), max_firings)
 }
 
+// Whether a specimen's latest firing went this way. `first` is the one before any request.
+spec fn is_latest(firing: Firing, first: Firing) -> Bool {
+  if oven_queue.fire called { last oven_queue.fire returned some(firing) } else { first == firing }
+}
+
+// Takes a heated specimen to the end of its step, whichever run it was heated in.
 fn finish_step(take start: Heated, max_firings: MaxFirings) -> Progress {
+  spec plan = (old start).specimen.plan
+  spec earlier = (old start).specimen.readings
+  spec first = (old start).firing
+  spec firings_before = (old start).firings
+
+  // It's measured only after zero field, and reheated only after a stray one, within the limit.
+  claim before magnetometer_queue.measure(measured) {
+    measured == plan.name and is_latest(:zero_field, first)
+  }
+
+  claim before oven_queue.fire(fired, celsius) {
+    fired == plan.name
+      and celsius == plan.steps[earlier.size]
+      and first is :stray_field
+      and (every oven_queue.fire(_, _) returned firing { firing == :stray_field })
+      and firings_before + oven_queue.fire.calls.size < max_firings
+  }
+
+  // It gains the magnetometer's reading and no other, and firings add up.
+  claim result.plan() == plan
+  claim if last magnetometer_queue.measure returned some(:read(moment)) {
+    result.readings().last() is some(latest)
+      and result.readings() == earlier + [latest]
+      and latest.moment == moment
+      and latest.firings == firings_before + firings_so_far()
+  } else {
+    result.readings() == earlier
+      and result is :ended(series)
+      and series.ending is :voided(_, _, _) | :held(_, _, _)
+  }
+
+  claim if result is :going_on(_) {
+    every oven_queue.fire(_, _) returned firing { firing is some(:zero_field | :stray_field) }
+  }
+
+  claim if result is :ended(series)
+      and series.ending is :voided(_, firings, reason) | :held(_, firings, reason) {
+    firings == firings_before + firings_so_far()
+      and (series.ending is :voided(_, _, _))
+        == (reason is :overheated or (reason is :stray_field and firings >= max_firings))
+      and match reason {
+        :stray_field => first is :stray_field
+          and ((last oven_queue.fire returned none and firings < max_firings)
+            or (is_latest(:stray_field, first) and firings >= max_firings))
+        :overheated => is_latest(:overheated, first)
+        :unconfirmed => is_latest(:unconfirmed, first)
+        :unreadable => last magnetometer_queue.measure returned some(:unreadable)
+        :not_measured => last magnetometer_queue.measure returned none
+      }
+  }
+
   name = copy start.specimen.plan.name
   step = start.specimen.step()
   var heated = start
   loop {
+    invariant heated.firings == firings_before + oven_queue.fire.calls.size
+    invariant is_latest(heated.firing, first)
+    invariant first is :stray_field or oven_queue.fire never called
+    invariant every oven_queue.fire(_, _) returned firing {
+      firing is some(:stray_field) or firing == heated.firing
+    }
+
     match heated.next_action(max_firings) {
       :measure => return measure(heated)
       :void(reason) => return :ended(heated.voided(reason))

@@ -51,11 +51,17 @@ pub fn Ledger.new(plans: [Plan], max_firings: MaxFirings) -> Ledger {
   Ledger { plans, max_firings, by_name: Map.of(plans, plan => (plan.name, Series.new(plan))) }
 }
 
+pub fn Ledger.series_of(self, name: Str) -> Series {
+  claim @by_name.get(name) == result
+
+  @by_name.get(name) else panic("every specimen is in the ledger")
+}
+
 // Returns a series for each plan, in order.
 pub fn Ledger.all_series(self) -> List<Series> {
   claim result.size == @plans.size and every at, series in result { series.plan == @plans[at] }
 
-  @plans.map(plan => @by_name[plan.name])
+  @plans.map(plan => @series_of(plan.name))
 }
 
 // After a failure, part of the entry may have been applied.

@@ -132,12 +132,24 @@ fn run_plans(options: Options) -> Results {
   }
 
   claim before lab.run(ledger, settings) {
-    ledger.max_firings == (options.max_firings else 3)
+    (ledger.max_firings == (options.max_firings else 3)
+        or (options.max_firings is none and options.resume is not none))
       and settings.oven_timeout == options.oven_timeout
       and settings.magnetometer_timeout == options.magnetometer_timeout
   }
 
+  // A resumed run goes on from what its record says.
+  claim before lab.run(ledger, _) {
+    options.resume is none
+      or (last record_text.parse returned contents and identical(contents.ledger, ledger))
+  }
+
   claim if succeeds { last lab.run returned result.all_series }
+
+  // A run that's asked to keep a record has one.
+  claim before run_lab(_, _, _, _, opened) {
+    (opened is none) == (options.record is none and options.resume is none)
+  }
 
   // So exit code 2 means that nothing was heated.
   claim if fails { lab.run never called }
@@ -176,29 +188,43 @@ fn run_plans(options: Options) -> Results {
   }
 
   max_firings = options.max_firings else default_max_firings
-  with Oven = oven, Magnetometer = magnetometer {
-    if options.record is some(file) {
-      created = naming(file, () => record_file.create(file.path(), plans, max_firings))
-      run_recorded(created, lab_settings)
-    } else if take resumed is some(opened) {
-      check_capacity(opened.ledger, limits.capacity)
-      var file = opened
-      file.resume()
-      run_recorded(file, lab_settings)
-    } else {
-      with Record = NoRecord {} {
-        Results { all_series: lab.run(Ledger.new(plans, max_firings), lab_settings) }
-      }
-    }
+  var opened = if options.record is some(file) {
+    naming(file, () => record_file.create(file.path(), plans, max_firings))
+  } else {
+    resumed
   }
+
+  ledger = copy opened?.ledger else Ledger.new(plans, max_firings)
+  check_capacity(ledger, limits.capacity)
+  if options.resume is not none and edit opened is some(file) { file.resume() }
+  run_lab(ledger, lab_settings, oven, magnetometer, opened)
 }
 
-fn run_recorded(take opened: RecordFile, lab_settings: lab.Settings) -> Results {
-  var file = opened
-  ledger = copy file.ledger
-  all_series = with Record = edit file {
+fn run_lab(
+  ledger: Ledger,
+  lab_settings: lab.Settings,
+  oven: OvenController,
+  magnetometer: MagnetometerController,
+  take opened: RecordFile?,
+) -> Results {
+  proved require if ledger.unconfirmed is some(load) {
+    load.specimens.size <= lab_settings.capacity
+  }
+
+  claim before lab.run(given, settings) { identical(given, ledger) and settings == lab_settings }
+  claim last lab.run returned result.all_series
+
+  var file = opened else {
+    all_series = with Oven = oven, Magnetometer = magnetometer, Record = NoRecord {} {
+      lab.run(ledger, lab_settings)
+    }
+
+    return Results { all_series }
+  }
+
+  all_series = with Oven = oven, Magnetometer = magnetometer, Record = edit file {
     ended = lab.run(ledger, lab_settings)
-    _ = Record.sync()
+    _ = Record.sync()  // The file keeps its failure.
     ended
   }
 
@@ -215,6 +241,10 @@ fn show(options: Options, file: cli.File) -> Results {
 }
 
 fn results_for(options: Options) -> Results {
+  claim if succeeds and options.show is none {
+    last run_plans returned results and result.all_series == results.all_series
+  }
+
   if options.show is some(file) { show(options, file) } else { run_plans(options) }
 }
 
@@ -225,7 +255,11 @@ fn run(options: Options) -> u8 {
       and has_record == results.has_record
   }
 
-  claim if result == 0 { last print_report returned 0 }
+  claim if result == 0 {
+    last print_report returned 0
+      and last results_for returned results
+      and results.record_failure is none
+  }
 
   // A run that hasn't wound down within the grace period is killed, with no report. A large one
   // takes real time for that, which a simulated clock doesn't show.

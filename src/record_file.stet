@@ -50,21 +50,21 @@ pub fn create(path: Path, plans: [Plan], max_firings: MaxFirings) -> RecordFile 
 // Changes nothing yet. Call `resume` once the run is sure to start.
 pub fn open(path: Path, plans: [Plan], max_firings: MaxFirings?) -> RecordFile {
   proved require names_differ(plans)
-  claim if succeeds { io.File.lock returned _ }
+  claim if succeeds {
+    result.ledger.plans == plans
+      and (max_firings is none or result.ledger.max_firings == max_firings)
+  }
+
+  // What's read can't be out of date, since no other run can write to it from then on.
+  claim before read_text(_) { io.File.lock returned _ }
 
   file = io.open_to_write(path, create: false)
   file.lock(wait: 0s) catch io.Error { reason: :busy, .. } { fail in_use() }
-  text = read_text(file)
-  contents = record_text.parse(text, plans, max_firings)
+  contents = record_text.parse(read_text(file), plans, max_firings)
 
   // The run that created it may have been killed before it synced the name.
   io.sync_parent(path)
-  RecordFile {
-    file,
-    end: contents.end,
-    unsynced: text[contents.safe.size..contents.end.size],
-    ledger: contents.ledger,
-  }
+  RecordFile { file, end: contents.end, unsynced: contents.unsynced, ledger: contents.ledger }
 }
 
 // Cuts off what a crash has torn. Whole lines that weren't synced are cut off too and written
@@ -74,7 +74,7 @@ pub fn RecordFile.resume(edit self) {
   @add(:resumed)
   if @failure is not none { return }
 
-  safe_size = @end.size - @unsynced.size
+  safe_size = Size.of(@end.size - @unsynced.size) else panic("those lines come before the end")
   {
     @file.resize(safe_size)
     @file.write_at(safe_size, @unsynced)
@@ -114,6 +114,12 @@ fn read_text(file: io.File) -> List<u8> {
 // These block and don't wait, so no other task's entry can come in the middle of a sync.
 pub RecordFile is Record {
   fn add(edit self, entry: Entry) {
+    claim (@failure is none) == (io.File.write_at returned _)
+    claim if (old @failure) is not none { io.File.write_at never called }
+
+    // Every load is checked against all that the record says, before the oven hears of it.
+    claim before io.File.write_at(_, _, _) { Ledger.add(_, entry) returned _ }
+
     if @failure is not none { return }
 
     @ledger.add(entry) catch _ { panic("a run only does what its record allows") }
@@ -124,9 +130,18 @@ pub RecordFile is Record {
   }
 
   fn sync(edit self) -> Bool {
-    if @failure is not none { return false }
+    claim result == (@failure is none)
+    claim if result {
+      (old @failure) is none
+        and io.File.write_at returned _
+        and (after io.File.write_at(_, _, _) returned _ { Disk.sync returned :done })
+    }
 
     // The header mustn't reach the disk before the lines that it counts.
+    claim before io.File.write_at(_, _, _) { last Disk.sync returned :done }
+
+    if @failure is not none { return false }
+
     {
       sync_file(@file)
       @file.write_at(0, @end.header())

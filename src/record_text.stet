@@ -53,8 +53,8 @@ pub fn new(plans: [Plan], max_firings: MaxFirings) -> List<u8> {
 
 pub fn has_signature(text: [u8]) -> Bool { text.starts_with("{signature} ") }
 
-// Whole lines go on past `safe` as far as `end`. Anything after that is what a crash left.
-pub data Contents { ledger: Ledger, safe: Mark, end: Mark }
+// `unsynced` has the whole lines that the header doesn't count. A crash left anything past `end`.
+pub data Contents { ledger: Ledger, unsynced: List<u8>, end: Mark }
 
 // Why a record can't be used for this run.
 pub data Unusable { problem: Text }
@@ -90,7 +90,8 @@ pub fn parse(text: [u8], plans: [Plan], max_firings: MaxFirings?) -> Contents {
     ledger.add(json.try_decode<Entry>(body) else fail damage()) catch _ { fail damage() }
   }
 
-  Contents { ledger, safe, end }
+  unsynced = text.slice(safe.size, end.size) else panic("those lines were read from the text")
+  Contents { ledger, unsynced, end }
 }
 
 fn damage() -> Unusable { Unusable { problem: "the record is damaged" } }

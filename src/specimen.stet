@@ -103,6 +103,13 @@ pub spec fn Progress.readings(self) -> [Reading] {
   }
 }
 
+pub spec fn Progress.plan(self) -> Plan {
+  match self {
+    :going_on(specimen) => specimen.plan
+    :ended(series) => series.plan
+  }
+}
+
 pub fn Specimen.new(take plan: Plan) -> Specimen { Specimen { plan, readings: [] } }
 
 // The step that it's due for.
@@ -205,6 +212,14 @@ pub fn Series.new(plan: Plan) -> Series { Specimen.new(plan).leave_unfinished() 
 // Where a run takes the specimen up.
 pub fn Series.resumed(self) -> Start {
   claim (result is :ended(_)) == (@ending is :complete | :demagnetized | :voided(_, _, _))
+
+  claim if result is :heated(heated) {
+    @ending is :held(_, firings, reason)
+      and heated.firings == firings
+      and (heated.firing is :zero_field) == (reason is :not_measured | :unreadable)
+      and (heated.firing is :stray_field) == (reason is :stray_field)
+      and (heated.firing is :unconfirmed) == (reason is :unconfirmed)
+  }
 
   match @ending {
     :complete | :demagnetized | :voided(_, _, _) => :ended(self)
