@@ -47,7 +47,7 @@ With a record, they hold across all of its runs.
 - No other trouble in an earlier run stops the oven.
 - A load that was still being refused with 409 at a kill, or is at a `--show`, counts as unconfirmed, since the next request could have started it.
 - A crash may lose outcomes and readings that came after the latest load started. The oven is then asked again, and those specimens are measured again.
-- If the record can't be written, or is removed or replaced during a run, no more loads start, and nothing more is written. Specimens that cool are still measured, the report is printed, and the exit code is 3, even if every specimen finished.
+- If the record can't be written, or is removed or replaced during a run, no more loads start, and nothing more is written. The log says that the next load `never started`. Specimens that cool are still measured, the report is printed, and the exit code is 3, even if every specimen finished.
 - A record that has been cut short of what was safely on disk is damaged.
 - The plans have to match the record's in names, order, steps and `stop_below`. A name's case counts here, since the devices know a specimen by it. A blank `stop_below` is the same as 0.
 - A resumed run makes the same checks of the devices as a new one, so even a step that's done has to be within `max_celsius`.

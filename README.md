@@ -20,7 +20,7 @@ Each load and reading is logged to standard error as it happens. At the end, the
     basalt-2,400,1,18554,-13915,30923,38653,measured
     basalt-2,550,1,3565,-2674,5942,7427,demagnetized
 
-`firings` is how many times the specimen was heated to that step, counting a load that the oven didn't confirm, unless it answered every request for it with 409. Its last row says `complete`, `demagnetized`, `voided:` with a reason, or `not heated` if the run stopped before that step.
+`firings` is how many times the specimen was heated to that step, counting a load that the oven didn't confirm, unless it answered every request for it with 409. Its last row says `complete`, `demagnetized`, `voided:` or, with a record, `held:` and a reason, or `not heated` if the run stopped before that step.
 
 | Option | Default | What it limits |
 |-|-|-|
@@ -28,7 +28,43 @@ Each load and reading is logged to standard error as it happens. At the end, the
 | `--oven-timeout` | 12h | One load, from heating to cooling |
 | `--magnetometer-timeout` | 1h | One measurement |
 
-It exits with 0 if every specimen finished, 1 if some didn't, 2 if it couldn't start and heated nothing, and 3 if the report couldn't be written. Ctrl-C, SIGTERM and SIGHUP stop the run and print the report so far, and the program then ends by that signal. A run can't be resumed, and after a kill or a power cut the log is the only record, so keep it. It isn't synced to disk, so a power cut may take its last lines.
+It exits with 0 if every specimen finished, 1 if some didn't, 2 if it couldn't start and heated nothing, and 3 if the report or the record couldn't be written. Ctrl-C, SIGTERM and SIGHUP stop the run and print the report so far, and the program then ends by that signal. Without `--record`, a run can't be resumed, and a kill or a power cut leaves only the log, so keep it. It isn't synced to disk, so a power cut may take its last lines.
+
+## Keeping a record
+Give one of these, with the same plans each time. Reports and exit codes then cover all of the record's runs.
+
+| Option | What it does |
+|-|-|
+| `--record FILE` | Starts a run and keeps its record. FILE mustn't exist |
+| `--resume FILE` | Goes on from that record, and keeps it up to date. Time limits and addresses may change. If `--max-firings` is left out, the record's applies |
+| `--show FILE` | Prints the report as if the run had stopped there. It needs no addresses, changes nothing, and works during a run |
+
+With a record, a specimen is only voided if it overheated, or cooled in a stray field on its last allowed firing. Other trouble leaves it `held`, and `--resume` goes on with it. If the record can't be written, no more loads start, and it can be resumed once the disk is well. NOTES.md has the details.
+
+Resume only the latest copy of a record. An older one doesn't know of the heat since, and would give it again.
+
+### The record's form
+It's a text file, and isn't meant to be edited.
+
+    demag record 1 00000000000000ec 92d116c0
+    4947d52d {"max_firings":3,"plans":[{"name":"a","steps":[100,200],"stop_below":0},{"name":"b","steps":[100],"stop_below":6}]}
+    92d116c0 {"load":{"job":"first","celsius":100,"specimens":["a","b"]}}
+    b82c0bdf {"outcome":"zero_field"}
+    c3afedaf {"reading":{"specimen":"a","moment":{"x":3,"y":-4,"z":0}}}
+    1d23900c {"unreadable":"b"}
+    1a79e707 "resumed"
+
+The first line is the header, which is rewritten in place. After `demag record 1` it has, in hex, how many of the file's bytes are safely on disk, and the checksum of the line that ends there. The other lines are only added to. Each has a CRC-32 of all the JSON so far, and then its own JSON. The first of them holds the plans and `--max-firings`, and the rest say what happened:
+
+| Entry | Meaning |
+|-|-|
+| `load` | The oven is about to be asked for this load. It's unconfirmed until it has an outcome |
+| `outcome` | The latest load was `zero_field`, `stray_field`, `overheated` or `never_started` |
+| `reading` | A specimen's reading at its current step |
+| `unreadable` | A specimen used up its three tries |
+| `resumed` | Another run began |
+
+Each entry is written as it happens. Before each load, and at the end of a run, the lines are synced, and then the header is updated and synced. So a crash can only tear lines that the header doesn't count, and those are dropped from the first flaw on. Any flaw in what the header counts is damage, and so is a file that's shorter than it says. A run holds an `flock` on the file.
 
 ## The devices
 Both are invented. They speak JSON over plain HTTP, and move the specimens themselves.
@@ -46,13 +82,14 @@ A reading's components are rounded to whole numbers. The first PUT with an ID st
 **Before any heat**
 - A run starts only if the plans were read, their names all differ, both devices answered, and no step is above the oven's `max_celsius`.
 - The oven's capacity, `--max-firings` and the two time limits each go to the part that they're meant for.
+- A resumed run goes on from what was read from its record. That record has the same plans, and the same `--max-firings` if one is given, and the oven has room for its unconfirmed load.
 
 **Each specimen**
 - Its readings follow its plan with no step left out, so their temperatures strictly increase.
 - It asks for the oven at a step only once all its earlier steps have been read. It asks again at that step only after a stray field, at most `--max-firings` times in all, and never after a load that overheated or wasn't confirmed.
 - It joins the magnetometer's queue only when it's been told that its latest firing, at its current step, cooled in zero field.
 - Its series has exactly the readings that the queue gave it under its own name, in order. After each one, it goes on exactly when it has steps left and that reading isn't below `stop_below`. It's left as `not heated` only if the oven's queue turned it away before any firing at that step.
-- Each step's count of firings, and a reason for voiding, agree with what the queues told it.
+- Each step's count of firings, and a reason for voiding or holding, agree with what the queues told it, added to what the record said. It's voided exactly when the reason is an overheat, or a stray field with no firing left.
 
 **The magnetometer**
 - The queue answers a request by measuring the specimen that it names. It passes on the first good reading, and says "unreadable" only after three bad ones.
@@ -66,23 +103,33 @@ A reading's components are rounded to whole numbers. The first PUT with an ID st
 - The rack marks a load's specimens with that load's outcome, and no others, and puts them back to wait only if it was no firing. The queue turns a specimen away only while it's waiting. Only the oven's task can load or unload a specimen.
 - A load that overheats, isn't confirmed or never starts closes the queue.
 
+**With a record**
+- A resumed specimen keeps every reading that the record has. It never asks for the oven at a step at which the record says that it cooled in zero field, or at a cooler one. One that's finished or voided asks for nothing.
+- An unconfirmed load is asked about before any other, with its own ID, step and specimens, and stays one firing. Its specimens are told what the oven said, and otherwise that it's still unconfirmed. Unless it cooled, the queue closes.
+- A new load is given to the record just as it's sent, and the oven is only asked for a load once the record has said that it's synced. The record only says so if no write has failed, and it syncs before and after it writes its header.
+- The record is given each outcome and reading that a specimen is, before that specimen hears of it.
+- Adding up the entries never loses or changes a reading, and never forgets that a specimen cooled in zero field. It refuses a load that isn't hotter than that.
+- A record is locked before it's read for a run. `--show` can't use the network or change a file.
+
 **At the end**
 - After a signal, the run is given at least 30 s to wind down. That it does, and that the report is then printed, is only tested.
-- A run that ends has one series for each plan, in order, and the report is made from those. Printing the report gives exit code 0 exactly when it was written and every specimen finished.
+- A run that ends has one series for each plan, in order, and the report is made from those. Printing the report gives exit code 0 exactly when it was written and every specimen finished. The command never exits with 0 if its record has reported a failure.
 
-The compiler also refuses any path on which a heated specimen isn't measured, reheated or voided, and any use of the `Oven` or `Magnetometer` port that isn't from that device's queue.
+The compiler also refuses any path on which a heated specimen isn't measured, reheated, voided or held, and any use of the `Oven` or `Magnetometer` port that isn't from that device's queue.
 
 ## Where the proofs stop
 - **Between tasks.** Each queue's two ends are proved, but not the way from one to the other. For the magnetometer that's Stet's server/mailbox, which has to give each reply to the call that it's for. For the oven it's the waiting and waking, and that no specimen's task changes another's place. So it's only tested that each specimen gets its own answers, that a queue turns a specimen away only once the run is stopping, that the oven stops when the magnetometer is given up, and that a run ends.
-- **At the devices.** They're taken at their word, and have to remember each job's ID. A run knows nothing of the heat that an earlier run gave. HTTP is only tested, and so is that each job has a new ID, that the ID is in the request's path, and when a job is given up.
+- **At the devices.** They're taken at their word, and have to remember each job's ID. A run knows nothing of the heat that an earlier run gave, except from its own record. HTTP is only tested, and so is that each job has a new ID, that the ID is in the request's path, and when a job is given up.
+- **At the disk.** What's given to the record is proved, and so is what's done with the entries that are read from it. That the one comes back as the other is only tested, and so are surviving a crash, telling a crash from damage, keeping other runs out, and that the entries add up to the report that the run printed. The disk has to keep what it syncs, and to write the header's sector whole or not at all.
 - **At the text.** Reading the plans' cells and the options, and writing the report and the log, are only tested.
 
 ## What's only tested
 - Whole runs on fake devices check the load and step rules at every simulated step, with lost and late calls, device faults and stops at any moment. Each series and its logged readings are then compared with what the devices really did.
 - Which load goes next is compared with a slow model on small racks, and a run with no faults has to use the fewest loads.
 - The real command runs on a simulated machine, for its defaults, time limits, signals and exit codes, for each kind of answer from a busy oven, for what the log holds after a kill, and for being suspended at any moment.
+- With a record, it's killed, loses power and meets a failing disk at each write, in new and resumed runs, and several runs race for one record. Each time, resuming has to give the report of a run with no trouble, from the same loads. A sample record is cut short and changed at every byte.
 - Generated reports are read back. Generated components, with any fraction and in and out of range, are tried on each axis and in each way of writing a number, and compared with rounding by hand.
-- The scripts in test/ run the built program, with up to 2,000 specimens, and press Ctrl-C in a run of that size. One gives it a log that can't be written.
+- The scripts in test/ run the built program, with up to 2,000 specimens, and press Ctrl-C in a run of that size. One gives it a log that can't be written. Another kills and resumes a run of 3,000 specimens and 13 steps twenty times.
 
 ## What's checked as it runs
-The program panics if a specimen is missing from the rack, if one is taken away while it waits for the oven or stops waiting while it's in there, or if a column is missing after the header was accepted. Only a bug could cause those.
+The program panics if a specimen is missing from the rack, if one is taken away while it waits for the oven or stops waiting while it's in there, or if a column is missing after the header was accepted. It also panics, before the oven is asked, if a load or any other entry doesn't follow from what its record already says, or if its account of the record's specimens or sizes doesn't add up. Only a bug could cause those.
