@@ -99,14 +99,14 @@ A reading's components are rounded to whole numbers. The first PUT with an ID st
 **The oven**
 - A load has at least one specimen and no more than the capacity, and each of them was waiting for that load's step. There's always a load to take when every specimen that's left is waiting.
 - A load is sent with its own step and specimens, and each repeat has the same ID. It counts as cooled in zero field, cooled in a stray field or overheated only if the controller said so.
-- A load counts as no firing exactly when the oven was busy at every call for it. It's only taken to be busy after a 409, and if none of the HTTP client's tries at that call can have been carried out. That a plain 409 always counts as busy is only tested.
+- A new load that's sent counts as no firing exactly when the oven was busy at every call for it. It's only taken to be busy after a 409, and if none of the HTTP client's tries at that call can have been carried out. That a plain 409 always counts as busy is only tested.
 - The rack marks a load's specimens with that load's outcome, and no others, and puts them back to wait only if it was no firing. The queue turns a specimen away only while it's waiting. Only the oven's task can load or unload a specimen.
 - A load that overheats, isn't confirmed or never starts closes the queue.
 
 **With a record**
 - A resumed specimen keeps every reading that the record has. It never asks for the oven at a step at which the record says that it cooled in zero field, or at a cooler one. One that's finished or voided asks for nothing.
 - An unconfirmed load is asked about before any other, with its own ID, step and specimens, and stays one firing. Its specimens are told what the oven said, and otherwise that it's still unconfirmed. Unless it cooled, the queue closes.
-- A new load is given to the record just as it's sent, and the oven is only asked for a load once the record has said that it's synced. The record only says so if no write has failed, and it syncs before and after it writes its header.
+- A new load is given to the record just as it's sent, and the oven is only asked for a load once the record has said that it's synced. The record only says so if every entry was written, and it syncs before and after it writes its header.
 - The record is given each outcome and reading that a specimen is, before that specimen hears of it.
 - Adding up the entries never loses or changes a reading, and never forgets that a specimen cooled in zero field. It refuses a load that isn't hotter than that.
 - A record is locked before it's read for a run. `--show` can't use the network or change a file.

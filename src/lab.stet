@@ -80,8 +80,30 @@ pub fn run(ledger: Ledger, settings: Settings) -> List<Series> {
 // Takes a specimen up where the earlier runs left it, if there were any.
 fn resume(earlier: Series, max_firings: MaxFirings) -> Series {
   claim result.keeps(earlier)
-  claim before demagnetize(_, limit) { limit == max_firings }
-  claim before resume_step(_, limit) { limit == max_firings }
+
+  // A held specimen finishes its step first, from where the record left it.
+  claim before resume_step(heated, limit) {
+    limit == max_firings
+      and heated.specimen.readings == earlier.readings
+      and earlier.ending is :held(_, firings, reason)
+      and heated.firings == firings
+      and (heated.firing is :zero_field) == (reason is :not_measured | :unreadable)
+      and (heated.firing is :stray_field) == (reason is :stray_field)
+  }
+
+  claim before demagnetize(specimen, limit) {
+    limit == max_firings
+      and if resume_step called {
+        any resume_step(_, _) returned :going_on(next) { specimen.readings == next.readings }
+      } else {
+        earlier.ending is :unfinished(_) and specimen.readings == earlier.readings
+      }
+  }
+
+  // Only a step can end it, unless it had already ended for good.
+  claim last demagnetize returned result
+    or (any resume_step(_, _) returned :ended(series) { series == result })
+    or earlier.ending is :complete | :demagnetized | :voided(_, _, _)
 
   // It's never heated to a step at which it had cooled in zero field, or to a cooler one.
   claim before oven_queue.fire(name, step) {
@@ -165,6 +187,9 @@ fn demagnetize(take start: Specimen, max_firings: MaxFirings) -> Series {
       :going_on(next) => {
         // These steps only make the proof quicker.
         prove every at in 0..earlier.size { next.readings[at].moment == earlier[at].moment }
+        prove magnetometer_queue.measure.calls.size == earlier.size - done + 1
+        prove last magnetometer_queue.measure returned some(:read(moment))
+          and moment == next.readings[earlier.size].moment
         prove magnetometer_queue.measure.calls[earlier.size - done].result
           == some(:read(next.readings[earlier.size].moment))
         specimen = next
@@ -239,6 +264,16 @@ fn run_step(take specimen: Specimen, max_firings: MaxFirings) -> Progress {
 
 // Goes on with a step that an earlier run began.
 fn resume_step(take heated: Heated, max_firings: MaxFirings) -> Progress {
+  claim finish_step.calls.size == 1
+  claim any finish_step(_, _) returned progress {
+    progress.readings() == result.readings()
+      and if progress is :ended(series) {
+        result is :ended(same) and same == series
+      } else {
+        result is :going_on(_)
+      }
+  }
+
   claim result.plan() == (old heated).specimen.plan
   claim every at, earlier in (old heated).specimen.readings { result.readings().get(at) == earlier }
 
