@@ -1,7 +1,7 @@
 # Notes
 
 ## Open questions about the spec
-None.
+- **Does the oven remember its jobs through a power cut of its own?** Here it's trusted to, as the ticket's cases have it. If it forgot an unconfirmed load, asking about that load would heat it again at the same step, and the program couldn't tell.
 
 ## Rules that must always hold
 With a record, they hold across all of its runs.
