@@ -182,6 +182,10 @@ fn demagnetize(take start: Specimen, max_firings: MaxFirings) -> Series {
       firing is some(:zero_field | :stray_field)
     }
 
+    invariant every magnetometer_queue.measure(_) returned reply {
+      if reply is some(:read(moment)) { not is_weak(moment, plan) }
+    }
+
     spec earlier = specimen.readings
     match take run_step(specimen, max_firings) {
       :going_on(next) => {
