@@ -174,10 +174,13 @@ fn demagnetize(take start: Specimen, max_firings: MaxFirings) -> Series {
   loop {
     invariant specimen.plan == plan
     invariant specimen.readings.size == done + magnetometer_queue.measure.calls.size
+
+    // Each request so far has given the reading that's in its place.
     invariant every at, call in magnetometer_queue.measure.calls {
       call.result == some(:read(specimen.readings[done + at].moment))
     }
 
+    // Any other outcome would have ended the series.
     invariant every oven_queue.fire(_, _) returned firing {
       firing is some(:zero_field | :stray_field)
     }
@@ -191,9 +194,8 @@ fn demagnetize(take start: Specimen, max_firings: MaxFirings) -> Series {
       :going_on(next) => {
         // These steps only make the proof quicker.
         prove every at in 0..earlier.size { next.readings[at].moment == earlier[at].moment }
-        prove magnetometer_queue.measure.calls.size == earlier.size - done + 1
-        prove last magnetometer_queue.measure returned some(:read(moment))
-          and moment == next.readings[earlier.size].moment
+
+        // The step made one request, which gave the new reading.
         prove magnetometer_queue.measure.calls[earlier.size - done].result
           == some(:read(next.readings[earlier.size].moment))
         specimen = next
