@@ -1,7 +1,7 @@
 # Notes
 
 ## Open questions about the spec
-- **Does the oven remember its jobs through a power cut of its own?** Here it's trusted to, as the ticket's cases have it. If it forgot an unconfirmed load, asking about that load would heat it again at the same step, and the program couldn't tell.
+- **What should become of a step that's added below the heat that a specimen has had?** The ticket takes steps anywhere in the list, but running such a step would break rules 1 and 9. Here the plans are refused, so that no step is silently left out. The other way would be to take them and skip that step.
 
 ## Rules that must always hold
 With a record, they hold across all of its runs.
@@ -16,7 +16,8 @@ With a record, they hold across all of its runs.
 8. A specimen is reported as `not heated` at a step only if the oven can't have heated it to that step.
 9. However a run is stopped and resumed, a specimen that has cooled in zero field at a step is never again heated to that step or a cooler one.
 10. Once a specimen has been heated further, none of its earlier readings is lost or changed.
-11. With a record, a load and every earlier outcome and reading are safely on disk before the oven is asked to start it. After a kill or a power cut, either there's no record and nothing was heated, or it can be resumed.
+11. With a record, a load and every earlier outcome and reading are safely on disk before the oven is asked to start it. After a kill or a power cut, either there's no record and nothing was heated, or it can be resumed with the plans that the run was given.
+12. A record that an earlier release wrote can still be resumed and shown.
 
 ## Other rules
 - Nothing is heated unless the whole file is valid, both devices answer, and every step is within the oven's `max_celsius`.
@@ -41,7 +42,7 @@ With a record, they hold across all of its runs.
 
 ## Other rules, with a record
 - A specimen is voided only if it overheated, or cooled in a stray field on its last allowed firing. Wherever else the rules above void one, it's `held`, with the same reason, and hasn't finished.
-- On resuming, readings stay, and finished and voided specimens are left alone. One that's `not heated` goes on at that step, and one that's held for a stray field is reheated. Firings add up across runs.
+- On resuming, readings stay, and finished and voided specimens are left alone, except that a `complete` one goes on to any steps that it has gained. One that's `not heated` goes on at that step, and one that's held for a stray field is reheated. Firings add up across runs.
 - One that cooled in zero field but has no reading is measured without more heat, with three fresh tries. If the resumed run stops before those are done, that's the reason that it's held for.
 - An unconfirmed load is asked about before any other, with its own ID, step and specimens, and a fresh time limit. It stays one firing. If it still has no outcome, even if every answer is now 409, it stays held and the oven gets no more loads. Cooled specimens are measured meanwhile.
 - No other trouble in an earlier run stops the oven.
@@ -49,6 +50,9 @@ With a record, they hold across all of its runs.
 - A crash may lose outcomes and readings that came after the latest load started. The oven is then asked again, and those specimens are measured again.
 - If the record can't be written, or is removed or replaced during a run, no more loads start, and nothing more is written. The log says that the next load `never started`. Specimens that cool are still measured, the report is printed, and the exit code is 3, even if every specimen finished.
 - A record that has been cut short of what was safely on disk is damaged.
-- The plans have to match the record's in names, order, steps and `stop_below`. A name's case counts here, since the devices know a specimen by it. A blank `stop_below` is the same as 0.
-- A resumed run makes the same checks of the devices as a new one, so even a step that's done has to be within `max_celsius`.
+- The plans have to match the record's latest ones in names, order and `stop_below`, and have all of their steps. A name's case counts here, since the devices know a specimen by it. A blank `stop_below` is the same as 0.
+- An added step has to be hotter than any heat that its specimen may have had. That includes the step that it's held at, even if the load is unconfirmed, but not a step at which it's `not heated`.
+- A `demagnetized` or voided specimen takes added steps anywhere in its list. They're never run, and its rows don't change.
+- An added step can't rest on a line that a crash could still lose. So if the line that says that a load never started, or that a specimen is demagnetized or voided, isn't safely on disk, the specimen counts as held at that step when its added steps are checked. Such a line is synced as soon as it's written.
+- A resumed run makes the same checks of the devices as a new one, so even a step that's done, or will never be run, has to be within `max_celsius`. That's checked after the plans have been compared with the record's. `--show` asks no device, so it doesn't check it.
 - A refusal exits with 2, starts no job and leaves the record untouched. A run that can't start leaves no new record.
