@@ -9,8 +9,9 @@ pub type Entry =
   | load(LoadEntry)   // The oven is about to be asked to start it.
   | outcome(Outcome)  // How the latest load went.
   | reading(ReadingEntry)
-  | unreadable(Text)  // This specimen used up its tries.
-  | resumed           // Another run begins.
+  | unreadable(Text)   // This specimen used up its tries.
+  | resumed            // Another run begins.
+  | plans(List<Plan>)  // Steps have been added, and these are all of the plans now.
 
 pub Entry is Json { is_saved = true }
 
@@ -26,6 +27,9 @@ pub table Outcome | firing: Firing? {
 
 // No run could have written this entry after the earlier ones.
 pub data OutOfOrder {}
+
+// Why these plans can't take the place of the ledger's.
+pub data PlansRefused { problem: Text }
 
 pub type Ledger {
   pub readonly plans: List<Plan>,
@@ -87,8 +91,39 @@ pub fn Ledger.add(edit self, entry: Entry) {
     :reading(reading) => @apply(reading.specimen, :read(reading.moment))
     :unreadable(name) => @apply(name, :unreadable)
     :resumed => for name in @by_name.keys() { @apply(name, :resumed) }
+    :plans(plans) => @add_steps(plans) catch _ { fail OutOfOrder {} }
   }
 }
+
+// Takes plans that differ from the ledger's only by added steps. A refusal changes nothing, and
+// names the first specimen at fault.
+pub fn Ledger.add_steps(edit self, plans: [Plan]) {
+  var by_name = copy @by_name
+  for at, plan in plans {
+    earlier =
+      @plans.get(at) else fail refusal("the plans have {plan.name}, which the record doesn't")
+    if plan.name != earlier.name {
+      fail refusal("the plans have {plan.name} where the record has {earlier.name}")
+    }
+
+    if not plan.extends(earlier) {
+      fail refusal("the plan for {plan.name} differs from the record's")
+    }
+
+    series = @series_of(plan.name)
+    by_name[plan.name] = series.with_plan(plan) else fail refusal(
+      "a step added for {plan.name} has to be above {series.heated_to()} C, since it may have had that much heat"
+    )
+  }
+
+  if @plans.get(plans.size) is some(missing) {
+    fail refusal("the record has {missing.name}, which the plans don't")
+  }
+
+  self = Ledger { ..self, plans, by_name }
+}
+
+fn refusal(problem: Str) -> PlansRefused { PlansRefused { problem } }
 
 fn Ledger.apply(edit self, name: Str, change: Change) {
   claim every other: Text {

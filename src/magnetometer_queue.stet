@@ -41,7 +41,7 @@ pub fn serve(time_limit: Duration) {
     last measure_until_readable(name) returned measurement and match entry {
       :reading(reading) => reading.specimen == name and measurement == :read(reading.moment)
       :unreadable(specimen) => specimen == name and measurement == :unreadable
-      :load(_) | :outcome(_) | :resumed => false
+      :load(_) | :outcome(_) | :resumed | :plans(_) => false
     }
   }
 

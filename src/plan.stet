@@ -17,6 +17,19 @@ pub data Plan {
   stop_below: Strength = 0,  // Nothing is below 0, so by default every step is run.
 }
 
+// Whether this is the earlier plan, with or without added steps.
+pub fn Plan.extends(self, earlier: Plan) -> Bool {
+  claim result
+    == (@name == earlier.name
+      and @stop_below == earlier.stop_below
+      and every step in earlier.steps { @steps.has(step) })
+
+  steps = Set.of(@steps)
+  @name == earlier.name
+    and @stop_below == earlier.stop_below
+    and earlier.steps.all(step => steps.has(step))
+}
+
 pub data InvalidPlan { line: Int, problem: Text }
 
 InvalidPlan is Shown {

@@ -248,6 +248,34 @@ pub spec fn Series.cooled_to(self) -> Int {
   }
 }
 
+// The hottest step that it may have been heated to, or 0.
+pub fn Series.heated_to(self) -> Int {
+  match @ending {
+    :voided(step, _, _) | :held(step, _, _) => step
+    :complete | :demagnetized | :unfinished(_) => @readings.last()?.step else 0
+  }
+}
+
+// Returns the series as it stands once its plan has gained steps, or none if one of those comes too
+// late. A specimen that's out for good will never get them, so it keeps the plan that it was run
+// by.
+pub fn Series.with_plan(self, plan: Plan) -> Series? {
+  proved require plan.extends(@plan)
+
+  if @ending is :demagnetized | :voided(_, _, _) { return self }
+
+  steps_begun = @readings.size + if @ending is :held(_, _, _) { 1 } else { 0 }
+  if plan.steps.first_items(steps_begun) != @plan.steps[..steps_begun] { return none }
+
+  ending: Ending = match plan.steps.get(@readings.size) {
+    some(_) if @ending is :held(_, _, _) => @ending
+    some(next) => :unfinished(next)
+    none => :complete
+  }
+
+  Series { plan, readings: @readings, ending }
+}
+
 // Whether nothing that `earlier` says has been lost or changed.
 pub spec fn Series.keeps(self, earlier: Series) -> Bool {
   @plan == earlier.plan
