@@ -44,6 +44,17 @@ pub spec fn names_differ(plans: [Plan]) -> Bool {
   }
 }
 
+pub fn repeats_a_name(plans: [Plan]) -> Bool {
+  claim result or names_differ(plans)
+
+  var seen = Set<Text>()
+  for plan in plans {
+    if not seen.add(plan.name) { return true }
+  }
+
+  false
+}
+
 // Returns the plans in the file's order.
 pub fn parse(text: Str) -> List<Plan> {
   claim if succeeds { names_differ(result) }

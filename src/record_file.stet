@@ -4,9 +4,9 @@ must only panic explicitly
 import io
 import system
 import ./ledger { Entry, Ledger }
-import ./plan { Plan, names_differ }
+import ./plan { Plan }
 import ./record { Record }
-import ./record_text { Mark, Unusable, header_size }
+import ./record_text { Contents, Mark, Unusable, header_size }
 import ./specimen { MaxFirings }
 
 // It holds the file's lock, which ends with the process however that ends.
@@ -15,6 +15,7 @@ pub shared type RecordFile {
   end: Mark,
   unsynced: List<u8>,  // The lines that the header doesn't count yet.
   pub readonly ledger: Ledger,
+  has_added_steps: Bool,                   // The ledger has steps that `resume` has to write.
   pub readonly failure: io.Error? = none,  // After one, nothing more is written.
 }
 
@@ -24,7 +25,6 @@ pub fn check_absent(path: Path) {
 
 // The file appears whole, and a failure leaves none.
 pub fn create(path: Path, plans: [Plan], max_firings: MaxFirings) -> RecordFile {
-  proved require names_differ(plans)
   claim if succeeds {
     result.ledger.plans == plans and result.ledger.max_firings == max_firings
   }
@@ -49,7 +49,6 @@ pub fn create(path: Path, plans: [Plan], max_firings: MaxFirings) -> RecordFile 
 
 // Changes nothing yet. Call `resume` once the run is sure to start.
 pub fn open(path: Path, plans: [Plan], max_firings: MaxFirings?) -> RecordFile {
-  proved require names_differ(plans)
   claim if succeeds {
     result.ledger.plans == plans
       and (max_firings is none or result.ledger.max_firings == max_firings)
@@ -64,7 +63,8 @@ pub fn open(path: Path, plans: [Plan], max_firings: MaxFirings?) -> RecordFile {
 
   // The run that created it may have been killed before it synced the name.
   io.sync_parent(path)
-  RecordFile { file, end: contents.end, unsynced: contents.unsynced, ledger: contents.ledger }
+  Contents { ledger, has_added_steps, unsynced, end } = take contents
+  RecordFile { file, end, unsynced, ledger, has_added_steps }
 }
 
 // Cuts off what a crash has torn. Whole lines that weren't synced are cut off too and written
@@ -83,14 +83,19 @@ pub fn RecordFile.resume(edit self) {
   }
 
   _ = @sync()
+
+  // These come after a sync, so that they can't lie hidden behind a torn line, and then turn up
+  // when a run with other plans writes that line again.
+  if @has_added_steps {
+    @add(:plans(@ledger.plans))
+    _ = @sync()
+  }
 }
 
 fn in_use() -> Unusable { Unusable { problem: "another run is using it" } }
 
 // Takes no lock, so it works during a run.
 pub fn read(path: Path, plans: [Plan], max_firings: MaxFirings?) -> Ledger {
-  proved require names_differ(plans)
-
   file = io.open(path)
 
   // The run may have been rewriting the header at that very moment.

@@ -8,7 +8,7 @@ must only panic explicitly
 import crc
 import json { Json }
 import ./ledger { Entry, Ledger }
-import ./plan { Plan, names_differ }
+import ./plan { Plan }
 import ./specimen { MaxFirings }
 
 const signature = "demag record 1"
@@ -54,19 +54,22 @@ pub fn new(plans: [Plan], max_firings: MaxFirings) -> List<u8> {
 pub fn has_signature(text: [u8]) -> Bool { text.starts_with("{signature} ") }
 
 // `unsynced` has the whole lines that the header doesn't count. A crash left anything past `end`.
-pub data Contents { ledger: Ledger, unsynced: List<u8>, end: Mark }
+pub data Contents {
+  ledger: Ledger,
+  has_added_steps: Bool,  // The ledger has steps that the text doesn't yet.
+  unsynced: List<u8>,
+  end: Mark,
+}
 
 // Why a record can't be used for this run.
 pub data Unusable { problem: Text }
 
-// If `max_firings` is none, the record's applies.
+// The plans may add steps to the record's. If `max_firings` is none, the record's applies.
 pub fn parse(text: [u8], plans: [Plan], max_firings: MaxFirings?) -> Contents {
-  proved require names_differ(plans)
   claim if succeeds {
     result.ledger.plans == plans
       and (max_firings is none or result.ledger.max_firings == max_firings)
       and last json.try_decode<Setup> returned some(setup)
-      and setup.plans == plans
       and setup.max_firings == result.ledger.max_firings
   }
 
@@ -80,33 +83,21 @@ pub fn parse(text: [u8], plans: [Plan], max_firings: MaxFirings?) -> Contents {
 
   safe = found else fail damage()
   setup = json.try_decode<Setup>(bodies.first() else fail damage()) else fail damage()
-  if first_difference(plans, setup.plans) is some(problem) { fail Unusable { problem } }
-  if max_firings is some(given) and given != setup.max_firings {
-    fail Unusable { problem: "its --max-firings is {setup.max_firings}, and not {given}" }
-  }
+  if plan.repeats_a_name(setup.plans) { fail damage() }
 
-  var ledger = Ledger.new(plans, setup.max_firings)
+  var ledger = Ledger.new(setup.plans, setup.max_firings)
   for body in bodies[1..] {
     ledger.add(json.try_decode<Entry>(body) else fail damage()) catch _ { fail damage() }
   }
 
+  has_added_steps = plans != ledger.plans
+  ledger.add_steps(plans) catch e { fail Unusable { problem: e.problem } }
+  if max_firings is some(given) and given != setup.max_firings {
+    fail Unusable { problem: "its --max-firings is {setup.max_firings}, and not {given}" }
+  }
+
   unsynced = text.slice(safe.size, end.size) else panic("those lines were read from the text")
-  Contents { ledger, unsynced, end }
+  Contents { ledger, has_added_steps, unsynced, end }
 }
 
 fn damage() -> Unusable { Unusable { problem: "the record is damaged" } }
-
-fn first_difference(plans: [Plan], recorded: [Plan]) -> Text? {
-  claim (result is none) == (plans == recorded)
-
-  for at, plan in plans {
-    earlier = recorded.get(at) else return "the plans have {plan.name}, which the record doesn't"
-    if plan.name != earlier.name {
-      return "the plans have {plan.name} where the record has {earlier.name}"
-    }
-
-    if plan != earlier { return "the plan for {plan.name} differs from the record's" }
-  }
-
-  "the record has {(try recorded.get(plans.size)).name}, which the plans don't"
-}

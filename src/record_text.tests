@@ -50,6 +50,29 @@ test "a record is written in the form that README.md gives, and read back" {
   expect contents.ledger.all_series() == series_after(5) and contents.end.size == sample.size
 }
 
+const longer_plans: List<Plan> = [Plan { name: "a", steps: [100, 150, 200] }, plans[1]]
+
+// Later releases have to go on reading this too.
+const added_steps = `505af748 {"plans":[{"name":"a","steps":[100,150,200],"stop_below":0},{"name":"b","steps":[100],"stop_below":6}]}`
+
+test "added steps are written as one line, and later plans are compared with that" {
+  text = record_of(entries + [Entry.plans(longer_plans)], 1)
+  expect text.utf8() == "{sample}{added_steps}\n"
+  expect parse(sample, longer_plans, none).has_added_steps
+
+  contents = parse(text, longer_plans, none)
+  expect contents.ledger == parse(sample, longer_plans, none).ledger
+    and not contents.has_added_steps
+  expect parse(text, plans, none) fails Unusable {
+    problem: "the plan for a differs from the record's",
+  }
+}
+
+test "a record that lists a specimen twice is damaged" {
+  twice = [plans[0], plans[0]]
+  expect parse(new(twice, 3), twice, none) fails Unusable { problem: "the record is damaged" }
+}
+
 test "any plans are read back, whatever their names hold" (plan: Plan, max_firings: MaxFirings) {
   ledger = parse(new([plan], max_firings), [plan], none).ledger
   expect ledger.plans == [plan] and ledger.max_firings == max_firings
@@ -114,13 +137,17 @@ fn problem_with(rows: Str, max_firings: MaxFirings? = none) -> Text {
 }
 
 test problem_with {
-  " a , 100  200 ,0\n\nb,100,6" => "none"
-  "a,100 200,\nb,100,7"         => "the plan for b differs from the record's"
-  "a,100 200 300,\nb,100,7"     => "the plan for a differs from the record's"
-  "b,100,6\na,100 200,"         => "the plans have b where the record has a"
-  "A,100 200,\nb,100,6"         => "the plans have A where the record has a"
-  "a,100 200,"                  => "the record has b, which the plans don't"
-  "a,100 200,\nb,100,6\nc,100," => "the plans have c, which the record doesn't"
+  " a , 100  200 ,0\n\nb,100,6"     => "none"
+  "a,100 200,\nb,100,7"             => "the plan for b differs from the record's"
+  "a,100 200 300,\nb,100,7"         => "the plan for b differs from the record's"
+  "a,100 150 200 300,\nb,100 200,6" => "none"
+  "a,100 300,\nb,100,7"             => "the plan for a differs from the record's"
+  "a,200,\nb,50 100,6"              => "the plan for a differs from the record's"
+  "a,50 100 200,\nb,100,7"          => "a step added for a has to be above 100 C, since it may have had that much heat"
+  "b,100,6\na,100 200,"             => "the plans have b where the record has a"
+  "A,100 200,\nb,100,6"             => "the plans have A where the record has a"
+  "a,100 200,"                      => "the record has b, which the plans don't"
+  "a,100 200,\nb,100,6\nc,100,"     => "the plans have c, which the record doesn't"
 }
 
 expect problem_with("a,100 200,\nb,100,6", 4) == "its --max-firings is 3, and not 4"
