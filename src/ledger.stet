@@ -123,6 +123,16 @@ pub fn Ledger.add_steps(edit self, plans: [Plan]) {
   self = Ledger { ..self, plans, by_name }
 }
 
+// Whether this entry, which has just been added, may let a specimen take steps that it couldn't
+// before.
+pub fn Ledger.allows_more_steps(self, latest: Entry) -> Bool {
+  match latest {
+    :outcome(outcome) => outcome is not :zero_field
+    :reading(reading) => @series_of(reading.specimen).ending is :demagnetized
+    :load(_) | :unreadable(_) | :resumed | :plans(_) => false
+  }
+}
+
 fn refusal(problem: Str) -> PlansRefused { PlansRefused { problem } }
 
 fn Ledger.apply(edit self, name: Str, change: Change) {

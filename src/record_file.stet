@@ -59,6 +59,10 @@ pub fn open(path: Path, plans: [Plan], max_firings: MaxFirings?) -> RecordFile {
 
   file = io.open_to_write(path, create: false)
   file.lock(wait: 0s) catch io.Error { reason: :busy, .. } { fail in_use() }
+
+  // The last run may have been killed before it synced the header, which decides what steps can be
+  // added. If the disk is bad, `resume` finds that out.
+  _ = Disk.sync(file.handle, false)
   contents = record_text.parse(read_text(file), plans, max_firings)
 
   // The run that created it may have been killed before it synced the name.
@@ -82,13 +86,13 @@ pub fn RecordFile.resume(edit self) {
     @give_up(e)
   }
 
-  _ = @sync()
+  @make_safe()
 
   // These come after a sync, so that they can't lie hidden behind a torn line, and then turn up
   // when a run with other plans writes that line again.
   if @has_added_steps {
     @add(:plans(@ledger.plans))
-    _ = @sync()
+    @make_safe()
   }
 }
 
@@ -119,19 +123,14 @@ fn read_text(file: io.File) -> List<u8> {
 // These block and don't wait, so no other task's entry can come in the middle of a sync.
 pub RecordFile is Record {
   fn add(edit self, entry: Entry) {
-    claim (@failure is none) == (io.File.write_at returned _)
+    claim RecordFile.append(_, entry) called
+    claim if @failure is none { (old @failure) is none and io.File.write_at returned _ }
     claim if (old @failure) is not none { io.File.write_at never called }
 
-    // Every load is checked against all that the record says, before the oven hears of it.
-    claim before io.File.write_at(_, _, _) { Ledger.add(_, entry) returned _ }
+    @append(entry)
 
-    if @failure is not none { return }
-
-    @ledger.add(entry) catch _ { panic("a run only does what its record allows") }
-    at = @end.size
-    line = @end.add(entry)
-    @unsynced.extend(line)
-    @file.write_at(at, line) catch e { @give_up(e) }
+    // An added step can only rest on what's safely on disk.
+    if @ledger.allows_more_steps(entry) { @make_safe() }
   }
 
   fn sync(edit self) -> Bool {
@@ -142,21 +141,40 @@ pub RecordFile is Record {
         and (after io.File.write_at(_, _, _) returned _ { Disk.sync returned :done })
     }
 
-    // The header mustn't reach the disk before the lines that it counts.
-    claim before io.File.write_at(_, _, _) { last Disk.sync returned :done }
-
-    if @failure is not none { return false }
-
-    {
-      sync_file(@file)
-      @file.write_at(0, @end.header())
-      sync_file(@file)
-      @unsynced.clear()
-    } catch e {
-      @give_up(e)
-    }
-
+    @make_safe()
     @failure is none
+  }
+}
+
+fn RecordFile.append(edit self, entry: Entry) {
+  claim (@failure is none) == (io.File.write_at returned _)
+  claim if (old @failure) is not none { io.File.write_at never called }
+
+  // Every load is checked against all that the record says, before the oven hears of it.
+  claim before io.File.write_at(_, _, _) { Ledger.add(_, entry) returned _ }
+
+  if @failure is not none { return }
+
+  @ledger.add(entry) catch _ { panic("a run only does what its record allows") }
+  at = @end.size
+  line = @end.add(entry)
+  @unsynced.extend(line)
+  @file.write_at(at, line) catch e { @give_up(e) }
+}
+
+fn RecordFile.make_safe(edit self) {
+  // The header mustn't reach the disk before the lines that it counts.
+  claim before io.File.write_at(_, _, _) { last Disk.sync returned :done }
+
+  if @failure is not none { return }
+
+  {
+    sync_file(@file)
+    @file.write_at(0, @end.header())
+    sync_file(@file)
+    @unsynced.clear()
+  } catch e {
+    @give_up(e)
   }
 }
 

@@ -75,23 +75,33 @@ pub fn parse(text: [u8], plans: [Plan], max_firings: MaxFirings?) -> Contents {
 
   if not has_signature(text) { fail Unusable { problem: "it isn't a record" } }
 
-  var end = Mark {}, found: Mark? = none, bodies = List<Text>()
+  var end = Mark {}, found: (Mark, Int)? = none, bodies = List<Text>()
   while end.read_line(text) is some(body) {
     bodies.push(body)
-    if text.starts_with(end.header()) { found = end }
+    if text.starts_with(end.header()) { found = (end, bodies.size) }
   }
 
-  safe = found else fail damage()
+  (safe, safe_count) = found else fail damage()
   setup = json.try_decode<Setup>(bodies.first() else fail damage()) else fail damage()
   if plan.repeats_a_name(setup.plans) { fail damage() }
 
-  var ledger = Ledger.new(setup.plans, setup.max_firings)
-  for body in bodies[1..] {
+  var ledger = Ledger.new(setup.plans, setup.max_firings), safe_ledger: Ledger? = none
+  for at, body in bodies[1..] {
+    if at + 1 == safe_count { safe_ledger = copy ledger }
     ledger.add(json.try_decode<Entry>(body) else fail damage()) catch _ { fail damage() }
   }
 
   has_added_steps = plans != ledger.plans
-  ledger.add_steps(plans) catch e { fail Unusable { problem: e.problem } }
+  {
+    ledger.add_steps(plans)
+
+    // A crash could still lose the lines that the header doesn't count, and the plans have to be
+    // taken after that too.
+    if edit safe_ledger is some(earlier) { earlier.add_steps(plans) }
+  } catch e {
+    fail Unusable { problem: e.problem }
+  }
+
   if max_firings is some(given) and given != setup.max_firings {
     fail Unusable { problem: "its --max-firings is {setup.max_firings}, and not {given}" }
   }

@@ -68,6 +68,18 @@ test "added steps are written as one line, and later plans are compared with tha
   }
 }
 
+test "a step can't be added on the strength of a line that a crash could still lose" {
+  never_started = [entries[0], :outcome(:never_started)]
+  earlier_step = [Plan { name: "a", steps: [50, 100, 200] }, plans[1]]
+  expect parse(record_of(never_started, 1), earlier_step, none) fails Unusable { .. }
+  expect parse(record_of(never_started, 2), earlier_step, none) succeeds
+}
+
+test "a step is refused for a load that's written, even if it isn't safely on disk" {
+  earlier_step = [Plan { name: "a", steps: [50, 100, 200] }, plans[1]]
+  expect parse(record_of(entries[..1], 0), earlier_step, none) fails Unusable { .. }
+}
+
 test "a record that lists a specimen twice is damaged" {
   twice = [plans[0], plans[0]]
   expect parse(new(twice, 3), twice, none) fails Unusable { problem: "the record is damaged" }

@@ -624,3 +624,53 @@ test "the record has the added steps before any load starts" {
     expect_plans_refused("a,100 200,", differs)
   })
 }
+
+test "whatever fails in a run that adds steps, it can be finished with those" {
+  with_a_reheat(() => {
+    change_plans("a,100,\nb,200,")
+    kill_at(record, each(500ms, 2500ms, 1m))
+
+    change_plans(two_plans)
+    arguments = command(resume)
+    _ = simulate(() => run_command(arguments))
+    expect_run(resume, 0, true_rows)
+    power_loss()
+    expect_shown(0, true_rows)
+  })
+}
+
+// In these, the first run is killed between the line that allows an added step and its next load.
+fn expect_steps_survive(plans: Str, exit_code: Int, rows: [Text]) {
+  change_plans(plans)
+  arguments = command(resume)
+  _ = simulate(() => run_command(arguments))
+  expect_run(resume, exit_code, rows)
+}
+
+test "whatever fails, a step that's added before a load that never started is still taken"
+    with Peers = Devices { max_loads: 1 } {
+  with_plans("a,100,\nb,100,\nc,200,", () => {
+    kill_at("{record} --oven-timeout 1s", 2500ms)
+    Peers.max_loads = none
+    rows = completed("a", [100]) + completed("b", [100]) + completed("c", [150, 200])
+    expect_steps_survive("a,100,\nb,100,\nc,150 200,", 0, rows)
+  })
+}
+
+test "whatever fails, a step that's added behind a demagnetized specimen is still taken" {
+  with_plans("a,100,6\nb,100,", () => {
+    kill_at(record, 2500ms)
+    rows = ["a,100,1,3,4,0,5,demagnetized"] + completed("b", [100])
+    expect_steps_survive("a,50 100,6\nb,100,", 0, rows)
+  })
+}
+
+test "whatever fails, a step that's added behind a voided specimen is still taken"
+    with Peers = Devices { first_outcomes: ["zero_field", "overheated"] } {
+  with_plans("a,100,\nb,100,\nc,200,", () => {
+    kill_at(record, 2500ms)
+    voided = "c,200,1,,,,,voided: the oven overheated"
+    rows = completed("a", [100]) + completed("b", [100]) + [voided]
+    expect_steps_survive("a,100,\nb,100,\nc,150 200,", 1, rows)
+  })
+}
