@@ -487,3 +487,49 @@ test "an unconfirmed load isn't asked about if the record has failed" {
 
   expect Oven.fire.calls.size == 1
 }
+
+// The ledger's plans, with this step added for each specimen that can take it.
+fn plans_offered(step: Celsius, take ledger: Ledger) -> List<Plan> {
+  for at in 0..ledger.plans.size {
+    var plans = copy ledger.plans
+    steps = Set.of(plans[at].steps + [step]).keys().sorted()
+    plans[at].steps = Steps.of(steps) else panic("they're sorted, and all differ")
+    ledger.add_steps(plans) catch _ {}
+  }
+
+  ledger.plans
+}
+
+type Fifties = Int where 1 <= it <= 10
+type Additions = List<Fifties> where it.size <= 5
+
+test "on bad days, whatever steps are added between runs, no specimen gets a cooler one" (
+  requests: Requests,
+  capacity: SmallCapacity,
+  outcomes: List<Outcome>,
+  bad_readings: List<Bool>,
+  additions: Additions,
+) {
+  with Oven, Magnetometer = Bench {
+    firings: outcomes.filter_map(outcome => outcome.firing),
+    bad_readings,
+  },
+      Record = FakeRecord { ledger: Ledger.new(plans_for(requests), 3) } {
+    for run_number in 0..=additions.size {
+      if run_number > 0 {
+        Record.add(:plans(plans_offered(50 * additions[run_number - 1], Record.ledger)))
+      }
+
+      plans = Record.ledger.all_series().map(series => series.plan)
+      all_series =
+        checking_rules(plans, capacity, () => resume_record(Record.ledger, settings_for(capacity)))
+      expect all_series == Record.ledger.all_series()
+      expect_heat_is_counted(all_series)
+      for at, series in all_series {
+        if series.ending is :complete {
+          expect series.readings.map(reading => reading.step) == Record.ledger.plans[at].steps
+        }
+      }
+    }
+  }
+}

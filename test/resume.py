@@ -1,7 +1,8 @@
 #!/usr/bin/env python3
 """Kills a run of 3,000 specimens of 13 steps at twenty moments, and resumes it after each.
 
-One more run is stopped by a limit on the size of its files, as a full disk would stop it.
+Two of the steps are only added on the way, one at the end and one before it. One more run is
+stopped by a limit on the size of its files, as a full disk would stop it.
 """
 import collections
 import json
@@ -15,11 +16,15 @@ import urllib.request
 from pathlib import Path
 
 names = [f"core-{number}" for number in range(3000)]
-steps = range(100, 521, 35)
-Path("plans.csv").write_text("specimen,steps\n" + "".join(f"{name},{' '.join(map(str, steps))}\n" for name in names))
+steps = list(range(100, 521, 35))
+steps_from_run = {0: steps[:-2], 5: steps[:-2] + steps[-1:], 10: steps}
 record = Path("site.rec")
 port, other_port = int(os.environ["PORT"]), int(os.environ["PORT"]) + 1
 processes = []
+
+
+def write_plans(file, steps):
+    Path(file).write_text("specimen,steps\n" + "".join(f"{name},{' '.join(map(str, steps))}\n" for name in names))
 
 
 def start(command, **options):
@@ -33,9 +38,9 @@ def start_bench(port):
     start([sys.executable, script, str(port), *options], stdout=subprocess.PIPE).stdout.readline()
 
 
-def start_run(port, *options, stdout=subprocess.DEVNULL, **more):
+def start_run(port, *options, plans="plans.csv", stdout=subprocess.DEVNULL, **more):
     url = f"http://127.0.0.1:{port}"
-    command = [os.environ["PROGRAM"], "plans.csv", "--oven", url, "--magnetometer", url, *options]
+    command = [os.environ["PROGRAM"], plans, "--oven", url, "--magnetometer", url, *options]
     return start(command, stdout=stdout, stderr=subprocess.DEVNULL, **more)
 
 
@@ -66,11 +71,14 @@ def run_out_of_room():
 try:
     start_bench(port)
     start_bench(other_port)
+    write_plans("whole.csv", steps)
     with open("unstopped.csv", "w") as out:
-        unstopped = start_run(other_port, stdout=out)
+        unstopped = start_run(other_port, plans="whole.csv", stdout=out)
 
     # The whole record has over 4 MB.
     for at, size in enumerate(sorted(random.Random(1).sample(range(3_000_000), 20))):
+        if at in steps_from_run:
+            write_plans("plans.csv", steps_from_run[at])
         kill_at(size, start_run(port, "--resume" if at else "--record", record))
     run_out_of_room()
 
