@@ -15,7 +15,7 @@ pub data Settings { capacity: Capacity, oven_timeout: Duration, magnetometer_tim
 pub fn run(ledger: Ledger, settings: Settings) -> List<Series> {
   proved require if ledger.unconfirmed is some(load) { load.specimens.size <= settings.capacity }
   claim result.size == ledger.plans.size
-    and every at, series in result { series.plan == ledger.plans[at] }
+    and every at, series in result { series.is_for(ledger.plans[at]) }
 
   // Each goes on from what the ledger says about its own specimen, and keeps all of that.
   claim before resume(earlier, _) { ledger.by_name.get(earlier.plan.name) == earlier }

@@ -38,14 +38,25 @@ pub type Ledger {
   pub readonly unconfirmed: LoadEntry? = none,  // The latest load, if it has no outcome.
 }
   claim names_differ(@plans)
-  claim every plan in @plans { @by_name.get(plan.name)?.plan == plan }
+  claim every plan in @plans {
+    @by_name.get(plan.name) is some(series) and series.is_for(plan)
+  }
   claim if @unconfirmed is some(load) { not load.specimens.is_empty() }
-  claim every method { @plans == old @plans and @max_firings == old @max_firings }
+  claim every method {
+    all_extend(@plans, old @plans) and @max_firings == old @max_firings
+  }
 
   // No entry takes back a reading, or forgets that a specimen has cooled in zero field.
   claim every method {
-    every name, earlier in old @by_name { @by_name.get(name) is some(now) and now.keeps(earlier) }
+    every name, earlier in old @by_name {
+      @by_name.get(name) is some(now) and now.keeps_past(earlier)
+    }
   }
+
+// Whether these are the earlier plans, in order, with or without added steps.
+pub spec fn all_extend(plans: [Plan], earlier: [Plan]) -> Bool {
+  plans.size == earlier.size and every at, plan in plans { plan.extends(earlier[at]) }
+}
 
 // Nothing has been heated yet.
 pub fn Ledger.new(plans: [Plan], max_firings: MaxFirings) -> Ledger {
@@ -63,7 +74,7 @@ pub fn Ledger.series_of(self, name: Str) -> Series {
 
 // Returns a series for each plan, in order.
 pub fn Ledger.all_series(self) -> List<Series> {
-  claim result.size == @plans.size and every at, series in result { series.plan == @plans[at] }
+  claim result.size == @plans.size and every at, series in result { series.is_for(@plans[at]) }
 
   @plans.map(plan => @series_of(plan.name))
 }
@@ -77,6 +88,12 @@ pub fn Ledger.add(edit self, entry: Entry) {
       (old @by_name).get(name) is some(earlier) and load.celsius > earlier.cooled_to()
     }
   }
+
+  // Only added steps change a plan, or a specimen that was complete.
+  claim entry is :plans(_)
+    or (@plans == old @plans and every name, earlier in old @by_name {
+      @by_name.get(name) is some(now) and now.keeps(earlier)
+    })
 
   match entry {
     :load(load) => {
@@ -98,6 +115,20 @@ pub fn Ledger.add(edit self, entry: Entry) {
 // Takes plans that differ from the ledger's only by added steps. A refusal changes nothing, and
 // names the first specimen at fault.
 pub fn Ledger.add_steps(edit self, plans: [Plan]) {
+  claim if succeeds { @plans == plans } else { identical(self, old self) }
+  claim @unconfirmed == old @unconfirmed
+
+  // It takes any added steps that the specimens can, and nothing else.
+  claim succeeds
+    == (all_extend(plans, old @plans)
+      and every plan in plans { (old @by_name).get(plan.name)?.with_plan(plan) is not none })
+
+  claim if succeeds {
+    every plan in plans {
+      @by_name.get(plan.name) == (old @by_name).get(plan.name)?.with_plan(plan)
+    }
+  }
+
   var by_name = copy @by_name
   for at, plan in plans {
     earlier =
@@ -106,7 +137,7 @@ pub fn Ledger.add_steps(edit self, plans: [Plan]) {
       fail refusal("the plans have {plan.name} where the record has {earlier.name}")
     }
 
-    if not plan.extends(earlier) {
+    if not plan.can_replace(earlier) {
       fail refusal("the plan for {plan.name} differs from the record's")
     }
 

@@ -18,16 +18,36 @@ pub data Plan {
 }
 
 // Whether this is the earlier plan, with or without added steps.
-pub fn Plan.extends(self, earlier: Plan) -> Bool {
-  claim result
-    == (@name == earlier.name
-      and @stop_below == earlier.stop_below
-      and every step in earlier.steps { @steps.has(step) })
+pub spec fn Plan.extends(self, earlier: Plan) -> Bool {
+  @name == earlier.name
+    and @stop_below == earlier.stop_below
+    and every step in earlier.steps { @steps.has(step) }
+}
+
+pub fn Plan.can_replace(self, earlier: Plan) -> Bool {
+  claim result == @extends(earlier)
 
   steps = Set.of(@steps)
   @name == earlier.name
     and @stop_below == earlier.stop_below
     and earlier.steps.all(step => steps.has(step))
+}
+
+// If no step was added among a plan's first `count`, they're still its first.
+pub proof fn same_start(plan: Plan, earlier: Plan, count: Size) {
+  require plan.extends(earlier), count <= earlier.steps.size
+  require count == 0
+    or every step in plan.steps { step > earlier.steps[count - 1] or earlier.steps.has(step) }
+  claim count <= plan.steps.size and plan.steps[..count] == earlier.steps[..count]
+
+  if count > 0 {
+    same_start(plan, earlier, count - 1)
+    prove plan.steps.has(earlier.steps[count - 1])
+    prove count <= plan.steps.size
+    prove plan.steps[count - 1] <= earlier.steps[count - 1]
+    prove earlier.steps.has(plan.steps[count - 1])
+    prove plan.steps[count - 1] == earlier.steps[count - 1]
+  }
 }
 
 pub data InvalidPlan { line: Int, problem: Text }

@@ -74,6 +74,13 @@ pub fn open(path: Path, plans: [Plan], max_firings: MaxFirings?) -> RecordFile {
 // Cuts off what a crash has torn. Whole lines that weren't synced are cut off too and written
 // again, since after a failed sync they read back but never reach the disk.
 pub fn RecordFile.resume(edit self) {
+  // Unless the record has failed, it has been given any added steps, and has synced them.
+  claim if @failure is none and old @has_added_steps {
+    last RecordFile.append(_, entry) returned _
+      and entry == :plans(old @ledger.plans)
+      and after RecordFile.append(_, _) returned _ { Disk.sync returned :done }
+  }
+
   // This comes first, so that a disk with no room fails before any line is cut off.
   @add(:resumed)
   if @failure is not none { return }

@@ -7,7 +7,7 @@ must only panic explicitly
 
 import crc
 import json { Json }
-import ./ledger { Entry, Ledger }
+import ./ledger { Entry, Ledger, all_extend }
 import ./plan { Plan }
 import ./specimen { MaxFirings }
 
@@ -70,6 +70,7 @@ pub fn parse(text: [u8], plans: [Plan], max_firings: MaxFirings?) -> Contents {
     result.ledger.plans == plans
       and (max_firings is none or result.ledger.max_firings == max_firings)
       and last json.try_decode<Setup> returned some(setup)
+      and all_extend(plans, setup.plans)
       and setup.max_firings == result.ledger.max_firings
   }
 
@@ -87,6 +88,8 @@ pub fn parse(text: [u8], plans: [Plan], max_firings: MaxFirings?) -> Contents {
 
   var ledger = Ledger.new(setup.plans, setup.max_firings), safe_ledger: Ledger? = none
   for at, body in bodies[1..] {
+    invariant all_extend(ledger.plans, setup.plans)
+
     if at + 1 == safe_count { safe_ledger = copy ledger }
     ledger.add(json.try_decode<Entry>(body) else fail damage()) catch _ { fail damage() }
   }

@@ -3,7 +3,7 @@
 // ends as exactly one Series.
 must only panic explicitly
 
-import ./plan { Celsius, Plan, Strength }
+import ./plan { Celsius, Plan, Strength, same_start }
 
 // The magnetometer's range, in picoampere square meters.
 pub const max_component = 1_000_000_000
@@ -261,10 +261,36 @@ pub fn Series.heated_to(self) -> Int {
 // by.
 pub fn Series.with_plan(self, plan: Plan) -> Series? {
   proved require plan.extends(@plan)
+  spec is_out = @ending is :demagnetized | :voided(_, _, _)
+  claim if result is some(next) { next.keeps_past(self) and (is_out or next.plan == plan) }
+
+  // Its next load can't be cooler than one that it may have been in.
+  claim if result is some(next) and next.ending is :unfinished(step) { step > @heated_to() }
+
+  // It's refused exactly if it would have to go back for an added step.
+  claim (result is none)
+    == (not is_out
+      and any step in plan.steps { step <= @heated_to() and not @plan.steps.has(step) })
+
+  // It stays as it was, apart from which step comes next.
+  claim if result is some(next) {
+    next.readings == @readings
+      and if @ending is :complete | :unfinished(_) {
+        next.ending is :complete | :unfinished(_)
+      } else {
+        next.ending == @ending
+      }
+  }
 
   if @ending is :demagnetized | :voided(_, _, _) { return self }
 
   steps_begun = @readings.size + if @ending is :held(_, _, _) { 1 } else { 0 }
+  prove if every step in plan.steps { step > @heated_to() or @plan.steps.has(step) } {
+    plan.steps.first_items(steps_begun) == @plan.steps[..steps_begun]
+  } by {
+    same_start(plan, @plan, steps_begun)
+  }
+
   if plan.steps.first_items(steps_begun) != @plan.steps[..steps_begun] { return none }
 
   ending: Ending = match plan.steps.get(@readings.size) {
@@ -278,10 +304,21 @@ pub fn Series.with_plan(self, plan: Plan) -> Series? {
 
 // Whether nothing that `earlier` says has been lost or changed.
 pub spec fn Series.keeps(self, earlier: Series) -> Bool {
-  @plan == earlier.plan
-    and @cooled_to() >= earlier.cooled_to()
+  @keeps_past(earlier)
+    and @plan == earlier.plan
+    and (earlier.ending is not :complete or self == earlier)
+}
+
+// The same, except that it may have gained steps, and so not be complete any more.
+pub spec fn Series.keeps_past(self, earlier: Series) -> Bool {
+  @cooled_to() >= earlier.cooled_to()
     and (every at, reading in earlier.readings { @readings.get(at) == reading })
-    and (earlier.ending is :held(_, _, _) | :unfinished(_) or self == earlier)
+    and (earlier.ending is not :demagnetized | :voided(_, _, _) or self == earlier)
+}
+
+// Whether this is a series for that plan. One that's out for good may lack steps that came later.
+pub spec fn Series.is_for(self, plan: Plan) -> Bool {
+  @plan == plan or (@ending is :demagnetized | :voided(_, _, _) and plan.extends(@plan))
 }
 
 // What a record can say about one specimen.
