@@ -31,7 +31,7 @@ Each load and reading is logged to standard error as it happens. At the end, the
 It exits with 0 if every specimen finished, 1 if some didn't, 2 if it couldn't start and heated nothing, and 3 if the report or the record couldn't be written. Ctrl-C, SIGTERM and SIGHUP stop the run and print the report so far, and the program then ends by that signal. Without `--record`, a run can't be resumed, and a kill or a power cut leaves only the log, so keep it. It isn't synced to disk, so a power cut may take its last lines.
 
 ## Keeping a record
-Give one of these, with the same plans each time. Reports and exit codes then cover all of the record's runs.
+Give one of these, with the same plans each time, apart from any steps that you add. Reports and exit codes then cover all of the record's runs.
 
 | Option | What it does |
 |-|-|
@@ -42,6 +42,24 @@ Give one of these, with the same plans each time. Reports and exit codes then co
 With a record, a specimen is only voided if it overheated, or cooled in a stray field on its last allowed firing. Other trouble leaves it `held`, and `--resume` goes on with it. If the record can't be written, no more loads start, and it can be resumed once the disk is well. NOTES.md has the details.
 
 Resume only the latest copy of a record. An older one doesn't know of the heat since, and would give it again.
+
+The oven is trusted to remember its jobs through a power cut of its own. If it forgot a load that's unconfirmed, `--resume` would heat that load again at the same step, and couldn't tell.
+
+### Adding steps
+Once the run has ended or you've stopped it, write the new steps into the plans, at the end of a specimen's list or earlier in it, and resume. Here basalt-1 gains 580, 620 and 650:
+
+    specimen,steps,stop_below
+    basalt-1,200 400 550 580 600 620 650,
+    basalt-2,200 400 550 600,20000
+
+`--show` takes the new plans too, so you can first see what's next for each specimen. Once the resumed run starts, the record has them, and every later `--resume` or `--show` needs those steps. You can add more then.
+
+- A `complete` specimen goes on to its new steps. One that's `demagnetized` or voided stays so, whatever it gains.
+- Unless it's demagnetized or voided, a specimen can only gain steps that are hotter than any load that it may have been in. So that 580 is refused once basalt-1 has been read or held at 600, but not if it's `not heated` there.
+- An added step has to be within the oven's `max_celsius`. `--show` doesn't ask the oven, so only `--resume` checks that.
+- A step can't be removed or altered, and the names, their order and `stop_below` can't change.
+
+A refusal names the first specimen at fault, exits with 2 and leaves the record untouched.
 
 ### The record's form
 It's a text file, and isn't meant to be edited.
@@ -54,7 +72,7 @@ It's a text file, and isn't meant to be edited.
     1d23900c {"unreadable":"b"}
     1a79e707 "resumed"
 
-The first line is the header, which is rewritten in place. After `demag record 1` it has, in hex, how many of the file's bytes are safely on disk, and the checksum of the line that ends there. The other lines are only added to. Each has a CRC-32 of all the JSON so far, and then its own JSON. The first of them holds the plans and `--max-firings`, and the rest say what happened:
+The first line is the header, which is rewritten in place. After `demag record 1` it has, in hex, how many of the file's bytes are safely on disk, and the checksum of the line that ends there. The other lines are only added to. Each has a CRC-32 of all the JSON so far, and then its own JSON. The first of them holds the first run's plans and `--max-firings`, and the rest say what happened:
 
 | Entry | Meaning |
 |-|-|
@@ -63,8 +81,9 @@ The first line is the header, which is rewritten in place. After `demag record 1
 | `reading` | A specimen's reading at its current step |
 | `unreadable` | A specimen used up its three tries |
 | `resumed` | Another run began |
+| `plans` | That run added steps, and these are all of the plans from here on. A release from before steps could be added takes this for damage |
 
-Each entry is written as it happens. Before each load, and at the end of a run, the lines are synced, and then the header is updated and synced. So a crash can only tear lines that the header doesn't count, and those are dropped from the first flaw on. Any flaw in what the header counts is damage, and so is a file that's shorter than it says. A run holds an `flock` on the file.
+Each entry is written as it happens. The lines are synced, and then the header is updated and synced, before each load and at the start and end of a run. That also follows `plans`, any outcome but `zero_field`, and a reading that leaves a specimen demagnetized. So a crash can only tear lines that the header doesn't count, and those are dropped from the first flaw on. Any flaw in what the header counts is damage, and so is a file that's shorter than it says. A run holds an `flock` on the file.
 
 ## The devices
 Both are invented. They speak JSON over plain HTTP, and move the specimens themselves.
@@ -82,10 +101,10 @@ A reading's components are rounded to whole numbers. The first PUT with an ID st
 **Before any heat**
 - A run starts only if the plans were read, their names all differ, both devices answered, and no step is above the oven's `max_celsius`.
 - The oven's capacity, `--max-firings` and the two time limits each go to the part that they're meant for.
-- A resumed run goes on from what was read from its record. That record has the same plans, and the same `--max-firings` if one is given, and the oven has room for its unconfirmed load.
+- A resumed run goes on from what was read from its record. The plans are those that the record began with, but for added steps. `--max-firings` is the record's, and the oven has room for the record's unconfirmed load.
 
 **Each specimen**
-- Its readings follow its plan with no step left out, so their temperatures strictly increase.
+- Its readings follow its plan with no step left out, so their temperatures strictly increase. Steps that are added once it's demagnetized or voided don't count as part of its plan.
 - It asks for the oven at a step only once all its earlier steps have been read. It asks again at that step only after a stray field, at most `--max-firings` times in all, and never after a load that overheated or wasn't confirmed.
 - It joins the magnetometer's queue only when it's been told that its latest firing, at its current step, cooled in zero field.
 - Its series has exactly the readings that the queue gave it under its own name, in order. After each one, it goes on exactly when it has steps left and that reading isn't below `stop_below`. It's left as `not heated` only if the oven's queue turned it away before any firing at that step.
@@ -104,11 +123,13 @@ A reading's components are rounded to whole numbers. The first PUT with an ID st
 - A load that overheats, isn't confirmed or never starts closes the queue.
 
 **With a record**
-- A resumed specimen keeps every reading that the record has. It never asks for the oven at a step at which the record says that it cooled in zero field, or at a cooler one. One that's finished or voided asks for nothing.
+- A resumed specimen keeps every reading that the record has. It never asks for the oven at a step at which the record says that it cooled in zero field, or at a cooler one. One that's finished or voided by the plans that it now has asks for nothing.
 - An unconfirmed load is asked about before any other, with its own ID, step and specimens, and stays one firing. Its specimens are told what the oven said, and otherwise that it's still unconfirmed. Unless it cooled, the queue closes.
 - A new load is given to the record just as it's sent, and the oven is only asked for a load once the record has said that it's synced. The record only says so if every entry was written, and it syncs before and after it writes its header.
 - The record is given each outcome and reading that a specimen is, before that specimen hears of it.
 - Adding up the entries never loses or changes a reading, and never forgets that a specimen cooled in zero field. It refuses a load that isn't hotter than that.
+- New plans are taken exactly when they only add steps, and each added step is hotter than the step that its specimen was last read or is held at, unless that specimen is demagnetized or voided. Refused plans change nothing.
+- Added steps change no reading, and nothing about a demagnetized or voided specimen. A held one stays held at its step. Any other is next due for the first step of its new plan that hasn't been read, which is hotter than all that have, and is complete only if there's none.
 - A record is locked before it's read for a run. `--show` can't use the network or change a file.
 
 **At the end**
@@ -120,16 +141,17 @@ The compiler also refuses any path on which a heated specimen isn't measured, re
 ## Where the proofs stop
 - **Between tasks.** Each queue's two ends are proved, but not the way from one to the other. For the magnetometer that's Stet's server/mailbox, which has to give each reply to the call that it's for. For the oven it's the waiting and waking, and that no specimen's task changes another's place. So it's only tested that each specimen gets its own answers, that a queue turns a specimen away only once the run is stopping, that the oven stops when the magnetometer is given up, and that a run ends.
 - **At the devices.** They're taken at their word, and have to remember each job's ID. A run knows nothing of the heat that an earlier run gave, except from its own record. HTTP is only tested, and so is that each job has a new ID, that the ID is in the request's path, and when a job is given up.
-- **At the disk.** What's given to the record is proved, and so is what's done with the entries that are read from it. That the one comes back as the other is only tested, and so are surviving a crash, telling a crash from damage, keeping other runs out, and that the entries add up to the report that the run printed. The disk has to keep what it syncs, and to write the header's sector whole or not at all.
+- **At the disk.** What's given to the record is proved, and so is what's done with the entries that are read from it. That the one comes back as the other is only tested, and so are surviving a crash, telling a crash from damage, keeping other runs out, that the entries add up to the report that the run printed, and that added steps are in the record once a run starts, and are still taken after a crash. The disk has to keep what it syncs, and to write the header's sector whole or not at all.
 - **At the text.** Reading the plans' cells and the options, and writing the report and the log, are only tested.
 
 ## What's only tested
 - Whole runs on fake devices check the load and step rules at every simulated step, with lost and late calls, device faults and stops at any moment. Each series and its logged readings are then compared with what the devices really did.
 - Which load goes next is compared with a slow model on small racks, and a run with no faults has to use the fewest loads.
 - The real command runs on a simulated machine, for its defaults, time limits, signals and exit codes, for each kind of answer from a busy oven, for what the log holds after a kill, and for being suspended at any moment.
-- With a record, it's killed, loses power and meets a failing disk at each write, in new and resumed runs, and several runs race for one record. Each time, resuming has to give the report of a run with no trouble, from the same loads. A sample record is cut short and changed at every byte.
+- With a record, it's killed, loses power and meets a failing disk at each write, in new and resumed runs and those that add steps, and several runs race for one record. Each time, resuming has to give the report of a run with no trouble, from the same loads. A sample record is cut short and changed at every byte.
+- Steps are added anywhere between generated runs with device faults, under the same load and step rules. Records from before steps could be added are shown and resumed. Which specimen a refusal names is only tested too.
 - Generated reports are read back. Generated components, with any fraction and in and out of range, are tried on each axis and in each way of writing a number, and compared with rounding by hand.
-- The scripts in test/ run the built program, with up to 2,000 specimens, and press Ctrl-C in a run of that size. One gives it a log that can't be written. Another kills and resumes a run of 3,000 specimens and 13 steps twenty times.
+- The scripts in test/ run the built program, with up to 2,000 specimens, and press Ctrl-C in a run of that size. One gives it a log that can't be written. Another kills and resumes a run of 3,000 specimens and 13 steps twenty times, and adds two of those steps on the way.
 
 ## What's checked as it runs
 The program panics if a specimen is missing from the rack, if one is taken away while it waits for the oven or stops waiting while it's in there, or if a column is missing after the header was accepted. It also panics, before the oven is asked, if a load or any other entry doesn't follow from what its record already says, or if its account of the record's specimens or sizes doesn't add up. Only a bug could cause those.
