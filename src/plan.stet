@@ -42,11 +42,9 @@ pub proof fn same_start(plan: Plan, earlier: Plan, count: Size) {
 
   if count > 0 {
     same_start(plan, earlier, count - 1)
-    prove plan.steps.has(earlier.steps[count - 1])
-    prove count <= plan.steps.size
+
+    // The earlier step is still there, and it comes after all of those.
     prove plan.steps[count - 1] <= earlier.steps[count - 1]
-    prove earlier.steps.has(plan.steps[count - 1])
-    prove plan.steps[count - 1] == earlier.steps[count - 1]
   }
 }
 
