@@ -101,7 +101,7 @@ A reading's components are rounded to whole numbers. The first PUT with an ID st
 **Before any heat**
 - A run starts only if the plans were read, their names all differ, both devices answered, and no step is above the oven's `max_celsius`.
 - The oven's capacity, `--max-firings` and the two time limits each go to the part that they're meant for.
-- A resumed run goes on from what was read from its record. The plans are those that the record began with, but for added steps. `--max-firings` is the record's, and the oven has room for the record's unconfirmed load.
+- A resumed run has the plans that its record began with, apart from added steps, and the record's `--max-firings`. The oven has room for any unconfirmed load.
 
 **Each specimen**
 - Its readings follow its plan with no step left out, so their temperatures strictly increase. Steps that are added once it's demagnetized or voided don't count as part of its plan.
@@ -111,7 +111,7 @@ A reading's components are rounded to whole numbers. The first PUT with an ID st
 - Each step's count of firings, and a reason for voiding or holding, agree with what the queues told it, added to what the record said. It's voided exactly when the reason is an overheat, or a stray field with no firing left.
 
 **The magnetometer**
-- The queue answers a request by measuring the specimen that it names. It passes on the first good reading, and says "unreadable" only after three bad ones.
+- The queue answers a request by measuring the specimen that it names. It passes on the first good reading, and says "unreadable" only after three bad tries. That a reply such as `working` never counts as a bad try is only tested.
 - A reply that's parsed as `read` ends its job. It's taken exactly when it has three numbers in range.
 - A reading's x, y and z are each within a half of that axis's number in the controller's reply to a request with that name. The code and these claims share the helpers that read a number and compare it, which are only tested. So is which way an exact half goes.
 
@@ -123,25 +123,27 @@ A reading's components are rounded to whole numbers. The first PUT with an ID st
 - A load that overheats, isn't confirmed or never starts closes the queue.
 
 **With a record**
-- A resumed specimen keeps every reading that the record has. It never asks for the oven at a step at which the record says that it cooled in zero field, or at a cooler one. One that's finished or voided by the plans that it now has asks for nothing.
+
+A resumed run first works out from the record where each specimen stands. That it gets this right is only tested, and these rules start from its answer.
+- A resumed specimen keeps its readings. It never asks for the oven at a step at which it has cooled in zero field, or at a cooler one. One that's demagnetized, voided or has no steps left is neither heated nor measured.
 - An unconfirmed load is asked about before any other, with its own ID, step and specimens, and stays one firing. Its specimens are told what the oven said, and otherwise that it's still unconfirmed. Unless it cooled, the queue closes.
-- A new load is given to the record just as it's sent, and the oven is only asked for a load once the record has said that it's synced. The record only says so if every entry was written, and it syncs before and after it writes its header.
-- The record is given each outcome and reading that a specimen is, before that specimen hears of it.
-- Adding up the entries never loses or changes a reading, and never forgets that a specimen cooled in zero field. It refuses a load that isn't hotter than that.
-- New plans are taken exactly when they only add steps, and each added step is hotter than the step that its specimen was last read or is held at, unless that specimen is demagnetized or voided. Refused plans change nothing.
-- Added steps change no reading, and nothing about a demagnetized or voided specimen. A held one stays held at its step. Any other is next due for the first step of its new plan that hasn't been read, which is hotter than all that have, and is complete only if there's none.
+- A new load is given to the record just as it's sent, and the oven is only asked for a load once the record has said that it's synced. The record's file only says so if no write to it has failed, and it syncs before and after it writes its header.
+- Each outcome and reading goes to the record before its specimen can act on it.
+- Once a specimen is known to have a reading, or to have cooled in zero field at a step, no later entry undoes that. The record refuses a load that would heat it to that step again, or to a cooler one.
+- New plans are taken only if all that they do is add steps. Each added step has to be hotter than the step that its specimen was last read or is held at, unless that specimen is demagnetized or voided. It's only tested that such plans are taken, and that a refusal leaves the file untouched. A crash can leave a record that refuses some of them, as NOTES.md explains.
+- Added steps change no reading, and nothing about a demagnetized or voided specimen. A held one stays held at its step. Any other goes on to the first unread step of its new plan, which is hotter than every step that it was read at. It's complete only if there's no such step.
 - A record is locked before it's read for a run. `--show` can't use the network or change a file.
 
 **At the end**
 - After a signal, the run is given at least 30 s to wind down. That it does, and that the report is then printed, is only tested.
-- A run that ends has one series for each plan, in order, and the report is made from those. Printing the report gives exit code 0 exactly when it was written and every specimen finished. The command never exits with 0 if its record has reported a failure.
+- A run that ends has one series for each plan, in order, and the report is made from those. The exit code is 0 only if the report was written and every specimen finished. That it's 3 when the record couldn't be written is only tested.
 
 The compiler also refuses any path on which a heated specimen isn't measured, reheated, voided or held, and any use of the `Oven` or `Magnetometer` port that isn't from that device's queue.
 
 ## Where the proofs stop
 - **Between tasks.** Each queue's two ends are proved, but not the way from one to the other. For the magnetometer that's Stet's server/mailbox, which has to give each reply to the call that it's for. For the oven it's the waiting and waking, and that no specimen's task changes another's place. So it's only tested that each specimen gets its own answers, that a queue turns a specimen away only once the run is stopping, that the oven stops when the magnetometer is given up, and that a run ends.
 - **At the devices.** They're taken at their word, and have to remember each job's ID. A run knows nothing of the heat that an earlier run gave, except from its own record. HTTP is only tested, and so is that each job has a new ID, that the ID is in the request's path, and when a job is given up.
-- **At the disk.** What's given to the record is proved, and so is what's done with the entries that are read from it. That the one comes back as the other is only tested, and so are surviving a crash, telling a crash from damage, keeping other runs out, that the entries add up to the report that the run printed, and that added steps are in the record once a run starts, and are still taken after a crash. The disk has to keep what it syncs, and to write the header's sector whole or not at all.
+- **At the disk.** What a run gives to its record is proved. That it reaches the file that you named, and that `--resume` and `--show` read all of it back correctly, is only tested. So are surviving a crash, even with added steps, telling a crash from damage, and keeping other runs out. The disk has to keep what it syncs, and to write the header's sector whole or not at all. A run doesn't always notice that its record has been replaced or overwritten (REVIEWS.md), so leave the file alone until the run ends.
 - **At the text.** Reading the plans' cells and the options, and writing the report and the log, are only tested.
 
 ## What's only tested
