@@ -41,3 +41,41 @@ These five slips, planted together in a scratch copy, left all 196 claims proved
 - Running without the record that was opened.
 - Dropping the record's failure on its way to the exit code.
 - Taking the magnetometer's `working` for `unreadable`.
+
+## 2027-01-07, a second review, at 5bbbe8b
+Two more bugs found, both seen on the built program against pretend devices. The code hasn't changed since the review above, so its bug is still open. Here the oven holds two, and loads cool in zero field.
+
+### Bug: a new load can start after Ctrl-C or SIGTERM, and is then voided
+README.md says that a signal stops the run. NOTES.md says that a load never started if every request for it was answered with 409 and then a signal came. Yet if the program is paused when the signal comes, it starts a load and then abandons it. The heat can't be undone. With `--record` the specimen is `held`, but is still heated. Both cases have the plan `a,100 200,`.
+
+1. **The log is paused.** Run it in a terminal. While a is being measured at 100, press Ctrl-S. Let that measurement end, wait a few seconds, and press Ctrl-C. The oven has had no request for 200 by then.
+   - Right: no load for 200, and the row `a,200,0,,,,,not heated`.
+   - Seen, 10 times in 10: the oven starts the load for 200 just after Ctrl-C, and the row is `a,200,1,,,,,voided: the oven didn't confirm the load`.
+   - The same happens if the log is a full pipe, as behind a pager. There a load started 3 s after SIGINT, SIGTERM or SIGHUP.
+2. **The program is suspended.** The oven answers 409 for its first 3 s. Press Ctrl-Z at 1.5 s, and type `kill %1` at 4 s.
+   - Right: no load, and the row `a,100,0,,,,,not heated`.
+   - Seen, 8 times in 10: the oven starts the load after the `kill`, and the row is `a,100,1,,,,,voided: the oven didn't confirm the load`.
+
+### Bug: a load that's waiting for a busy oven starts after "no more loads start"
+NOTES.md says that no more loads start once a measurement has run out of time, or the record can't be written. Both cases have a, b, c and d at `100 200`. The load of a and b cools at once. The oven then answers 409 until 7.5 s, as when another run is sharing it, and takes the next request after that.
+
+1. **The magnetometer has been given up.** It always answers `working`, under `--magnetometer-timeout 2s`.
+   - Right: the oven isn't asked again after about 2 s, and the rows for c and d are `c,100,0,,,,,not heated` and the like. Nothing can measure them any more.
+   - Seen: it goes on asking, and starts the load of c and d at 8 s. Both are then `voided: the run stopped before it was measured`, so two sound specimens are lost. If the oven stays busy, the run goes on asking until `--oven-timeout`, which is 12 hours by default.
+2. **The record has failed.** With `--record`, the disk refuses writes from 1 s on, and a is read at 2 s.
+   - Right: c and d are `not heated` at 100, and exit 3.
+   - Seen: the log says `record: it can't be written, so no more loads start` at 2 s, and the load of c and d starts at 8 s. It exits with 3, and `--resume` does finish the run.
+   - The load also starts if the record is removed at 1 s, and then there's nothing to resume.
+
+### For the owner to decide
+- **Waiting for a busy oven uses up the load's time limit, and can void sound specimens.** Under `--oven-timeout 6s`, with the oven busy for 3.5 s, a load that takes 3 s was voided as unconfirmed. If the oven comes free just before the limit, or while the program is suspended past it, the one last request starts the load, and it's voided at that very moment. That follows NOTES.md, but README.md says that the limit is for "one load, from heating to cooling". Should it count from when the oven takes the load?
+- **A signal while the report is being made loses it.** With 96 specimens of 13 steps, SIGTERM and then SIGHUP 0.3 to 1.2 ms later left an empty report 11 times in 30, and a cut one once. The same signal twice did no harm. One SIGTERM also cut a finished run's report at 1 MiB, while its reader was paused. Without a record, only the log is left.
+- **A controller that always takes over 10 s to reply to a PUT is never heard.** With replies after 12 s, a load that cooled in zero field was voided as unconfirmed. After 8 s it wasn't. README.md doesn't give that limit, and no option changes it.
+
+### Tried, with nothing else wrong
+- Three runs at once on one oven and one magnetometer, twenty times. Each specimen was heated once to each step, and got its own readings.
+- Closing the terminal about 170 times, Ctrl-C with the log going through `tee`, `nohup`, `timeout`, and limits on file size and open files.
+- Fourteen other HTTP statuses before a run of 409s, 409s with odd bodies, `Retry-After`, chunked replies, extra members, and idle or dropped connections.
+- Addresses with a path or a query, a proxy in the environment, and time limits of up to a thousand years.
+- A record with a 255-byte or non-UTF-8 name, in a folder that's renamed during the run, with text appended to it, or shown from a pipe. Plans that are replaced during a run, or swapped with the record or the report.
+- Columns that differ only in case, accents typed two ways, very long names, and the choice of the first load among 5,000 specimens.
