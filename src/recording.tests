@@ -1,7 +1,9 @@
 // These tests run the real main with a record, against devices that remember each job from run to
 // run, and that fail the test if a specimen gets heat that it mustn't.
+import file_details
+import io
 import server/scenarios {
-  CommandResult, FakeResponse, HostProcess, PeerRequest, Peers, checkpoint, power_loss,
+  CommandResult, FakeResponse, HostProcess, PeerRequest, Peers, checkpoint, main_host, power_loss,
   peer_address, read_file, remove_file, run_command, set_disk_fault, set_peer, start_command, wait,
   write_file,
 }
@@ -210,6 +212,108 @@ test "no load starts once the record has been removed or replaced" {
     if each(false, true) { write_file("site.rec", earlier) }
     expect process.wait_for_exit(1m) == 3
     expect process.stdout() == report_of([measured, "a,200,0,,,,,not heated"])
+  })
+}
+
+// Does what these commands would do to the machine's files.
+fn shell(commands: Str) {
+  main_host().run_function(
+    () => for words in commands.split(';').map(part => part.words().list()) {
+      match words {
+        ["cp", from, to] => overwrite(to, io.read("./{from}"))
+        [":", ">", file] => overwrite(file, [])
+        ["echo", ">>", file] => io.open_to_write("./{file}").add("\n")
+        ["mv", from, to] => io.rename("./{from}", "./{to}")
+        ["mv", "-b", from, to] => {
+          io.rename("./{to}", "./{to}~")
+          io.rename("./{from}", "./{to}")
+        }
+        ["ln", from, to] => file_details.make_hard_link("./{from}", "./{to}")
+        ["rm", file] => io.remove("./{file}")
+        else => panic("there's no such command")
+      }
+    }
+  )
+}
+
+fn overwrite(name: Str, contents: [u8]) {
+  file = io.open_to_write("./{name}")
+  file.resize(0)
+  file.write_at(0, contents)
+}
+
+fn expect_record_lost(process: HostProcess, rows: [Text]) {
+  expect process.wait_for_exit(1m) == 3 and process.stdout() == report_of(rows)
+  expect process.stderr().contains("don't resume an older copy")
+}
+
+const not_heated: List<Text> = [measured, "a,200,0,,,,,not heated"]
+
+test "a record is lost if it's swapped for a copy or emptied, even while the file has a name" {
+  with_plans("a,100 200 300,", () => {
+    process = start_until(record, 500ms)
+    shell(
+      each(
+        "cp site.rec copy; mv -b copy site.rec",
+        "mv site.rec old; cp old site.rec",
+        "ln site.rec backup; cp site.rec copy; mv copy site.rec",
+        ": > site.rec",
+      )
+    )
+    expect_record_lost(process, not_heated)
+    expect Peers.loads.size == 1
+  })
+}
+
+test "a record that's moved away is lost to its run, and can be resumed where it is" {
+  with_plans("a,100 200 300,", () => {
+    process = start_until(record, 500ms)
+    shell("mv site.rec moved")
+    expect_record_lost(process, not_heated)
+    expect Peers.loads.size == 1
+
+    resumed = run_command(command("--resume moved"))
+    expect resumed.exit_code == 0 and resumed.stdout == report_of(completed("a", [100, 200, 300]))
+    expect Peers.loads.size == 3
+  })
+}
+
+test "a record that's overwritten with a copy from an earlier load is lost" {
+  with_plans("a,100 200 300,", () => {
+    process = start_until(record, 500ms)
+    shell("cp site.rec copy")
+    wait(2s)
+    shell("cp copy site.rec")
+    expect_record_lost(process, [measured, "a,200,1,3,4,0,5,measured", "a,300,0,,,,,not heated"])
+    expect Peers.loads.size == 2
+  })
+}
+
+test "a record that's overwritten with a copy from one reading earlier is lost" {
+  with_plans("a,100 200,\nb,100 200,", () => {
+    process = start_until(record, 1500ms)
+    shell("cp site.rec copy")
+    wait(1s)
+    shell("cp copy site.rec")
+    expect_record_lost(process, not_heated + ["b,100,1,3,4,0,5,measured", "b,200,0,,,,,not heated"])
+    expect Peers.loads.size == 1
+  })
+}
+
+test "the exit code is 3 if the record is replaced during the last load" {
+  with_plans("a,100 200 300,", () => {
+    process = start_until(record, 4500ms)
+    shell("cp site.rec copy; mv -b copy site.rec")
+    expect_record_lost(process, completed("a", [100, 200, 300]))
+  })
+}
+
+test "copying a record or linking to it does no harm" {
+  with_plans("a,100 200 300,", () => {
+    process = start_until(record, 500ms + 1s * each(0..6))
+    shell("ln site.rec backup; cp site.rec copy")
+    expect process.wait_for_exit(1m) == 0
+    expect process.stdout() == report_of(completed("a", [100, 200, 300]))
   })
 }
 
