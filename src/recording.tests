@@ -215,25 +215,29 @@ test "no load starts once the record has been removed or replaced" {
   })
 }
 
-// Does what these commands would do to the machine's files.
+// Does what these commands would do to the machine's files, up to one that can't be done.
 fn shell(commands: Str) {
   main_host().run_function(
-    () => for words in commands.split(';').map(part => part.words().list()) {
-      match words {
-        ["cp", from, to] => overwrite(to, io.read("./{from}"))
-        [":", ">", file] => overwrite(file, [])
-        ["echo", ">>", file] => io.open_to_write("./{file}").add("\n")
-        ["mv", from, to] => io.rename("./{from}", "./{to}")
-        ["mv", "-b", from, to] => {
-          io.rename("./{to}", "./{to}~")
-          io.rename("./{from}", "./{to}")
-        }
-        ["ln", from, to] => file_details.make_hard_link("./{from}", "./{to}")
-        ["rm", file] => io.remove("./{file}")
-        else => panic("there's no such command")
-      }
-    }
+    () => {
+      for line in commands.split(';') { run_line(line) }
+    } catch io.Error { reason: :missing | :exists, .. } {}
   )
+}
+
+fn run_line(line: Str) {
+  match line.words().list() {
+    ["cp", from, to] => overwrite(to, io.read("./{from}"))
+    [":", ">", file] => overwrite(file, [])
+    ["echo", ">>", file] => io.open_to_write("./{file}").add("\n")
+    ["mv", from, to] => io.rename("./{from}", "./{to}")
+    ["mv", "-b", from, to] => {
+      io.rename("./{to}", "./{to}~")
+      io.rename("./{from}", "./{to}")
+    }
+    ["ln", from, to] => file_details.make_hard_link("./{from}", "./{to}")
+    ["rm", file] => io.remove("./{file}")
+    else => panic("there's no such command")
+  }
 }
 
 fn overwrite(name: Str, contents: [u8]) {
@@ -314,6 +318,48 @@ test "copying a record or linking to it does no harm" {
     shell("ln site.rec backup; cp site.rec copy")
     expect process.wait_for_exit(1m) == 0
     expect process.stdout() == report_of(completed("a", [100, 200, 300]))
+  })
+}
+
+// What a technician may type during a run. Only the harmless ones leave site.rec as it was.
+table Chore      | typed: Str                                | is_harmless: Bool {
+  copy_out       | "cp site.rec copy"                        | true
+  link           | "ln site.rec backup"                      | true
+  copy_back      | "cp copy site.rec"                        | false
+  copy_to_link   | "cp copy backup"                          | false
+  move_in        | "mv copy site.rec"                        | false
+  save_in_editor | "cp site.rec draft; mv -b draft site.rec" | false
+  move_away      | "mv site.rec moved"                       | false
+  move_back      | "mv moved site.rec"                       | false
+  remove         | "rm site.rec"                             | false
+  empty          | ": > site.rec"                            | false
+  add_line       | "echo >> site.rec"                        | false
+}
+
+type Chores = List<Chore?> where it.size <= 8
+
+// The run takes a step each second, for nine seconds, and each chore comes between two of those.
+test "whatever is done to the record, heat is only given that the file at its name knows of" (
+  chores: Chores,
+) {
+  with_plans("a,100 200 300,\nb,100 200 300,", () => {
+    process = start_until(record, 500ms)
+    for second in 0..9 {
+      if chores.get(second) is some(some(chore)) { shell(chore.typed) }
+
+      earlier_loads = Peers.loads.size
+      wait(1s)
+      for id in Peers.loads.keys()[earlier_loads..] {
+        expect read_file("site.rec")?.contains(id) == true and run_command(show).exit_code == 1
+      }
+    }
+
+    if process.wait_for_exit(1m) == 0 {
+      expect run_command(show).stdout == process.stdout()
+    } else {
+      expect process.exit_code() == 3 and process.stderr().contains("don't resume an older copy")
+      expect chores.any(chore => chore?.is_harmless == false)
+    }
   })
 }
 
