@@ -48,7 +48,8 @@ With a record, they hold across all of its runs.
 - No other trouble in an earlier run stops the oven.
 - A load that was still being refused with 409 at a kill, or is at a `--show`, counts as unconfirmed, since the next request could have started it.
 - A crash may lose outcomes and readings that came after the latest load started. The oven is then asked again, and those specimens are measured again.
-- If the record can't be written, or is removed or replaced during a run, no more loads start, and nothing more is written. The log says that the next load `never started`. Specimens that cool are still measured, the report is printed, and the exit code is 3, even if every specimen finished.
+- A record is lost to its run if it can't be written, if its name no longer leads to the run's file, or if that file's length or first line has been changed. So moving it away, or the folder that its name goes through, counts as removing it. Copying it or linking to it does no harm.
+- Once the record is lost, no more loads start, and nothing more is written. The log says that the next load `never started`. Specimens that cool are still measured, the report is printed, and the exit code is 3, even if every specimen finished. If it was removed, replaced or overwritten, the run's last line warns against resuming an older copy.
 - A record that has been cut short of what was safely on disk is damaged.
 - The plans have to match the record's latest ones in names, order and `stop_below`, and have all of their steps. A name's case counts here, since the devices know a specimen by it. A blank `stop_below` is the same as 0.
 - An added step has to be hotter than any heat that its specimen may have had. That includes the step that it's held at, even if the load is unconfirmed, but not a step at which it's `not heated`.

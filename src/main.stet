@@ -276,7 +276,7 @@ fn run(options: Options) -> u8 {
   }
 
   var exit_code = print_report(results.all_series, results.has_record)
-  if results.record_failure is some(e) { exit_code = complain(3, "the record is incomplete: {e}") }
+  if results.record_failure is some(e) { exit_code = complain_of_record(e) }
 
   // Shells expect a program to end by the signal that it received.
   if received is some(signal) { Signals.exit_with_signal(signal) }
@@ -299,6 +299,16 @@ fn print_report(all_series: [Series], has_record: Bool) -> u8 {
   cut_short = all_series.count(series => series.ending is not :complete | :demagnetized)
   if cut_short == 0 { return 0 }
   complain(1, "{cut_short} of {all_series.size.with_noun("specimen", "specimens")} didn't finish")
+}
+
+fn complain_of_record(failure: io.Error) -> u8 {
+  warning = if failure.reason is :missing | :changed {
+    "; don't resume an older copy, which would heat specimens again"
+  } else {
+    ""
+  }
+
+  complain(3, "the record is incomplete: {failure}{warning}")
 }
 
 fn complain(exit_code: u8, message: Str) -> u8 {

@@ -11,7 +11,10 @@ import ./specimen { MaxFirings }
 
 // It holds the file's lock, which ends with the process however that ends.
 pub shared type RecordFile {
+  path: Path,
   file: io.File,
+  header: List<u8>,  // The file's first line and its size, as this run last left them.
+  size: Size,
   end: Mark,
   unsynced: List<u8>,  // The lines that the header doesn't count yet.
   pub readonly ledger: Ledger,
@@ -63,12 +66,14 @@ pub fn open(path: Path, plans: [Plan], max_firings: MaxFirings?) -> RecordFile {
   // The last run may have been killed before it synced the header, which decides what steps can be
   // added. If the disk is bad, `resume` finds that out.
   _ = Disk.sync(file.handle, false)
-  contents = record_text.parse(read_text(file), plans, max_firings)
+  text = read_text(file)
+  contents = record_text.parse(text, plans, max_firings)
 
   // The run that created it may have been killed before it synced the name.
   io.sync_parent(path)
   Contents { ledger, has_added_steps, unsynced, end } = take contents
-  RecordFile { file, end, unsynced, ledger, has_added_steps }
+  header = text.first_items(header_size)
+  RecordFile { path, file, header, size: text.size, end, unsynced, ledger, has_added_steps }
 }
 
 // Cuts off what a crash has torn. Whole lines that weren't synced are cut off too and written
@@ -89,6 +94,7 @@ pub fn RecordFile.resume(edit self) {
   {
     @file.resize(safe_size)
     @file.write_at(safe_size, @unsynced)
+    @size = @end.size
   } catch e {
     @give_up(e)
   }
@@ -148,6 +154,11 @@ pub RecordFile is Record {
         and (after io.File.write_at(_, _, _) returned _ { Disk.sync returned :done })
     }
 
+    // A sync takes time, and the file may have been replaced meanwhile.
+    claim if result {
+      after Disk.sync(_, _) returned _ { RecordFile.check_intact returned _ }
+    }
+
     @make_safe()
     @failure is none
   }
@@ -160,13 +171,22 @@ fn RecordFile.append(edit self, entry: Entry) {
   // Every load is checked against all that the record says, before the oven hears of it.
   claim before io.File.write_at(_, _, _) { Ledger.add(_, entry) returned _ }
 
+  // This write would hide that an older copy is too short.
+  claim before io.File.write_at(_, _, _) { RecordFile.check_intact returned _ }
+
   if @failure is not none { return }
 
   @ledger.add(entry) catch _ { panic("a run only does what its record allows") }
   at = @end.size
   line = @end.add(entry)
   @unsynced.extend(line)
-  @file.write_at(at, line) catch e { @give_up(e) }
+  {
+    @check_intact()
+    @file.write_at(at, line)
+    @size = max(@size, @end.size)
+  } catch e {
+    @give_up(e)
+  }
 }
 
 fn RecordFile.make_safe(edit self) {
@@ -177,11 +197,25 @@ fn RecordFile.make_safe(edit self) {
 
   {
     sync_file(@file)
-    @file.write_at(0, @end.header())
+    @check_intact()
+    @header = @end.header().into_bytes()
+    @file.write_at(0, @header)
     sync_file(@file)
+    @check_intact()
     @unsynced.clear()
   } catch e {
     @give_up(e)
+  }
+}
+
+// Fails unless the record's name still leads to this file, as this run left it. Any older copy is
+// shorter, or has an older header.
+fn RecordFile.check_intact(self) {
+  named = io.stat(@path) else fail @file.error(:missing)
+  if not named.is_same_file(@file.stat())
+      or named.size != @size
+      or @file.read_exact(0, header_size) != @header {
+    fail @file.error(:changed)
   }
 }
 
@@ -190,7 +224,6 @@ fn RecordFile.give_up(edit self, failure: io.Error) {
   @failure = failure
 }
 
-// It also fails if the file has been removed or replaced.
 fn sync_file(file: io.File) {
   if Disk.sync(file.handle, false) is :failed(reason) { fail file.error(reason) }
 }
