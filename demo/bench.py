@@ -11,6 +11,8 @@ parser = argparse.ArgumentParser(description=__doc__)
 parser.add_argument("port", type=int)
 parser.add_argument("--capacity", type=int, default=2)
 parser.add_argument("--load-seconds", type=float, default=0.5)
+parser.add_argument("--busy-seconds", type=float, default=0, help="the oven refuses loads for this long at first")
+parser.add_argument("--measuring-seconds", type=float, default=0)
 parser.add_argument("--outcomes", nargs="+", default=["zero_field", "stray_field"],
                     help="how the first loads end; by default the second needs a reheat")
 parser.add_argument("--lifetime", type=float, default=600, help="stop after this many seconds")
@@ -20,6 +22,8 @@ loads = {}  # When each load ends, by its id.
 outcomes = {}
 started = []  # The request for each load, which a test can get from /loads.
 measurements = {}
+measurement_ends = {}
+free_at = time.monotonic() + options.busy_seconds
 hottest = {}
 lock = threading.Lock()
 
@@ -27,7 +31,7 @@ lock = threading.Lock()
 def fire(job, request):
     now = time.monotonic()
     if job not in loads:
-        if loads and now < next(reversed(loads.values())):
+        if now < next(reversed(loads.values()), free_at):
             return 409, {}
         if len(request["specimens"]) > options.capacity:
             return 400, {}
@@ -48,6 +52,9 @@ def measure(job, request):
         left = max(0, 1 - (hottest[name] / 580) ** 2)
         moment = (50_000 + zlib.crc32(name.encode()) % 50_000) * left
         measurements[job] = {"x": int(0.48 * moment), "y": int(-0.36 * moment), "z": int(0.8 * moment)}
+        measurement_ends[job] = time.monotonic() + options.measuring_seconds
+    if time.monotonic() < measurement_ends[job]:
+        return 200, {"state": "working"}
     return 200, {"state": "read", **measurements[job]}
 
 

@@ -164,6 +164,32 @@ test "a signal holds what it would have voided" {
   })
 }
 
+test "a run that's stopped while it's suspended doesn't start the load that it was waiting with"
+    with Peers = Devices { max_loads: 0 } {
+  with_plans("a,100 200,", () => {
+    process = start_until("", 1500ms)
+    process.signal(:stop)
+    wait(2500ms)
+    Peers.max_loads = none
+    process.signal(:term)
+    process.signal(:cont)
+    expect process.wait_for_exit(1s) == 143 and Peers.loads.is_empty()
+    expect process.stdout() == report_of(["a,100,0,,,,,not heated"])
+  })
+}
+
+test "a signal that comes while a load is being recorded keeps it from starting" {
+  with_plans("a,100 200,", () => {
+    process = start_until(record, 1500ms)
+    set_disk_fault(:slow(1s))
+    wait(1s)
+    process.signal(:term)
+    expect process.wait_for_exit(1m) == 143 and Peers.loads.size == 1
+    expect process.stdout() == report_of(not_heated)
+    expect_shown(1, not_heated)
+  })
+}
+
 test "a record that exists is kept" {
   with_plans("a,100 200,", () => {
     write_file("site.rec", "kept\n")
