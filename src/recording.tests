@@ -8,6 +8,7 @@ import server/scenarios {
   write_file,
 }
 import tasks
+import unix { SignalKind }
 import ./main
 
 data Job { body: Text, ends: MonotonicTime, reply: Text }
@@ -187,6 +188,43 @@ test "a signal that comes while a load is being recorded keeps it from starting"
     expect process.wait_for_exit(1m) == 143 and Peers.loads.size == 1
     expect process.stdout() == report_of(not_heated)
     expect_shown(1, not_heated)
+  })
+}
+
+// A run that's held up can't act on a signal when it comes.
+type Holdup = no_holdup | suspended(Seconds) | slow_disk
+type Seconds = Int where 0 <= it <= 8
+type FewLoads = Int where 0 <= it <= 3
+
+fn firings_in(report: Str) -> Int {
+  report.lines()[1..].sum(row => row.split(',').get(2)?.to_int() else panic("it's a number"))
+}
+
+// The signal comes between two requests, so none is on its way.
+test "whatever holds a run up, the oven gets no request after a signal" (
+  time: Seconds,
+  holdup: Holdup,
+  busy_after: FewLoads?,
+  has_record: Bool,
+) {
+  (Peers.max_loads, Peers.first_outcomes) = (busy_after, ["stray_field"])
+  with_plans("a,100 200 300 400 500,", () => {
+    process = start_until(if has_record { record } else { "" }, 500ms)
+    if holdup is :slow_disk { set_disk_fault(:slow(1s), optional: true) }
+    wait(1s * time)
+    if holdup is :suspended(seconds) {
+      process.signal(:stop)
+      wait(1s * seconds)
+    }
+
+    Peers.max_loads = none
+    since = checkpoint()
+    signal = each(SignalKind.int, SignalKind.term, SignalKind.hup)
+    process.signal(signal)
+    process.signal(:cont)
+    expect process.wait_for_exit(30s) == signal.exit_code()
+    expect since.outgoing_calls("PUT /oven").is_empty()
+    expect firings_in(process.stdout()) == Peers.loads.size
   })
 }
 
