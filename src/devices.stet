@@ -6,6 +6,7 @@ import tasks
 import uuid
 import ./rack { Load }
 import ./specimen { Firing, Vector }
+import ./stop
 
 pub type Status<T> =
   | working
@@ -33,7 +34,7 @@ spec fn firing_in(reply: Oven.fire) -> Firing? {
   if reply is :ok(:finished(said)) | :cut_short(:ok(:finished(said))) { said } else { none }
 }
 
-// If the oven doesn't finish in time, or this task is canceled, this returns none for a load that
+// If the oven doesn't finish in time, or the run is stopped, this returns none for a load that
 // never started, and :unconfirmed for one that may have.
 pub fn fire(job: Str, load: Load, time_limit: Duration) -> Firing? {
   claim before Oven.fire(_, sent) { sent == load }
@@ -47,14 +48,24 @@ pub fn fire(job: Str, load: Load, time_limit: Duration) -> Firing? {
     == every Oven.fire(_, _) returned reply { reply is :ok(:busy(_)) | :cut_short(:ok(:busy(_))) }
 
   // A firing is what the oven said, or :unconfirmed if it never did. No answer is passed over.
-  claim last Oven.fire returned reply
-    and (result else :unconfirmed) == (firing_in(reply) else :unconfirmed)
+  claim Oven.fire never called
+    or (last Oven.fire returned reply
+      and (result else :unconfirmed) == (firing_in(reply) else :unconfirmed))
   claim before Oven.fire(_, _) {
     every Oven.fire(_, _) returned reply { firing_in(reply) is none }
   }
 
+  // Each call follows its own look for a signal, with no line logged in between.
+  claim before Oven.fire(_, _) {
+    last stop.has_come returned false
+      and (after Oven.fire(_, _) returned _ { stop.has_come called })
+      and (after Log.line(_) returned _ { stop.has_come called })
+  }
+
   var may_have_started = false
   firing = run_job("oven", time_limit, () => {
+    if stop.has_come() { return none }
+
     status: Status<Firing> = match take Oven.fire(job, load) {
       :ok(said) | :cut_short(:ok(said)) => said
       :timed_out | :canceled | :malformed => :unavailable("it didn't answer")
@@ -89,14 +100,15 @@ pub fn measure(name: Str, time_limit: Duration) -> Measurement? {
   })
 }
 
-fn run_job<T: Owned>(device: LogLine, time_limit: Duration, ask: fn() -> Status<T>) -> T? {
+// `ask` returns none if the device mustn't be asked any more.
+fn run_job<T: Owned>(device: LogLine, time_limit: Duration, ask: fn() -> Status<T>?) -> T? {
   deadline = Clock.monotonic() + time_limit
   var was_available = true
   loop {
     // The job may have ended on time while this program was held up, so it's only given up on the
     // answer to a call that began after the deadline.
     is_last_try = Clock.monotonic() >= deadline
-    match take ask() {
+    match take try ask() {
       :finished(outcome) => return outcome
       :working => was_available = true
       :busy(reason) | :unavailable(reason) => if was_available and not tasks.is_canceled() {

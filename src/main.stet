@@ -24,6 +24,7 @@ import ./record_file { RecordFile }
 import ./record_text { Unusable }
 import ./report
 import ./specimen { MaxFirings, Series }
+import ./stop { Stop }
 
 // The claims on these functions would mean little if other code could go around them.
 claim never uses Oven.fire except [oven_queue.serve, oven_queue.confirm]
@@ -267,11 +268,9 @@ fn run(options: Options) -> u8 {
 
   // A signal stops the run, but the readings so far can't be taken again, so they're still
   // reported.
-  (results, received) = sockets.until_signal(
-    [:int, :term, :hup],
-    30s,
-    () => results_for(options),
-  ) catch e {
+  (results, received) = stop.catching(catcher => with Stop = catcher {
+    results_for(options)
+  }) catch e {
     return complain(2, e.message)
   }
 

@@ -6,6 +6,7 @@ import ./plan { Celsius, Plan }
 import ./rack { Capacity, Load, Place, Rack, place_after }
 import ./record { Record }
 import ./specimen { Firing }
+import ./stop
 
 pub shared port Room = OvenRoom { place, set_place, take_load, unload, close, is_open }
 
@@ -192,7 +193,7 @@ pub fn serve(time_limit: Duration) {
     }
   }
 
-  while Room.is_open() and not tasks.is_canceled() {
+  while not stop.has_come() and Room.is_open() {
     if Room.take_load() is some(load) {
       run_load(load, time_limit)
     } else {
