@@ -13,7 +13,7 @@ import ./main
 
 data Job { body: Text, ends: MonotonicTime, reply: Text }
 
-// A job finishes by itself, between its first request and its second.
+// A job finishes by itself, by default between its first request and its second.
 shared type Devices {
   capacity: Int = 2,
   first_outcomes: List<Text> = [],  // The other loads cool in zero field.
@@ -21,6 +21,8 @@ shared type Devices {
   max_loads: Int? = none,           // It refuses any more with 409.
   refuses_all: Bool = false,        // It even refuses to say how a load went.
   reads_celsius: Bool = false,      // A reading then shows which step it was taken at.
+  is_stuck: Bool = false,           // The magnetometer then only answers `working`.
+  measuring_time: Duration = 750ms,
   loads: Map<Text, Job> = Map(),
   measurements: Map<Text, Job> = Map(),
   cooled_to: Map<Text, Int> = Map(),
@@ -39,6 +41,7 @@ Devices is Peers {
         answer(@loads.get(id), request)
       }
       ["GET", "magnetometer"] => FakeResponse {}
+      ["PUT", "magnetometer", "measurements", _] if @is_stuck => FakeResponse { body: working }
       ["PUT", "magnetometer", "measurements", id] => {
         if not @measurements.has(id) and is_idle(@measurements) { @measure(id, request) }
         answer(@measurements.get(id), request)
@@ -50,16 +53,16 @@ Devices is Peers {
 
 fn is_idle(jobs: Map<Text, Job>) -> Bool { jobs.all((_, job) => job.ends <= Clock.monotonic()) }
 
-fn new_job(request: PeerRequest, reply: Str) -> Job {
-  Job { body: request.body, ends: Clock.monotonic() + 750ms, reply }
+const working = `{"state":"working"}`
+
+fn new_job(request: PeerRequest, time: Duration, reply: Str) -> Job {
+  Job { body: request.body, ends: Clock.monotonic() + time, reply }
 }
 
 fn answer(known: Job?, request: PeerRequest) -> FakeResponse {
   job = known else return FakeResponse { status: 409 }
   expect request.body == job.body
-  FakeResponse {
-    body: if Clock.monotonic() < job.ends { `{"state":"working"}` } else { job.reply },
-  }
+  FakeResponse { body: if Clock.monotonic() < job.ends { working } else { job.reply } }
 }
 
 fn Devices.heat(edit self, id: Str, request: PeerRequest) {
@@ -73,7 +76,7 @@ fn Devices.heat(edit self, id: Str, request: PeerRequest) {
     if outcome == "overheated" { @cooled_to[name] = 700 }
   }
 
-  @loads[id] = new_job(request, "\{\"state\":\"{outcome}\"\}")
+  @loads[id] = new_job(request, 750ms, "\{\"state\":\"{outcome}\"\}")
 }
 
 fn Devices.measure(edit self, id: Str, request: PeerRequest) {
@@ -86,7 +89,7 @@ fn Devices.measure(edit self, id: Str, request: PeerRequest) {
     `{"state":"read","x":3,"y":4,"z":0}`
   }
 
-  @measurements[id] = new_job(request, reply)
+  @measurements[id] = new_job(request, @measuring_time, reply)
 }
 
 with scenarios, Peers = Devices {}
@@ -433,6 +436,62 @@ test "the exit code is 3 if only the record's end is lost" {
     set_disk_fault(:full)
     expect process.wait_for_exit(1m) == 3 and process.stdout() == report_of(finished)
     expect process.stderr().contains(`demag: the record is incomplete: "site.rec": `)
+  })
+}
+
+const four_plans = "a,100 200,\nb,100 200,\nc,100 200,\nd,100 200,"
+const impatient = "--magnetometer-timeout 2s"
+const never_loaded: List<Text> = ["c,100,0,,,,,not heated", "d,100,0,,,,,not heated"]
+
+fn rows_for(names: Str, rest: Str) -> List<Text> { names.words().map(name => "{name},{rest}") }
+
+// The oven refuses the second load until 7.5 s, and by then the run has to have ended.
+fn expect_no_second_load(process: HostProcess, elapsed: Duration, exit_code: Int, rows: [Text]) {
+  expect process.wait_for_exit(7500ms - elapsed) == exit_code
+  expect process.stdout() == report_of(rows) and Peers.loads.size == 1
+  Peers.max_loads = none
+}
+
+test "a load that's waiting for the oven never starts once the magnetometer is given up"
+    with Peers = Devices { max_loads: 1, is_stuck: true } {
+  with_plans(four_plans, () => {
+    rows = rows_for("a b", "100,1,,,,,voided: the run stopped before it was measured")
+    expect_no_second_load(start_command(command(impatient)), 0s, 1, rows + never_loaded)
+  })
+}
+
+const unmeasured_pair = rows_for("a b", "100,1,,,,,held: the run stopped before it was measured")
+
+test "the record says that such a load never started, and a resumed run goes on with it"
+    with Peers = Devices { max_loads: 1, is_stuck: true } {
+  with_plans(four_plans, () => {
+    rows = unmeasured_pair + never_loaded
+    expect_no_second_load(start_command(command("{record} {impatient}")), 0s, 1, rows)
+    expect_shown(1, rows)
+
+    Peers.is_stuck = false
+    expect_run(resume, 0, "a b c d".words().list().flat_map(name => completed(name, [100, 200])))
+    expect Peers.loads.size == 4
+  })
+}
+
+test "an unconfirmed load that's only refused stays held once the magnetometer is given up"
+    with Peers = Devices { max_loads: 1, is_stuck: true } {
+  with_plans(four_plans, () => {
+    kill_at("{record} {impatient}", 1500ms)
+    rows = unmeasured_pair + rows_for("c d", "100,1,,,,,held: the oven didn't confirm the load")
+    expect_no_second_load(start_command(command("{resume} {impatient}")), 1500ms, 1, rows)
+    expect_shown(1, rows)
+  })
+}
+
+test "a load that's waiting for the oven never starts once the record is lost"
+    with Peers = Devices { max_loads: 1, measuring_time: 1500ms } {
+  with_plans(four_plans, () => {
+    process = start_until(record, 1500ms)
+    if each(true, false) { remove_file("site.rec") } else { set_disk_fault(each(:full, :error)) }
+    rows = not_heated + ["b,100,1,3,4,0,5,measured", "b,200,0,,,,,not heated"] + never_loaded
+    expect_no_second_load(process, 1500ms, 3, rows)
   })
 }
 
