@@ -495,6 +495,52 @@ test "a load that's waiting for the oven never starts once the record is lost"
   })
 }
 
+type Trouble = stuck_magnetometer | record_removed | record_replaced | record_emptied | bad_disk
+
+// The oven is busy from some load on, and comes free some time after the trouble began.
+test "after any trouble, no load starts, and one that had started is followed to its end" (
+  trouble: Trouble,
+  time: Seconds,
+  busy_after: FewLoads,
+  free_after: Seconds,
+  is_resumed: Bool,
+) {
+  Peers.max_loads = busy_after
+  with_plans("a,100 200 300,\nb,100 200 300,\nc,100 200 300,\nd,100 200 300,", () => {
+    if is_resumed { kill_at(record, 1500ms) }
+    process =
+      start_until("{if is_resumed { resume } else { record }} {impatient}", 1s * time + 500ms)
+
+    since = checkpoint()
+    earlier_loads = Peers.loads.size
+    match trouble {
+      :stuck_magnetometer => Peers.is_stuck = true
+      :record_removed => shell("rm site.rec")
+      :record_replaced => shell("cp site.rec copy; mv -b copy site.rec")
+      :record_emptied => shell(": > site.rec")
+      :bad_disk => set_disk_fault(:error, checks_next_run: false)
+    }
+
+    wait(1s * free_after)
+    Peers.max_loads = none
+    exit_code = process.wait_for_exit(1m)
+    if trouble is :stuck_magnetometer {
+      // It's given up at its last request. A request to the oven may be on its way then.
+      given_up = since.outgoing_calls("PUT /magnetometer").last()?.at else panic("it was asked")
+      expect exit_code == 1
+      for id in Peers.loads.keys()[earlier_loads..] {
+        // The last two requests are the one that started it and the one that found it done.
+        expect since.outgoing_calls("PUT /oven/loads/{id}").last_items(2)[0].at < given_up + 100
+      }
+    } else {
+      expect exit_code == 3 and Peers.loads.size == earlier_loads
+    }
+
+    // Only a load that the kill left unconfirmed may stay so.
+    if process.stdout().contains("didn't confirm") { expect is_resumed }
+  })
+}
+
 test "after an overheat, only the sound specimen is heated"
     with Peers = Devices { first_outcomes: ["overheated"] } {
   with_plans("a,100 200,\nb,100 200,\nc,100 200,", () => {
