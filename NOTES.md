@@ -18,7 +18,7 @@ With a record, they hold across all of its runs.
 10. Once a specimen has been heated further, none of its earlier readings is lost or changed.
 11. With a record, a load and every earlier outcome and reading are safely on disk before the oven is asked to start it. After a kill or a power cut, either there's no record and nothing was heated, or it can be resumed with the plans that the run was given.
 12. A record that an earlier release wrote can still be resumed and shown.
-13. Once a signal has come, no request goes out for a load that can't have started yet.
+13. Once a signal has come, the magnetometer has been given up or the record is lost, no request goes out for a load that can't have started yet.
 
 ## Other rules
 - Nothing is heated unless the whole file is valid, both devices answer, and every step is within the oven's `max_celsius`.
@@ -29,7 +29,7 @@ With a record, they hold across all of its runs.
 - A log that can't be written doesn't stop the run, and the report is still printed.
 - Two names that differ only in case count as the same specimen, and are refused. So is an unknown column.
 - A full load goes as soon as the oven is free, coolest step first, with specimens in the file's order. A load with room waits while a specimen that's due for that step or a cooler one is being measured.
-- A load never started if it had no request, or every request for it was answered with 409, and then its time ran out or a signal came. It counts as no firing, the log says that it `never started`, and its specimens are `not heated` at that step.
+- A load never started if it had no request, or every request for it was answered with 409, and then its time ran out, a signal came, the magnetometer was given up or the record was lost. It counts as no firing, the log says that it `never started`, and its specimens are `not heated` at that step.
 - A load that had any other answer, or none, may have started, and is voided if it isn't confirmed in time. A request that's still on its way when a signal comes has had no answer, and nor has one that can't connect. A load that overheats is voided too.
 - After a load that never started, wasn't confirmed or overheated, the oven gets no more loads. Specimens that have already cooled are still measured, unless a signal stopped the run.
 - When a time limit has passed, the device is asked once more, and a job that has ended by then counts. So a job that ends while the program is suspended, or while nobody reads its log, isn't voided. A device that hangs can hold the run for about a minute past the limit.
@@ -38,6 +38,7 @@ With a record, they hold across all of its runs.
 - A reading counts as unreadable if a component is missing, isn't a number, or is beyond ±1,000,000,000 pA·m² as it was sent, as 1000000000.4 is. A reply that isn't valid JSON, or that gives its state or a component twice, counts as no answer yet.
 - Each component is rounded to the nearest whole pA·m², with halves away from zero, by its exact value however it's written. Zero has no minus sign. The log, the report, `moment` and the test against `stop_below` all use the rounded components.
 - If a measurement runs out of time, no more loads start, and every specimen that's heated but not measured is voided. Until then the oven goes on.
+- Once the magnetometer has been given up or the record is lost, a load that has only had 409s in this run isn't asked for again. It never started, unless an earlier run left it unconfirmed, and then it stays held. Any other load is followed to its end.
 - A signal voids the specimens that may be in the oven or are waiting to be measured. The oven is asked nothing more, even if the program was paused when the signal came, and is left to finish its load by itself.
 - The report lists specimens in the file's order, and rounds `moment` down.
 

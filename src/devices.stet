@@ -4,7 +4,9 @@
 // can be repeated when its reply is lost, and one that arrives late starts nothing twice.
 import tasks
 import uuid
+import ./oven_queue { Room }
 import ./rack { Load }
+import ./record { Record }
 import ./specimen { Firing, Vector }
 import ./stop
 
@@ -35,7 +37,8 @@ spec fn firing_in(reply: Oven.fire) -> Firing? {
 }
 
 // If the oven doesn't finish in time, or the run is stopped, this returns none for a load that
-// never started, and :unconfirmed for one that may have.
+// never started, and :unconfirmed for one that may have. It does the same if the queue stops taking
+// loads before this one can have started.
 pub fn fire(job: Str, load: Load, time_limit: Duration) -> Firing? {
   claim before Oven.fire(_, sent) { sent == load }
   claim before run_job(_, limit, _) { limit == time_limit }
@@ -55,16 +58,33 @@ pub fn fire(job: Str, load: Load, time_limit: Duration) -> Firing? {
     every Oven.fire(_, _) returned reply { firing_in(reply) is none }
   }
 
-  // Each call follows its own look for a signal, with no line logged in between.
+  // Each call follows its own look for a signal, with no sync or line of the log in between.
   claim before Oven.fire(_, _) {
     last stop.has_come returned false
       and (after Oven.fire(_, _) returned _ { stop.has_come called })
       and (after Log.line(_) returned _ { stop.has_come called })
+      and (after Record.sync() returned _ { stop.has_come called })
+  } except [Record]
+
+  // Until a call may have started the load, each needs its own word that the queue is open and the
+  // record is safe, from after any wait for the log.
+  claim before Oven.fire(_, _) {
+    (any Oven.fire(_, _) returned reply { reply is not :ok(:busy(_)) | :cut_short(:ok(:busy(_))) })
+      or (last Room.is_open returned true
+        and last Record.sync returned true
+        and (after Oven.fire(_, _) returned _ { Room.is_open called and Record.sync called })
+        and (after Log.line(_) returned _ { Room.is_open called and Record.sync called }))
+  } except [Record]
+
+  // Once it may have started, such trouble doesn't keep it from being followed.
+  claim before may_start() {
+    every Oven.fire(_, _) returned reply { reply is :ok(:busy(_)) | :cut_short(:ok(:busy(_))) }
   }
 
   var may_have_started = false
   firing = run_job("oven", time_limit, () => {
-    if stop.has_come() { return none }
+    if not may_have_started and not may_start() { return none }
+    if stop.has_come() { return none }  // This comes last, since `may_start` can take time.
 
     status: Status<Firing> = match take Oven.fire(job, load) {
       :ok(said) | :cut_short(:ok(said)) => said
@@ -77,6 +97,10 @@ pub fn fire(job: Str, load: Load, time_limit: Duration) -> Firing? {
 
   if may_have_started { firing else :unconfirmed } else { none }
 }
+
+// A load can wait for hours, for a busy oven or for the log, and the run may meet trouble
+// meanwhile.
+fn may_start() -> Bool { Record.sync() and Room.is_open() }
 
 spec fn measurement_in(reply: Magnetometer.measure) -> Measurement? {
   if reply is :ok(:finished(said)) | :cut_short(:ok(:finished(said))) { said } else { none }

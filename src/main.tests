@@ -439,6 +439,30 @@ test "a load may have started if a signal comes before its request is answered"
   })
 }
 
+// The magnetometer is given up at 3 s, and the oven comes free at a minute.
+test "after other trouble, a load is only asked for again if it may have started" with scenarios {
+  odd = each(Answer.all)
+  with Peers = Controllers {
+    capacity: 1,
+    busy_after: 1,
+    first_refusals: [odd.response()],
+    first_measurement_states: ["working"],
+  } {
+    with_lab(() => {
+      process = start_command("{arguments()} --magnetometer-timeout 2s")
+      wait(1m)
+      Peers.busy_after = none
+      expect process.wait_for_exit(1m) == 1
+      expect process.stdout().lines().last()
+        == if odd is :busy | :busy_slowly {
+          "B,100,0,,,,,not heated"
+        } else {
+          "B,100,1,,,,,voided: the run stopped before it was measured"
+        }
+    })
+  }
+}
+
 test "a request that can't connect counts as one with no answer"
     with scenarios, Peers = Controllers { busy_after: 0 } {
   with_lab(() => {

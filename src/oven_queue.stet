@@ -1,6 +1,6 @@
 // Specimens wait here for the oven, and one task runs its loads.
 import tasks
-import ./devices { Oven }
+import ./devices
 import ./ledger { LoadEntry, Outcome }
 import ./plan { Celsius, Plan }
 import ./rack { Capacity, Load, Place, Rack, place_after }
@@ -131,22 +131,11 @@ pub fn wait_for_outcome(name: Str) -> Firing {
 pub fn expect_for(name: Str, step: Celsius) { Room.set_place(name, :due(step)) }
 pub fn leave(name: Str) { Room.set_place(name, :gone) }
 
-// No more loads start, but one that's in the oven goes on.
+// No more loads start, even one that's waiting for a busy oven, but one that's in the oven goes on.
 pub fn close() { Room.close() }
-
-// Whether a request may go to the oven now. Until one may have started the load, each needs its own
-// word that the queue is open and the record is safe, from after any wait for the log.
-spec fn may_ask() -> Bool {
-  (any Oven.fire(_, _) returned reply { reply is not :ok(:busy(_)) | :cut_short(:ok(:busy(_))) })
-    or (last Room.is_open returned true
-      and last Record.sync returned true
-      and (after Oven.fire(_, _) returned _ { Room.is_open called and Record.sync called })
-      and (after Log.line(_) returned _ { Room.is_open called and Record.sync called }))
-}
 
 // Asks about a load that an earlier run left unconfirmed. Call this before `serve`.
 pub fn confirm(job: Str, load: Load, time_limit: Duration) {
-  claim before Oven.fire(_, _) { may_ask() } except [Record]
   claim before devices.fire(sent_job, sent, _) {
     sent_job == job and sent == load and last Record.sync returned true
   }
@@ -216,8 +205,6 @@ pub fn serve(time_limit: Duration) {
 }
 
 fn run_load(load: Load, time_limit: Duration) {
-  claim before Oven.fire(_, _) { may_ask() } except [Record]
-
   job = devices.new_job()
   Record.add(:load(LoadEntry { job, celsius: load.step, specimens: load.specimens }))
   if not Record.sync() { return end_load(load, none) }
