@@ -22,6 +22,7 @@ shared type Devices {
   refuses_all: Bool = false,        // It even refuses to say how a load went.
   reads_celsius: Bool = false,      // A reading then shows which step it was taken at.
   is_stuck: Bool = false,           // The magnetometer then only answers `working`.
+  load_time: Duration = 750ms,
   measuring_time: Duration = 750ms,
   loads: Map<Text, Job> = Map(),
   measurements: Map<Text, Job> = Map(),
@@ -76,7 +77,7 @@ fn Devices.heat(edit self, id: Str, request: PeerRequest) {
     if outcome == "overheated" { @cooled_to[name] = 700 }
   }
 
-  @loads[id] = new_job(request, 750ms, "\{\"state\":\"{outcome}\"\}")
+  @loads[id] = new_job(request, @load_time, "\{\"state\":\"{outcome}\"\}")
 }
 
 fn Devices.measure(edit self, id: Str, request: PeerRequest) {
@@ -538,6 +539,49 @@ test "after any trouble, no load starts, and one that had started is followed to
 
     // Only a load that the kill left unconfirmed may stay so.
     if process.stdout().contains("didn't confirm") { expect is_resumed }
+  })
+}
+
+const complete: List<Text> = ["a,100,1,3,4,0,5,complete"]
+
+// Runs one load under a limit of 6 s, and checks in which second the run ends.
+fn expect_after_wait(busy_time: Duration, end: Duration, exit_code: Int, rows: [Text]) {
+  Peers.max_loads = 0
+  with_plans("a,100,", () => {
+    process = start_until("--oven-timeout 6s", min(busy_time, end - 100ms))
+    if busy_time < end {
+      Peers.max_loads = none
+      wait(end - 100ms - busy_time)
+    }
+
+    expect process.exit_code() is none
+    expect process.wait_for_exit(1s) == exit_code and process.stdout() == report_of(rows)
+  })
+}
+
+test "a load has all of its time, however long it waited for the oven"
+    with Peers = Devices { load_time: 3s } {
+  (busy_time, end) = each((3500ms, 8s), (5500ms, 10s))
+  expect_after_wait(busy_time, end, 0, complete)
+}
+
+test "a load that never ends is given up one time limit after the oven took it"
+    with Peers = Devices { load_time: 24h } {
+  expect_after_wait(3500ms, 10s, 1, ["a,100,1,,,,,voided: the oven didn't confirm the load"])
+}
+
+test "an oven that's always busy is asked for one time limit" {
+  expect_after_wait(24h, 6s, 1, ["a,100,0,,,,,not heated"])
+}
+
+test "a measurement has all of its time, however long it waited for the magnetometer"
+    with Peers = Devices { measuring_time: 3s } {
+  with_plans("a,100,", () => {
+    process = start_until("--magnetometer-timeout 6s", 500ms)
+    set_peer("magnetometer", :status(409))
+    wait(each(4s, 6s))
+    set_peer("magnetometer", :ok)
+    expect process.wait_for_exit(1m) == 0 and process.stdout() == report_of(complete)
   })
 }
 
