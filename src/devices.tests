@@ -85,3 +85,35 @@ test "a job that never ends is given up soon after its time limit" (
   overrun = Clock.monotonic() - start - 1ms * time_limit
   expect 0s <= overrun <= 2ms * delay + 1100ms
 }
+
+// It's busy until `free_at`. The next call starts the job, which then takes `length`.
+type BusyMagnetometer {
+  free_at: MonotonicTime,
+  length: Duration,
+  delay: Duration,
+  started: MonotonicTime? = none,
+}
+
+BusyMagnetometer is Magnetometer {
+  fn measure(edit self, _job: Str, _name: Str) -> Magnetometer.measure {
+    now = Clock.monotonic()
+    if @started is none and now >= @free_at { @started = now }
+    if tasks.sleep(@delay) is not :woke { return :timed_out }
+
+    started = @started else return :ok(:busy("it has a specimen"))
+    :ok(if now >= started + @length { :finished(:unreadable) } else { :working })
+  }
+}
+
+test "no wait for a busy device shortens a job's own time" (
+  busy: Milliseconds,
+  length: Milliseconds,
+  spare: Milliseconds,
+  delay: Milliseconds,
+) {
+  sim.set_max_delay(0ms)
+  free_at = Clock.monotonic() + 1ms * busy
+  with Magnetometer = BusyMagnetometer { free_at, length: 1ms * length, delay: 1ms * delay } {
+    expect measure("A", 1ms * (max(busy, length) + 1 + spare)) == :unreadable
+  }
+}
