@@ -19,6 +19,7 @@ With a record, they hold across all of its runs.
 11. With a record, a load and every earlier outcome and reading are safely on disk before the oven is asked to start it. After a kill or a power cut, either there's no record and nothing was heated, or it can be resumed with the plans that the run was given.
 12. A record that an earlier release wrote can still be resumed and shown.
 13. Once a signal has come, the magnetometer has been given up or the record is lost, no request goes out for a load that can't have started yet.
+14. Time spent waiting for a busy device never shortens a job's own time.
 
 ## Other rules
 - Nothing is heated unless the whole file is valid, both devices answer, and every step is within the oven's `max_celsius`.
@@ -32,6 +33,7 @@ With a record, they hold across all of its runs.
 - A load never started if it had no request, or every request for it was answered with 409, and then its time ran out, a signal came, the magnetometer was given up or the record was lost. It counts as no firing, the log says that it `never started`, and its specimens are `not heated` at that step.
 - A load that had any other answer, or none, may have started, and is voided if it isn't confirmed in time. A request that's still on its way when a signal comes has had no answer, and nor has one that can't connect. A load that overheats is voided too.
 - After a load that never started, wasn't confirmed or overheated, the oven gets no more loads. Specimens that have already cooled are still measured, unless a signal stopped the run.
+- A job's time limit counts from the device's first `working` for it in this run. Until then the device is asked for up to that same limit, so a job can take twice its limit in all.
 - When a time limit has passed, the device is asked once more, and a job that has ended by then counts. So a job that ends while the program is suspended, or while nobody reads its log, isn't voided. A device that hangs can hold the run for about a minute past the limit.
 - A specimen that's waiting for a reheat when the oven stops, or whose reheat never started, is voided for its stray field, with only its earlier firings counted.
 - The magnetometer takes specimens in order of arrival. It tries an unreadable one three times in all, and then that specimen is voided.

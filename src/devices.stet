@@ -124,23 +124,26 @@ pub fn measure(name: Str, time_limit: Duration) -> Measurement? {
   })
 }
 
-// `ask` returns none if the device mustn't be asked any more.
+// The device has `time_limit` to say that it's working on the job, and the job has as long again
+// from then. `ask` returns none if the device mustn't be asked any more.
 fn run_job<T: Owned>(device: LogLine, time_limit: Duration, ask: fn() -> Status<T>?) -> T? {
-  deadline = Clock.monotonic() + time_limit
-  var was_available = true
+  var deadline = Clock.monotonic() + time_limit, has_begun = false, was_available = true
   loop {
     // The job may have ended on time while this program was held up, so it's only given up on the
     // answer to a call that began after the deadline.
-    is_last_try = Clock.monotonic() >= deadline
+    asked_at = Clock.monotonic()
     match take try ask() {
       :finished(outcome) => return outcome
-      :working => was_available = true
+      :working => {
+        if not has_begun { deadline = Clock.monotonic() + time_limit }
+        (has_begun, was_available) = (true, true)
+      }
       :busy(reason) | :unavailable(reason) => if was_available and not tasks.is_canceled() {
         Log.line("{device}: unavailable, and still trying: {reason}")
         was_available = false
       }
     }
 
-    if is_last_try or tasks.sleep(poll_interval) is not :woke { return none }
+    if asked_at >= deadline or tasks.sleep(poll_interval) is not :woke { return none }
   }
 }

@@ -81,8 +81,9 @@ test "a job that never ends is given up soon after its time limit" (
     expect measure("A", 1ms * time_limit) is none
   }
 
-  // One reply may be on its way when the time is up, and the device is then asked once more.
-  overrun = Clock.monotonic() - start - 1ms * time_limit
+  // The time counts from the first reply. Another may be on its way when the time is up, and the
+  // device is then asked once more.
+  overrun = Clock.monotonic() - start - 1ms * delay - 1ms * time_limit
   expect 0s <= overrun <= 2ms * delay + 1100ms
 }
 
