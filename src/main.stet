@@ -37,6 +37,9 @@ claim never uses oven_queue.fire except [lab.run_step, lab.resume_step]
 claim never uses magnetometer_queue.measure except [lab.run_step, lab.resume_step]
 claim never uses lab.run except [run_plans]
 
+// Anywhere else, a signal would end the program with its output half written.
+claim before io.write_stdout(_) inside stop.catching { true }
+
 // Demagnetizes rock specimens in steps, and reports their measurements.
 data Options {
   plans: cli.File,  // a CSV file with the columns specimen, steps and stop_below

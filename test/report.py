@@ -1,10 +1,12 @@
 #!/usr/bin/env python3
 """Sends signals while the report is being made or read. It has to come out whole."""
+import contextlib
+import itertools
 import select
 import signal
 import time
 
-from helpers import bench, demag, started_steps, wait_until, write_plans
+from helpers import bench, demag, started_steps, stop_signals, wait_until, write_plans
 
 steps = " ".join(map(str, range(100, 521, 35)))
 
@@ -42,9 +44,27 @@ def stop_finished_run():
             expect_whole(run, [signal.SIGTERM], 3000 * 13)
 
 
+def stop_in_every_way():
+    """Shows the record of that run to a paused reader, with each signal and each pair of them."""
+    ways = [(kind,) for kind in stop_signals] + list(itertools.product(stop_signals, repeat=2))
+    with contextlib.ExitStack() as stack:
+        runs = {kinds: stack.enter_context(demag("--show", "site.rec")) for kinds in ways}
+        for at in range(2):
+            for kinds, run in runs.items():
+                wait_for_report(run)
+                if at < len(kinds):
+                    run.send_signal(kinds[at])
+            time.sleep(3)
+
+        assert runs.pop((signal.SIGINT, signal.SIGINT)).wait(10) == -signal.SIGINT, "a second Ctrl-C gives up"
+        for kinds, run in runs.items():
+            expect_whole(run, kinds, 3000 * 13)
+
+
 write_plans(f"core-{number},{steps}" for number in range(96))
 for tenths in range(15):
     stop_twice(tenths / 10_000)
 
 write_plans(f"core-{number},{steps}" for number in range(3000))
 stop_finished_run()
+stop_in_every_way()
