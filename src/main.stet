@@ -10,6 +10,7 @@ import io
 import settings
 import sockets
 import system
+import tasks
 import tls
 import ./controllers { MagnetometerController, OvenController }
 import ./devices { Magnetometer, Oven }
@@ -268,21 +269,23 @@ fn run(options: Options) -> u8 {
   // A run that hasn't wound down within the grace period is killed, with no report. A large one
   // takes real time for that, which a simulated clock doesn't show.
   claim before sockets.until_signal(_, grace, _) { grace >= 30s }
+  claim before Signals.catch(_, _, ms) { ms >= 30_000 }
 
   // A signal stops the run, but the readings so far can't be taken again, so they're still
   // reported.
-  (results, received) = stop.catching(catcher => with Stop = catcher {
-    results_for(options)
-  }) catch e {
-    return complain(2, e.message)
-  }
-
-  var exit_code = print_report(results.all_series, results.has_record)
-  if results.record_failure is some(e) { exit_code = complain_of_record(e) }
+  (exit_code, received) = stop.catching(catcher => with Stop = catcher { run_and_report(options) })
 
   // Shells expect a program to end by the signal that it received.
   if received is some(signal) { Signals.exit_with_signal(signal) }
   exit_code
+}
+
+fn run_and_report(options: Options) -> u8 {
+  results = results_for(options) catch e { return complain(2, e.message) }
+
+  // A canceled write wouldn't wait for a slow reader.
+  exit_code = tasks.uncanceled(forever, () => print_report(results.all_series, results.has_record))
+  if results.record_failure is some(e) { complain_of_record(e) } else { exit_code }
 }
 
 fn print_report(all_series: [Series], has_record: Bool) -> u8 {

@@ -28,18 +28,25 @@ pub fn has_come() -> Bool {
 
 const grace = 30s
 
-// Cancels `work` at Ctrl-C, SIGTERM or SIGHUP. Returns its result, and the signal if one came.
-pub fn catching<R: Owned, E>(work: fn(Catcher) -> R fails E) -> (R, SignalKind?) fails E {
-  these: [SignalKind] = [:int, :term, :hup]
-  sockets.until_signal(these, grace, () => {
-    // `until_signal` doesn't give out its level. A queue would also take a signal that the program
-    // was started to ignore.
-    :held(number, _) = Signals.catch(these, false, grace.ms()) else return work(Catcher {})
-    _level = Level { number }
-    work(Catcher { levels: [number] })
+// Cancels `work` at Ctrl-C, SIGTERM or SIGHUP. Returns its result, and the strongest signal that
+// came. The program is killed if `work` outlasts the grace period, or at a second Ctrl-C.
+pub fn catching<R: Owned>(work: fn(Catcher) -> R) -> (R, SignalKind?) {
+  // A level is killed by a Ctrl-C that follows any of its signals, so Ctrl-C has one to itself.
+  ((ended, ctrl_c), other) = at_level([:term, :hup], outer => {
+    at_level([:int], inner => work(Catcher { levels: outer + inner }))
   })
+
+  (ended, if other == :term { other } else { ctrl_c else other })
 }
 
-unique type Level { number: Int } cleanup release(number)
-
-fn release(level: Int) { _ = Signals.release(level, false) }
+// Gives `work` a level that catches these signals, unless the system can't.
+fn at_level<R: Owned>(these: [SignalKind], work: fn(List<Int>) -> R) -> (R, SignalKind?) {
+  sockets.until_signal(these, grace, () => {
+    // `until_signal` doesn't give out its own. A queue would also take a signal that the program
+    // was started to ignore.
+    :held(level, _) = Signals.catch(these, false, grace.ms()) else return work([])
+    ended = work([level])
+    _ = Signals.release(level, false)
+    ended
+  })
+}
