@@ -50,6 +50,9 @@ pub fn fire(job: Str, load: Load, time_limit: Duration) -> Firing? {
   claim (result is none)
     == every Oven.fire(_, _) returned reply { reply is :ok(:busy(_)) | :cut_short(:ok(:busy(_))) }
 
+  // It only goes without a call for a reason.
+  claim Oven.fire called or stop.has_come returned true or may_start returned false
+
   // A firing is what the oven said, or :unconfirmed if it never did. No answer is passed over.
   claim Oven.fire never called
     or (last Oven.fire returned reply
