@@ -1170,3 +1170,54 @@ test "an altered step or limit is refused by name, after a specimen that only ga
     expect_plans_refused(rows, "the plan for basalt-2 differs from the record's")
   })
 }
+
+// These are what runs leave when they stop before a load that the oven hasn't taken.
+const stopped_record = [
+  `demag record 1 0000000000000184 3343db8b`,
+  `ba3c985f {"max_firings":3,"plans":[{"name":"a","steps":[100,200],"stop_below":0}]}`,
+  `1419fc89 {"load":{"job":"j1","celsius":100,"specimens":["a"]}}`,
+  `d422c399 {"outcome":"zero_field"}`,
+  `a97f6d41 {"reading":{"specimen":"a","moment":{"x":3,"y":4,"z":0}}}`,
+  `fa77ef7e {"load":{"job":"j2","celsius":200,"specimens":["a"]}}`,
+  `3343db8b {"outcome":"never_started"}`,
+  "",
+].join("\n")
+
+const given_up_record = [
+  `demag record 1 00000000000001d3 2e833700`,
+  `471080ce {"max_firings":3,"plans":[{"name":"a","steps":[100,200],"stop_below":0},{"name":"b","steps":[100,200],"stop_below":0},{"name":"c","steps":[100,200],"stop_below":0},{"name":"d","steps":[100,200],"stop_below":0}]}`,
+  `00ed4120 {"load":{"job":"j1","celsius":100,"specimens":["a","b"]}}`,
+  `06871e18 {"outcome":"zero_field"}`,
+  `8ffe4bf4 {"load":{"job":"j2","celsius":100,"specimens":["c","d"]}}`,
+  `2e833700 {"outcome":"never_started"}`,
+  "",
+].join("\n")
+
+const twice_stopped_record = [
+  `demag record 1 00000000000001c1 f69a3902`,
+  `471080ce {"max_firings":3,"plans":[{"name":"a","steps":[100,200],"stop_below":0},{"name":"b","steps":[100,200],"stop_below":0},{"name":"c","steps":[100,200],"stop_below":0},{"name":"d","steps":[100,200],"stop_below":0}]}`,
+  `00ed4120 {"load":{"job":"j1","celsius":100,"specimens":["a","b"]}}`,
+  `06871e18 {"outcome":"zero_field"}`,
+  `8ffe4bf4 {"load":{"job":"j2","celsius":100,"specimens":["c","d"]}}`,
+  `f69a3902 "resumed"`,
+  "",
+].join("\n")
+
+test "a load that never started leaves its step unheated, and room for a cooler one" {
+  with_record(stopped_record, "a,100 200,", () => {
+    expect_shown(1, not_heated)
+    change_plans("a,100 150 200,")
+    expect_shown(1, [measured, "a,150,0,,,,,not heated"])
+  })
+}
+
+test "a waiting load is shown as never started, unless an earlier run left it unconfirmed" {
+  with_record(given_up_record, four_plans, () => {
+    expect_shown(1, unmeasured_pair + never_loaded)
+    write_file("site.rec", twice_stopped_record)
+    expect_shown(
+      1,
+      unmeasured_pair + rows_for("c d", "100,1,,,,,held: the oven didn't confirm the load"),
+    )
+  })
+}
