@@ -1,7 +1,7 @@
 # Notes
 
 ## Open questions about the spec
-- **What should become of a step that's added below the heat that a specimen has had?** The ticket takes steps anywhere in the list, but running such a step would break rules 1 and 9. Here the plans are refused, so that no step is silently left out. The other way would be to take them and skip that step.
+- **Should a job get its full time if the device may have taken it, but no `working` has come back?** Say that the oven is busy almost until the limit, takes the load at the last request, and that reply is lost. The limit only starts again at a `working`, so here the load is given up as unconfirmed. The other way would be to start it again at the first answer that isn't a 409.
 
 ## Rules that must always hold
 With a record, they hold across all of its runs.
@@ -30,7 +30,7 @@ With a record, they hold across all of its runs.
 - A log that can't be written doesn't stop the run, and the report is still printed.
 - Two names that differ only in case count as the same specimen, and are refused. So is an unknown column.
 - A full load goes as soon as the oven is free, coolest step first, with specimens in the file's order. A load with room waits while a specimen that's due for that step or a cooler one is being measured.
-- A load never started if it had no request, or every request for it was answered with 409, and then its time ran out, a signal came, the magnetometer was given up or the record was lost. It counts as no firing, the log says that it `never started`, and its specimens are `not heated` at that step.
+- A load never started if any requests for it were all answered with 409, and then its time ran out, a signal came, the magnetometer was given up or the record was lost. It counts as no firing, the log says that it `never started`, and its specimens are `not heated` at that step.
 - A load that had any other answer, or none, may have started, and is voided if it isn't confirmed in time. A request that's still on its way when a signal comes has had no answer, and nor has one that can't connect. A load that overheats is voided too.
 - After a load that never started, wasn't confirmed or overheated, the oven gets no more loads. Specimens that have already cooled are still measured, unless a signal stopped the run.
 - A job's time limit counts from the device's first `working` for it in this run. Until then the device is asked for up to that same limit, so a job can take twice its limit in all.
@@ -42,7 +42,7 @@ With a record, they hold across all of its runs.
 - If a measurement runs out of time, no more loads start, and every specimen that's heated but not measured is voided. Until then the oven goes on.
 - Once the magnetometer has been given up or the record is lost, a load that has only had 409s in this run isn't asked for again. It never started, unless an earlier run left it unconfirmed, and then it stays held. Any other load is followed to its end.
 - A signal voids the specimens that may be in the oven or are waiting to be measured. The oven is asked nothing more, even if the program was paused when the signal came, and is left to finish its load by itself.
-- However many signals come, and whenever, the whole report is printed, and the program then ends by one of them: SIGTERM before Ctrl-C, and that before SIGHUP. It only gives up 30 s after the first, or at a second Ctrl-C. Two within 200 ms count as one.
+- However many signals come, and whenever, the whole report is printed, and the program then ends by one of them: SIGTERM before Ctrl-C, and that before SIGHUP. It only gives up 30 s after the first, or at a second Ctrl-C. Two Ctrl-Cs within 200 ms count as one.
 - The report lists specimens in the file's order, and rounds `moment` down.
 
 ## Other rules, with a record
@@ -57,7 +57,7 @@ With a record, they hold across all of its runs.
 - Once the record is lost, no more loads start, and nothing more is written. The log says that the next load `never started`. Specimens that cool are still measured, the report is printed, and the exit code is 3, even if every specimen finished. If it was removed, replaced or overwritten, the run's last line warns against resuming an older copy.
 - A record that has been cut short of what was safely on disk is damaged.
 - The plans have to match the record's latest ones in names, order and `stop_below`, and have all of their steps. A name's case counts here, since the devices know a specimen by it. A blank `stop_below` is the same as 0.
-- An added step has to be hotter than any heat that its specimen may have had. That includes the step that it's held at, even if the load is unconfirmed, but not a step at which it's `not heated`.
+- An added step has to be hotter than any heat that its specimen may have had. That includes the step that it's held at, even if the load is unconfirmed, but not a step at which it's `not heated`. Otherwise the plans are refused, so that no step is silently left out.
 - A `demagnetized` or voided specimen takes added steps anywhere in its list. They're never run, and its rows don't change.
 - An added step can't rest on a line that a crash could still lose. So if the line that says that a load never started, or that a specimen is demagnetized or voided, isn't safely on disk, the specimen counts as held at that step when its added steps are checked. Such a line is synced as soon as it's written.
 - A resumed run makes the same checks of the devices as a new one, so even a step that's done, or will never be run, has to be within `max_celsius`. That's checked after the plans have been compared with the record's. `--show` asks no device, so it doesn't check it.
