@@ -18,8 +18,7 @@ def expect_stopped(run, kind, steps, last_row):
 
 
 def read_until(log, text):
-    while text not in log.readline():
-        pass
+    assert any(text in line for line in log), f"the log never said {text}"
 
 
 def pause_terminal():
