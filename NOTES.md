@@ -42,7 +42,7 @@ With a record, they hold across all of its runs.
 - If a measurement runs out of time, no more loads start, and every specimen that's heated but not measured is voided. Until then the oven goes on.
 - Once the magnetometer has been given up or the record is lost, a load that has only had 409s in this run isn't asked for again. It never started, unless an earlier run left it unconfirmed, and then it stays held. Any other load is followed to its end.
 - A signal voids the specimens that may be in the oven or are waiting to be measured. The oven is asked nothing more, even if the program was paused when the signal came, and is left to finish its load by itself.
-- However many signals come, and whenever, the whole report is printed, and the program then ends by one of them: SIGTERM before Ctrl-C, and that before SIGHUP. It only gives up 30 s after the first, or at a second Ctrl-C. Two Ctrl-Cs within 200 ms count as one.
+- Once a run has started, however many signals come, the whole report is printed, and the program then ends by one of them: SIGTERM before Ctrl-C, and that before SIGHUP. It only gives up 30 s after the first, or at a second Ctrl-C. Two Ctrl-Cs within 200 ms count as one.
 - The report lists specimens in the file's order, and rounds `moment` down.
 
 ## Other rules, with a record
