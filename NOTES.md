@@ -1,8 +1,5 @@
 # Notes
 
-## Open questions about the spec
-- **Should a job get its full time if the device may have taken it, but no `working` has come back?** Say that the oven is busy almost until the limit, takes the load at the last request, and that reply is lost. The limit only starts again at a `working`, so here the load is given up as unconfirmed. The other way would be to start it again at the first answer that isn't a 409.
-
 ## Rules that must always hold
 With a record, they hold across all of its runs.
 
@@ -19,7 +16,7 @@ With a record, they hold across all of its runs.
 11. With a record, a load and every earlier outcome and reading are safely on disk before the oven is asked to start it. After a kill or a power cut, either there's no record and nothing was heated, or it can be resumed with the plans that the run was given.
 12. A record that an earlier release wrote can still be resumed and shown.
 13. Once a signal has come, the magnetometer has been given up or the record is lost, no request goes out for a load that can't have started yet.
-14. Time spent waiting for a busy device never shortens a job's own time.
+14. A job has its whole time limit from the device's first `working` for it in this run, however long it waited for that. No other answer starts its time.
 
 ## Other rules
 - Nothing is heated unless the whole file is valid, both devices answer, and every step is within the oven's `max_celsius`.
