@@ -1,75 +1,12 @@
 // These tests run the real main on a simulated machine, against fakes of the two controllers.
 import server/scenarios {
-  CommandResult, FakeResponse, HostProcess, PeerRequest, Peers, peer_address, run_command, set_peer,
+  CommandResult, FakeResponse, HostProcess, Peers, peer_address, run_command, set_peer,
   start_command, wait, write_file,
 }
 import unix { SignalKind }
+import ./end_to_end/fake_controllers { FakeControllers }
 
-// A job finishes at its second call. A reading's components all differ: x is 1 for A and 2 for B, y
-// is 7, and z fades with heat.
-shared type Controllers {
-  capacity: Int = 2,
-  first_load_states: List<Text> = [],         // The rest cool in zero field.
-  first_measurement_states: List<Text> = [],  // The rest are read.
-  first_readings: List<Text> = [],            // These replace the usual x, y and z.
-  busy_after: Int? = none,                    // It starts no more loads than this.
-  first_refusals: List<FakeResponse> = [],    // What it says instead. The rest are 409.
-  refusals_given: Int = 0,
-  load_states: Map<Text, Text> = Map(),
-  loads: List<Text> = [],
-  measurements: Set<Text> = Set(),
-  readings_given: Int = 0,
-  temperatures: Map<Text, Int> = Map(),
-}
-
-Controllers is Peers {
-  fn respond(edit self, request: PeerRequest) -> FakeResponse {
-    match [request.peer] + request.route {
-      ["oven", "GET", "oven"] => FakeResponse {
-        body: "\{\"capacity\":{@capacity},\"max_celsius\":700\}",
-      }
-      ["oven", "PUT", "oven", "loads", job] => @fire(job, request)
-      ["magnetometer", "GET", "magnetometer"] => FakeResponse {}
-      ["magnetometer", "PUT", "magnetometer", "measurements", job] => @measure(job, request)
-      else => FakeResponse { status: 404 }
-    }
-  }
-}
-
-fn in_state(state: Str) -> FakeResponse { FakeResponse { body: "\{\"state\":\"{state}\"\}" } }
-
-fn Controllers.fire(edit self, job: Str, request: PeerRequest) -> FakeResponse {
-  if @load_states.get(job) is some(state) { return in_state(state) }
-  if @busy_after == @loads.size {
-    @refusals_given += 1
-    return @first_refusals.get(@refusals_given - 1) else FakeResponse { status: 409 }
-  }
-
-  @load_states[job] = @first_load_states.get(@loads.size) else "zero_field"
-  @loads.push(request.body)
-  for at in 0..request.int_at("specimens.size") {
-    @temperatures[request.text_at("specimens.{at}")] = request.int_at("celsius")
-  }
-
-  in_state("working")
-}
-
-fn Controllers.measure(edit self, job: Str, request: PeerRequest) -> FakeResponse {
-  if @measurements.add(job) { return in_state("working") }
-  if @first_measurement_states.get(@measurements.size - 1) is some(state) { return in_state(state) }
-
-  @readings_given += 1
-  if @first_readings.get(@measurements.size - 1) is some(members) {
-    return FakeResponse { body: "\{\"state\":\"read\",{members}\}" }
-  }
-
-  name = request.text_at("specimen")
-  x = name[0] - 'A' + 1
-  z = 1000 - @temperatures[name]
-  FakeResponse { body: "\{\"state\":\"read\",\"x\":{x},\"y\":7,\"z\":{-z}\}" }
-}
-
-with Peers = Controllers {}
+with Peers = FakeControllers {}
 
 const plans = "specimen,steps,stop_below\nA,100 700,\nB,100 700,950\n"
 const heading = "specimen,celsius,firings,x,y,z,moment,outcome\n"
@@ -81,6 +18,7 @@ const full_report = heading + """
   """
 
 fn with_lab(story: fn()) {
+  Peers.readings_differ = true
   scenarios.run(main, autostart: false, files: [("plans.csv", plans)], story)
 }
 
@@ -102,14 +40,18 @@ test "a run logs each reading, and reports each series" with scenarios {
       "oven: the load for 100 C cooled in zero field",
       "oven: the load for 700 C cooled in zero field",
     ]
-    expect Peers.loads
+    expect Peers.load_bodies()
       == [`{"celsius":100,"specimens":["A","B"]}`, `{"celsius":700,"specimens":["A"]}`]
   })
 }
 
 test "a second run isn't given the answers to the first one's jobs" with scenarios {
   with_lab(() => {
-    for _ in 0..2 { expect run_command(arguments()).stdout == full_report }
+    for _ in 0..2 {
+      Peers.cooled_to = Map()  // These are fresh specimens with the same names.
+      expect run_command(arguments()).stdout == full_report
+    }
+
     expect Peers.loads.size == 4 and Peers.measurements.size == 6
   })
 }
@@ -123,7 +65,7 @@ test "after a kill, the log has all the heat so far, and each reading that was t
     _ = process.wait_for_exit(1s)
 
     log = process.stderr().lines().map(line => copy line)
-    for name, celsius in Peers.temperatures {
+    for name, celsius in Peers.cooled_to {
       expect log.has("\"{name}\" goes in the oven for {celsius} C")
     }
 
@@ -137,7 +79,7 @@ test "after a kill, the log has all the heat so far, and each reading that was t
 }
 
 test "a voided specimen makes the exit code 1"
-    with scenarios, Peers = Controllers { first_load_states: ["stray_field"] } {
+    with scenarios, Peers = FakeControllers { first_outcomes: ["stray_field"] } {
   with_lab(() => {
     result = run_command("{arguments()} --max-firings 1")
     expect result.exit_code == 1
@@ -201,7 +143,7 @@ test "each signal voids what's waiting to be measured, and nothing more is heate
 }
 
 test "a specimen that isn't heated counts as unfinished too"
-    with scenarios, Peers = Controllers { capacity: 1, first_load_states: ["overheated"] } {
+    with scenarios, Peers = FakeControllers { capacity: 1, first_outcomes: ["overheated"] } {
   with_lab(() => {
     result = run_command(arguments())
     expect result.exit_code == 1
@@ -224,8 +166,7 @@ test "the exit code is 1 even if no specimen was voided"
 }
 
 test "one specimen that can't be read is counted, and the other finishes"
-    with scenarios,
-      Peers = Controllers { first_measurement_states: ["unreadable", "unreadable", "unreadable"] } {
+    with scenarios, Peers = FakeControllers { unreadable_tries: 3 } {
   with_lab(() => {
     result = run_command(arguments())
     expect result.exit_code == 1
@@ -252,7 +193,7 @@ fn expect_run(rows: [Text], exit_code: Int, report_rows: [Text], options: Str = 
 }
 
 test "a reading with a fraction is rounded, and the run goes on"
-    with scenarios, Peers = Controllers { first_readings: [`"x":1234.5,"y":0,"z":0`] } {
+    with scenarios, Peers = FakeControllers { first_readings: [`"x":1234.5,"y":0,"z":0`] } {
   with_lab(() => {
     log = expect_run(["a,100 200,", "b,100 200,", "c,100 200,"], 0, [
       "a,100,1,1235,0,0,1235,measured",
@@ -269,7 +210,7 @@ test "a reading with a fraction is rounded, and the run goes on"
 // The first reading is weaker than 5 as it was sent.
 test "the log, the moment and stop_below all go by the rounded components"
     with scenarios,
-      Peers = Controllers {
+      Peers = FakeControllers {
         first_readings: [
           `"x":2.5,"y":-3.5,"z":-0.4`,
           `"x":0.49999999999999999999,"y":2.4e0,"z":-25E-1`,
@@ -287,7 +228,7 @@ test "the log, the moment and stop_below all go by the rounded components"
 
 test "a reading that's out of range as sent, or lacks a component, uses up a try"
     with scenarios,
-      Peers = Controllers {
+      Peers = FakeControllers {
         first_readings: [
           `"x":1000000000.4,"y":0,"z":0`,
           `"x":1,"y":2`,
@@ -302,7 +243,7 @@ test "a reading that's out of range as sent, or lacks a component, uses up a try
 
 test "a component that's never a number voids only its own specimen"
     with scenarios,
-      Peers = Controllers {
+      Peers = FakeControllers {
         first_readings: List.filled(3, `"x":null,"y":0,"z":0`) + [`"x":3,"y":4,"z":0`],
       } {
   with_lab(() => {
@@ -314,7 +255,7 @@ test "a component that's never a number voids only its own specimen"
 }
 
 test "Ctrl-C leaves a load that the oven only ever refused as not heated"
-    with scenarios, Peers = Controllers { busy_after: 0 } {
+    with scenarios, Peers = FakeControllers { max_loads: 0 } {
   with_lab(() => {
     write_plans(["a,100 200,", "b,100 200,", "c,100 200,"])
     process = start_command(arguments())
@@ -335,7 +276,7 @@ const short_limit = " --oven-timeout 2s"
 const one_reading: List<Text> = [`"x":3,"y":4,"z":0`]
 
 test "a load that's refused until its time is up never started"
-    with scenarios, Peers = Controllers { busy_after: 1, first_readings: one_reading } {
+    with scenarios, Peers = FakeControllers { max_loads: 1, first_readings: one_reading } {
   with_lab(() => {
     rows: [Text] = ["a,100,1,3,4,0,5,measured", "a,200,0,,,,,not heated"]
     log = expect_run(["a,100 200,"], 1, rows, short_limit)
@@ -345,8 +286,8 @@ test "a load that's refused until its time is up never started"
 
 test "a load that had one other answer may have started"
     with scenarios,
-      Peers = Controllers {
-        busy_after: 1,
+      Peers = FakeControllers {
+        max_loads: 1,
         first_refusals: [FakeResponse { status: 500 }],
         first_readings: one_reading,
       } {
@@ -361,7 +302,7 @@ test "a load that had one other answer may have started"
 }
 
 test "a reheat that never started isn't counted"
-    with scenarios, Peers = Controllers { busy_after: 1, first_load_states: ["stray_field"] } {
+    with scenarios, Peers = FakeControllers { max_loads: 1, first_outcomes: ["stray_field"] } {
   with_lab(() => {
     _ = expect_run(["a,100,"], 1, ["a,100,1,,,,,voided: it cooled in a stray field"], short_limit)
   })
@@ -403,8 +344,8 @@ test "a load never started exactly if each of its requests was answered with 409
   odd = each(Answer.all)
   answers = List.filled(each(0..3), Answer.busy) + [odd]
   is_interrupted = each(false, true)
-  with Peers = Controllers {
-    busy_after: 0,
+  with Peers = FakeControllers {
+    max_loads: 0,
     first_refusals: answers.map(answer => answer.response()),
   } {
     with_lab(() => {
@@ -424,8 +365,8 @@ test "a load never started exactly if each of its requests was answered with 409
 // The oven takes a second to refuse, and is asked again a second after that.
 test "a load may have started if a signal comes before its request is answered"
     with scenarios,
-      Peers = Controllers {
-        busy_after: 0,
+      Peers = FakeControllers {
+        max_loads: 0,
         first_refusals: List.filled(3, Answer.busy_slowly.response()),
       } {
   with_lab(() => {
@@ -442,16 +383,16 @@ test "a load may have started if a signal comes before its request is answered"
 // The magnetometer is given up at 3 s, and the oven comes free at a minute.
 test "after other trouble, a load is only asked for again if it may have started" with scenarios {
   odd = each(Answer.all)
-  with Peers = Controllers {
+  with Peers = FakeControllers {
     capacity: 1,
-    busy_after: 1,
+    max_loads: 1,
     first_refusals: [odd.response()],
-    first_measurement_states: ["working"],
+    is_stuck: true,
   } {
     with_lab(() => {
       process = start_command("{arguments()} --magnetometer-timeout 2s")
       wait(1m)
-      Peers.busy_after = none
+      Peers.max_loads = none
       expect process.wait_for_exit(1m) == 1
       expect process.stdout().lines().last()
         == if odd is :busy | :busy_slowly {
@@ -464,7 +405,7 @@ test "after other trouble, a load is only asked for again if it may have started
 }
 
 test "a request that can't connect counts as one with no answer"
-    with scenarios, Peers = Controllers { busy_after: 0 } {
+    with scenarios, Peers = FakeControllers { max_loads: 0 } {
   with_lab(() => {
     process = start_command(arguments() + short_limit)
     wait(500ms)
@@ -475,11 +416,11 @@ test "a request that can't connect counts as one with no answer"
 }
 
 test "a load that's refused at first is run once the oven is free"
-    with scenarios, Peers = Controllers { busy_after: 0 } {
+    with scenarios, Peers = FakeControllers { max_loads: 0 } {
   with_lab(() => {
     process = start_command(arguments())
     wait(1m)
-    Peers.busy_after = none
+    Peers.max_loads = none
     expect process.wait_for_exit(1m) == 0 and process.stdout() == full_report
   })
 }
@@ -497,7 +438,7 @@ test "a magnetometer that's busy is asked until it's free" with scenarios {
 
 // The oven is given up while three specimens are still waiting for the magnetometer.
 test "after a load that never started, no other is sent, and cooled specimens are still measured"
-    with scenarios, Peers = Controllers { capacity: 5, busy_after: 1 } {
+    with scenarios, Peers = FakeControllers { capacity: 5, max_loads: 1 } {
   with_lab(() => {
     names = "a b c d e f g h i j k".words().list()
     plan_rows = names.map(name => "{name},100,")
@@ -510,7 +451,7 @@ test "after a load that never started, no other is sent, and cooled specimens ar
 }
 
 test "a specimen is heated to one step three times, unless --max-firings says otherwise"
-    with scenarios, Peers = Controllers { first_load_states: List.filled(20, "stray_field") } {
+    with scenarios, Peers = FakeControllers { first_outcomes: List.filled(20, "stray_field") } {
   with_lab(() => {
     (option, firings) = each(("", 3), (" --max-firings 5", 5))
     expect run_command(arguments() + option).stdout == heading + """
@@ -533,7 +474,7 @@ fn report_after_giving_up(options: Str, time_limit: Duration) -> Text {
 }
 
 test "a load has 12 hours, unless --oven-timeout says otherwise"
-    with scenarios, Peers = Controllers { first_load_states: ["working"] } {
+    with scenarios, Peers = FakeControllers { first_outcomes: ["working"] } {
   with_lab(() => {
     (options, time_limit) = each(("", 12h), (" --oven-timeout 3h --magnetometer-timeout 20m", 3h))
     expect report_after_giving_up(options, time_limit) == heading + """
@@ -545,7 +486,7 @@ test "a load has 12 hours, unless --oven-timeout says otherwise"
 }
 
 test "a measurement has an hour, unless --magnetometer-timeout says otherwise"
-    with scenarios, Peers = Controllers { first_measurement_states: ["working"] } {
+    with scenarios, Peers = FakeControllers { is_stuck: true } {
   with_lab(() => {
     (options, time_limit) = each(("", 1h), (" --oven-timeout 3h --magnetometer-timeout 20m", 20m))
     expect report_after_giving_up(options, time_limit) == heading + """
@@ -580,13 +521,13 @@ test "a run can be suspended at any moment, for longer than either time limit" w
 }
 
 test "loads are as large as the oven says, with the names as they were written"
-    with scenarios, Peers = Controllers { capacity: 3 } {
+    with scenarios, Peers = FakeControllers { capacity: 3 } {
   with_lab(() => {
     write_file("plans.csv", "specimen,steps\nd,100\nC,100\nb é,100\nA,100\n")
     result = run_command(arguments())
     expect result.exit_code == 0
     expect result.stdout.lines().map(line => line.cut(',').0) == ["specimen", "d", "C", "b é", "A"]
-    expect Peers.loads
+    expect Peers.load_bodies()
       == [`{"celsius":100,"specimens":["d","C","b é"]}`, `{"celsius":100,"specimens":["A"]}`]
   })
 }

@@ -3,97 +3,15 @@
 import file_details
 import io
 import server/scenarios {
-  CommandResult, FakeResponse, HostProcess, PeerRequest, Peers, checkpoint, main_host, power_loss,
-  peer_address, read_file, remove_file, run_command, set_disk_fault, set_peer, start_command, wait,
-  write_file,
+  CommandResult, HostProcess, Peers, checkpoint, main_host, power_loss, peer_address, read_file,
+  remove_file, run_command, set_disk_fault, set_peer, start_command, wait, write_file,
 }
 import tasks
 import unix { SignalKind }
+import ./end_to_end/fake_controllers { FakeControllers }
 import ./main
 
-data Job { body: Text, ends: MonotonicTime, reply: Text }
-
-// A job finishes by itself, by default between its first request and its second.
-shared type Devices {
-  capacity: Int = 2,
-  first_outcomes: List<Text> = [],  // The other loads cool in zero field.
-  unreadable_tries: Int = 0,        // The other measurements are read.
-  max_loads: Int? = none,           // It refuses any more with 409.
-  refuses_all: Bool = false,        // It even refuses to say how a load went.
-  reads_celsius: Bool = false,      // A reading then shows which step it was taken at.
-  is_stuck: Bool = false,           // The magnetometer then only answers `working`.
-  load_time: Duration = 750ms,
-  measuring_time: Duration = 750ms,
-  loads: Map<Text, Job> = Map(),
-  measurements: Map<Text, Job> = Map(),
-  cooled_to: Map<Text, Int> = Map(),
-}
-
-Devices is Peers {
-  fn respond(edit self, request: PeerRequest) -> FakeResponse {
-    match request.route {
-      ["GET", "oven"] => FakeResponse { body: "\{\"capacity\":{@capacity},\"max_celsius\":700\}" }
-      ["PUT", "oven", "loads", _] if @refuses_all => FakeResponse { status: 409 }
-      ["PUT", "oven", "loads", id] => {
-        if not @loads.has(id) and is_idle(@loads) and @max_loads != @loads.size {
-          @heat(id, request)
-        }
-
-        answer(@loads.get(id), request)
-      }
-      ["GET", "magnetometer"] => FakeResponse {}
-      ["PUT", "magnetometer", "measurements", _] if @is_stuck => FakeResponse { body: working }
-      ["PUT", "magnetometer", "measurements", id] => {
-        if not @measurements.has(id) and is_idle(@measurements) { @measure(id, request) }
-        answer(@measurements.get(id), request)
-      }
-      else => FakeResponse { status: 404 }
-    }
-  }
-}
-
-fn is_idle(jobs: Map<Text, Job>) -> Bool { jobs.all((_, job) => job.ends <= Clock.monotonic()) }
-
-const working = `{"state":"working"}`
-
-fn new_job(request: PeerRequest, time: Duration, reply: Str) -> Job {
-  Job { body: request.body, ends: Clock.monotonic() + time, reply }
-}
-
-fn answer(known: Job?, request: PeerRequest) -> FakeResponse {
-  job = known else return FakeResponse { status: 409 }
-  expect request.body == job.body
-  FakeResponse { body: if Clock.monotonic() < job.ends { working } else { job.reply } }
-}
-
-fn Devices.heat(edit self, id: Str, request: PeerRequest) {
-  outcome = copy @first_outcomes.get(@loads.size) else "zero_field"
-  celsius = request.int_at("celsius")
-  expect request.int_at("specimens.size") <= @capacity
-  for at in 0..request.int_at("specimens.size") {
-    name = request.text_at("specimens.{at}")
-    expect celsius > (@cooled_to.get(name) else 0)
-    if outcome == "zero_field" { @cooled_to[name] = celsius }
-    if outcome == "overheated" { @cooled_to[name] = 700 }
-  }
-
-  @loads[id] = new_job(request, @load_time, "\{\"state\":\"{outcome}\"\}")
-}
-
-fn Devices.measure(edit self, id: Str, request: PeerRequest) {
-  celsius = @cooled_to.get(request.text_at("specimen")) else panic("it hasn't cooled in zero field")
-  reply = if @measurements.size < @unreadable_tries {
-    `{"state":"unreadable"}`
-  } else if @reads_celsius {
-    "\{\"state\":\"read\",\"x\":0,\"y\":0,\"z\":{celsius}\}"
-  } else {
-    `{"state":"read","x":3,"y":4,"z":0}`
-  }
-
-  @measurements[id] = new_job(request, @measuring_time, reply)
-}
-
-with scenarios, Peers = Devices {}
+with scenarios, Peers = FakeControllers {}
 
 fn plans_of(rows: Str) -> Text { "specimen,steps,stop_below\n{rows}\n" }
 
@@ -170,7 +88,7 @@ test "a signal holds what it would have voided" {
 }
 
 test "a run that's stopped while it's suspended doesn't start the load that it was waiting with"
-    with Peers = Devices { max_loads: 0 } {
+    with Peers = FakeControllers { max_loads: 0 } {
   with_plans("a,100 200,", () => {
     process = start_until("", 1500ms)
     process.signal(:stop)
@@ -454,7 +372,7 @@ fn expect_no_second_load(process: HostProcess, elapsed: Duration, exit_code: Int
 }
 
 test "a load that's waiting for the oven never starts once the magnetometer is given up"
-    with Peers = Devices { max_loads: 1, is_stuck: true } {
+    with Peers = FakeControllers { max_loads: 1, is_stuck: true } {
   with_plans(four_plans, () => {
     rows = rows_for("a b", "100,1,,,,,voided: the run stopped before it was measured")
     expect_no_second_load(start_command(command(impatient)), 0s, 1, rows + never_loaded)
@@ -464,7 +382,7 @@ test "a load that's waiting for the oven never starts once the magnetometer is g
 const unmeasured_pair = rows_for("a b", "100,1,,,,,held: the run stopped before it was measured")
 
 test "the record says that such a load never started, and a resumed run goes on with it"
-    with Peers = Devices { max_loads: 1, is_stuck: true } {
+    with Peers = FakeControllers { max_loads: 1, is_stuck: true } {
   with_plans(four_plans, () => {
     rows = unmeasured_pair + never_loaded
     expect_no_second_load(start_command(command("{record} {impatient}")), 0s, 1, rows)
@@ -477,7 +395,7 @@ test "the record says that such a load never started, and a resumed run goes on 
 }
 
 test "an unconfirmed load that's only refused stays held once the magnetometer is given up"
-    with Peers = Devices { max_loads: 1, is_stuck: true } {
+    with Peers = FakeControllers { max_loads: 1, is_stuck: true } {
   with_plans(four_plans, () => {
     kill_at("{record} {impatient}", 1500ms)
     rows = unmeasured_pair + rows_for("c d", "100,1,,,,,held: the oven didn't confirm the load")
@@ -487,7 +405,7 @@ test "an unconfirmed load that's only refused stays held once the magnetometer i
 }
 
 test "a load that's waiting for the oven never starts once the record is lost"
-    with Peers = Devices { max_loads: 1, measuring_time: 1500ms } {
+    with Peers = FakeControllers { max_loads: 1, measuring_time: 1500ms } {
   with_plans(four_plans, () => {
     process = start_until(record, 1500ms)
     if each(true, false) { remove_file("site.rec") } else { set_disk_fault(each(:full, :error)) }
@@ -560,13 +478,13 @@ fn expect_after_wait(busy_time: Duration, end: Duration, exit_code: Int, rows: [
 }
 
 test "a load has all of its time, however long it waited for the oven"
-    with Peers = Devices { load_time: 3s } {
+    with Peers = FakeControllers { load_time: 3s } {
   (busy_time, end) = each((3500ms, 8s), (5500ms, 10s))
   expect_after_wait(busy_time, end, 0, complete)
 }
 
 test "a load that never ends is given up one time limit after the oven took it"
-    with Peers = Devices { load_time: 24h } {
+    with Peers = FakeControllers { load_time: 24h } {
   expect_after_wait(3500ms, 10s, 1, ["a,100,1,,,,,voided: the oven didn't confirm the load"])
 }
 
@@ -575,7 +493,7 @@ test "an oven that's always busy is asked for one time limit" {
 }
 
 test "a measurement has all of its time, however long it waited for the magnetometer"
-    with Peers = Devices { measuring_time: 3s } {
+    with Peers = FakeControllers { measuring_time: 3s } {
   with_plans("a,100,", () => {
     process = start_until("--magnetometer-timeout 6s", 500ms)
     set_peer("magnetometer", :status(409))
@@ -586,7 +504,7 @@ test "a measurement has all of its time, however long it waited for the magnetom
 }
 
 test "after an overheat, only the sound specimen is heated"
-    with Peers = Devices { first_outcomes: ["overheated"] } {
+    with Peers = FakeControllers { first_outcomes: ["overheated"] } {
   with_plans("a,100 200,\nb,100 200,\nc,100 200,", () => {
     voided: List<Text> = [
       "a,100,1,,,,,voided: the oven overheated",
@@ -595,7 +513,7 @@ test "after an overheat, only the sound specimen is heated"
     expect_run(record, 1, voided + ["c,100,0,,,,,not heated"])
     for _ in 0..2 {
       expect_run(resume, 1, voided + ["c,100,1,3,4,0,5,measured", "c,200,1,3,4,0,5,complete"])
-      expect Peers.loads.values()[1..].map(job => job.body)
+      expect Peers.load_bodies()[1..]
         == [`{"celsius":100,"specimens":["c"]}`, `{"celsius":200,"specimens":["c"]}`]
       expect Peers.measurements.size == 2
     }
@@ -620,7 +538,7 @@ test "a load that was under way at a kill is asked about, and not started again"
 }
 
 test "an unconfirmed load stays held through any number of 409s, until the oven says how it went"
-    with Peers = Devices { first_outcomes: ["zero_field", "overheated"] } {
+    with Peers = FakeControllers { first_outcomes: ["zero_field", "overheated"] } {
   with_plans("a,100 200,", () => {
     kill_during_second_load()
     Peers.refuses_all = true
@@ -651,7 +569,7 @@ test "a resumed run that stops before its fresh tries are done says so" {
 }
 
 test "firings add up across runs, to the record's limit"
-    with Peers = Devices { first_outcomes: List.filled(9, "stray_field"), max_loads: 1 } {
+    with Peers = FakeControllers { first_outcomes: List.filled(9, "stray_field"), max_loads: 1 } {
   with_plans("a,100,", () => {
     expect_run("{record} --max-firings 4 --oven-timeout 2s", 1, [
       "a,100,1,,,,,held: it cooled in a stray field",
@@ -759,13 +677,13 @@ test "no two of the three options go together" {
 const two_plans = "a,100 200,\nb,200,"
 
 const true_rows: List<Text> = [
-  "a,100,2,0,0,100,100,measured",
-  "a,200,1,0,0,200,200,complete",
-  "b,200,1,0,0,200,200,complete",
+  "a,100,2,33,7,-900,900,measured",
+  "a,200,1,33,7,-800,800,complete",
+  "b,200,1,34,7,-800,800,complete",
 ]
 
 fn with_a_reheat(story: fn()) {
-  (Peers.first_outcomes, Peers.reads_celsius) = (["stray_field"], true)
+  (Peers.first_outcomes, Peers.readings_differ) = (["stray_field"], true)
   with_plans(two_plans, story)
 }
 
@@ -847,8 +765,6 @@ test "a resumed record is locked too, and two that race for it don't both run" {
   })
 }
 
-fn loads() -> List<Text> { Peers.loads.values().map(job => job.body) }
-
 // The rows of a specimen that has been read at each of these steps, and has no more.
 fn completed(name: Str, steps: [Int]) -> List<Text> {
   steps.map(step => {
@@ -890,7 +806,7 @@ test "a complete specimen goes on to added steps, and the record then has those"
 }
 
 test "a step can go in before one whose load never started, and loads are shared as usual"
-    with Peers = Devices { max_loads: 1 } {
+    with Peers = FakeControllers { max_loads: 1 } {
   with_plans("a,100 300,\nb,100 300,", () => {
     expect_run("{record} --oven-timeout 2s", 1, [
       measured,
@@ -902,7 +818,7 @@ test "a step can go in before one whose load never started, and loads are shared
     Peers.max_loads = none
     change_plans("a,100 200 300,\nb,100 300,")
     expect_run(resume, 0, completed("a", [100, 200, 300]) + completed("b", [100, 300]))
-    expect loads()[1..]
+    expect Peers.load_bodies()[1..]
       == [`{"celsius":200,"specimens":["a"]}`, `{"celsius":300,"specimens":["a","b"]}`]
   })
 }
@@ -924,7 +840,7 @@ test "a run with added steps asks about an unconfirmed load, and can be killed i
 }
 
 test "a specimen that's held for a stray field is reheated before its added step"
-    with Peers = Devices { first_outcomes: ["stray_field"], max_loads: 1 } {
+    with Peers = FakeControllers { first_outcomes: ["stray_field"], max_loads: 1 } {
   with_plans("a,100,", () => {
     expect_run("{record} --max-firings 4 --oven-timeout 2s", 1, [
       "a,100,1,,,,,held: it cooled in a stray field",
@@ -948,7 +864,7 @@ test "a step is refused if it's cooler than a load that the specimen may have be
 }
 
 test "demagnetized and voided specimens stay so, wherever they gain steps"
-    with Peers = Devices { first_outcomes: ["zero_field", "overheated"] } {
+    with Peers = FakeControllers { first_outcomes: ["zero_field", "overheated"] } {
   with_plans("a,100 200,6\nb,200,", () => {
     rows: List<Text> = ["a,100,1,3,4,0,5,demagnetized", "b,200,1,,,,,voided: the oven overheated"]
     expect_run(record, 1, rows)
@@ -1011,7 +927,7 @@ fn expect_steps_survive(plans: Str, exit_code: Int, rows: [Text]) {
 }
 
 test "whatever fails, a step that's added before a load that never started is still taken"
-    with Peers = Devices { max_loads: 1 } {
+    with Peers = FakeControllers { max_loads: 1 } {
   with_plans("a,100,\nb,100,\nc,200,", () => {
     kill_at("{record} --oven-timeout 1s", 2500ms)
     Peers.max_loads = none
@@ -1029,7 +945,7 @@ test "whatever fails, a step that's added behind a demagnetized specimen is stil
 }
 
 test "whatever fails, a step that's added behind a voided specimen is still taken"
-    with Peers = Devices { first_outcomes: ["zero_field", "overheated"] } {
+    with Peers = FakeControllers { first_outcomes: ["zero_field", "overheated"] } {
   with_plans("a,100,\nb,100,\nc,200,", () => {
     kill_at(record, 2500ms)
     voided = "c,200,1,,,,,voided: the oven overheated"
