@@ -1,161 +1,4 @@
-// These tests run the real main on a simulated machine, against fakes of the two controllers.
-import server/scenarios {
-  CommandResult, FakeResponse, HostProcess, Peers, peer_address, run_command, set_peer,
-  start_command, wait, write_file,
-}
-import unix { SignalKind }
-import ./end_to_end/fake_controllers { FakeControllers }
-
-with Peers = FakeControllers {}
-
-const plans = "specimen,steps,stop_below\nA,100 700,\nB,100 700,950\n"
-const heading = "specimen,celsius,firings,x,y,z,moment,outcome\n"
-const full_report = heading + """
-  A,100,1,1,7,-900,900,measured
-  A,700,1,1,7,-300,300,complete
-  B,100,1,2,7,-900,900,demagnetized
-
-  """
-
-fn with_lab(story: fn()) {
-  Peers.readings_differ = true
-  scenarios.run(main, autostart: false, files: [("plans.csv", plans)], story)
-}
-
-fn arguments() -> Text {
-  "plans.csv --oven {peer_address("oven")} --magnetometer {peer_address("magnetometer")}"
-}
-
-test "a run logs each reading, and reports each series" with scenarios {
-  with_lab(() => {
-    result = run_command(arguments())
-    expect result.exit_code == 0 and result.stdout == full_report
-    expect result.stderr.lines().sorted() == [
-      `"A" at 100 C: 1 7 -900`,
-      `"A" at 700 C: 1 7 -300`,
-      `"A" goes in the oven for 100 C`,
-      `"A" goes in the oven for 700 C`,
-      `"B" at 100 C: 2 7 -900`,
-      `"B" goes in the oven for 100 C`,
-      "oven: the load for 100 C cooled in zero field",
-      "oven: the load for 700 C cooled in zero field",
-    ]
-    expect Peers.load_bodies()
-      == [`{"celsius":100,"specimens":["A","B"]}`, `{"celsius":700,"specimens":["A"]}`]
-  })
-}
-
-test "a second run isn't given the answers to the first one's jobs" with scenarios {
-  with_lab(() => {
-    for _ in 0..2 {
-      Peers.cooled_to = Map()  // These are fresh specimens with the same names.
-      expect run_command(arguments()).stdout == full_report
-    }
-
-    expect Peers.loads.size == 4 and Peers.measurements.size == 6
-  })
-}
-
-test "after a kill, the log has all the heat so far, and each reading that was taken"
-    with scenarios {
-  with_lab(() => {
-    process = start_command(arguments())
-    wait(250ms * each(1..20))
-    process.signal(:kill)
-    _ = process.wait_for_exit(1s)
-
-    log = process.stderr().lines().map(line => copy line)
-    for name, celsius in Peers.cooled_to {
-      expect log.has("\"{name}\" goes in the oven for {celsius} C")
-    }
-
-    readings: List<Text> = [
-      `"A" at 100 C: 1 7 -900`,
-      `"B" at 100 C: 2 7 -900`,
-      `"A" at 700 C: 1 7 -300`,
-    ]
-    expect log.filter(line => line.contains(" at ")) == readings[..Peers.readings_given]
-  })
-}
-
-test "a voided specimen makes the exit code 1"
-    with scenarios, Peers = FakeControllers { first_outcomes: ["stray_field"] } {
-  with_lab(() => {
-    result = run_command("{arguments()} --max-firings 1")
-    expect result.exit_code == 1
-    expect result.stderr.ends_with("demag: 2 of 2 specimens didn't finish\n")
-    expect result.stdout == heading + """
-      A,100,1,,,,,voided: it cooled in a stray field
-      B,100,1,,,,,voided: it cooled in a stray field
-
-      """
-  })
-}
-
-test "whatever call fails, a run that starts does each job once" with scenarios {
-  with_lab(() => {
-    command = arguments()
-    result = simulate(except: [:crash, :power_loss], () => run_command(command))
-    if result.stderr.contains("isn't ready") or result.stderr.starts_with(`demag: "plans.csv": `) {
-      expect result.exit_code == 2 and Peers.loads.is_empty()
-      return
-    }
-
-    expect Peers.loads.size == 2 and Peers.measurements.size == 3
-    if result.stderr.contains("demag: the report is incomplete: ") {
-      expect result.exit_code == 3 and full_report.starts_with(result.stdout)
-    } else {
-      expect result.exit_code == 0 and result.stdout == full_report
-    }
-  })
-}
-
-test "Ctrl-C voids what's in the oven, and still reports the readings so far" with scenarios {
-  with_lab(() => {
-    process = start_command(arguments())
-    wait(3500ms)
-    process.signal(:int)
-    expect process.wait_for_exit(1s) == 130
-    expect process.stdout() == heading + """
-      A,100,1,1,7,-900,900,measured
-      A,700,1,,,,,voided: the oven didn't confirm the load
-      B,100,1,2,7,-900,900,demagnetized
-
-      """
-  })
-}
-
-test "each signal voids what's waiting to be measured, and nothing more is heated" with scenarios {
-  with_lab(() => {
-    (signal, exit_code) = each((SignalKind.term, 143), (SignalKind.hup, 129), (SignalKind.int, 130))
-    process = start_command(arguments())
-    wait(2500ms)
-    process.signal(signal)
-    expect process.wait_for_exit(1s) == exit_code
-    expect process.stdout() == heading + """
-      A,100,1,1,7,-900,900,measured
-      A,700,0,,,,,not heated
-      B,100,1,,,,,voided: the run stopped before it was measured
-
-      """
-    expect Peers.loads.size == 1
-  })
-}
-
-test "a specimen that isn't heated counts as unfinished too"
-    with scenarios, Peers = FakeControllers { capacity: 1, first_outcomes: ["overheated"] } {
-  with_lab(() => {
-    result = run_command(arguments())
-    expect result.exit_code == 1
-    expect result.stderr.ends_with("demag: 2 of 2 specimens didn't finish\n")
-    expect result.stdout == heading + """
-      A,100,1,,,,,voided: the oven overheated
-      B,100,0,,,,,not heated
-
-      """
-  })
-}
-
+// The tests that run the whole command are in end_to_end/.
 test "the exit code is 1 even if no specimen was voided"
     with Stdout = system.FakeStdout {}, Log = system.FakeLog {} {
   expect print_report(
@@ -163,428 +6,4 @@ test "the exit code is 1 even if no specimen was voided"
     false,
   ) == 1
   expect Log.lines == ["demag: 1 of 1 specimen didn't finish"]
-}
-
-test "one specimen that can't be read is counted, and the other finishes"
-    with scenarios, Peers = FakeControllers { unreadable_tries: 3 } {
-  with_lab(() => {
-    result = run_command(arguments())
-    expect result.exit_code == 1
-    expect result.stderr.ends_with("demag: 1 of 2 specimens didn't finish\n")
-    expect result.stdout == heading + """
-      A,100,1,,,,,voided: the magnetometer couldn't read it
-      B,100,1,2,7,-900,900,demagnetized
-
-      """
-  })
-}
-
-fn write_plans(rows: [Text]) {
-  write_file("plans.csv", "specimen,steps,stop_below\n{rows.join("\n")}\n")
-}
-
-// Runs these plans, checks that they end within a minute, and returns the log.
-fn expect_run(rows: [Text], exit_code: Int, report_rows: [Text], options: Str = "") -> Text {
-  write_plans(rows)
-  process = start_command(arguments() + options)
-  expect process.wait_for_exit(1m) == exit_code
-  expect process.stdout() == "{heading}{report_rows.join("\n")}\n"
-  process.stderr()
-}
-
-test "a reading with a fraction is rounded, and the run goes on"
-    with scenarios, Peers = FakeControllers { first_readings: [`"x":1234.5,"y":0,"z":0`] } {
-  with_lab(() => {
-    log = expect_run(["a,100 200,", "b,100 200,", "c,100 200,"], 0, [
-      "a,100,1,1235,0,0,1235,measured",
-      "a,200,1,33,7,-800,800,complete",
-      "b,100,1,34,7,-900,900,measured",
-      "b,200,1,34,7,-800,800,complete",
-      "c,100,1,35,7,-900,900,measured",
-      "c,200,1,35,7,-800,800,complete",
-    ])
-    expect log.lines().has(`"a" at 100 C: 1235 0 0`)
-  })
-}
-
-// The first reading is weaker than 5 as it was sent.
-test "the log, the moment and stop_below all go by the rounded components"
-    with scenarios,
-      Peers = FakeControllers {
-        first_readings: [
-          `"x":2.5,"y":-3.5,"z":-0.4`,
-          `"x":0.49999999999999999999,"y":2.4e0,"z":-25E-1`,
-        ],
-      } {
-  with_lab(() => {
-    log = expect_run(["a,100 200,5"], 0, [
-      "a,100,1,3,-4,0,5,measured",
-      "a,200,1,0,2,-3,3,demagnetized",
-    ])
-    expect log.lines().filter(line => line.contains(" at "))
-      == [`"a" at 100 C: 3 -4 0`, `"a" at 200 C: 0 2 -3`]
-  })
-}
-
-test "a reading that's out of range as sent, or lacks a component, uses up a try"
-    with scenarios,
-      Peers = FakeControllers {
-        first_readings: [
-          `"x":1000000000.4,"y":0,"z":0`,
-          `"x":1,"y":2`,
-          `"x":-999999999.5,"y":0,"z":0`,
-        ],
-      } {
-  with_lab(() => {
-    _ = expect_run(["a,100,"], 0, ["a,100,1,-1000000000,0,0,1000000000,complete"])
-    expect Peers.measurements.size == 3
-  })
-}
-
-test "a component that's never a number voids only its own specimen"
-    with scenarios,
-      Peers = FakeControllers {
-        first_readings: List.filled(3, `"x":null,"y":0,"z":0`) + [`"x":3,"y":4,"z":0`],
-      } {
-  with_lab(() => {
-    _ = expect_run(["a,100,", "b,100,"], 1, [
-      "a,100,1,,,,,voided: the magnetometer couldn't read it",
-      "b,100,1,3,4,0,5,complete",
-    ])
-  })
-}
-
-test "Ctrl-C leaves a load that the oven only ever refused as not heated"
-    with scenarios, Peers = FakeControllers { max_loads: 0 } {
-  with_lab(() => {
-    write_plans(["a,100 200,", "b,100 200,", "c,100 200,"])
-    process = start_command(arguments())
-    wait(2500ms)
-    process.signal(:int)
-    expect process.wait_for_exit(1s) == 130
-    expect process.stdout() == heading + """
-      a,100,0,,,,,not heated
-      b,100,0,,,,,not heated
-      c,100,0,,,,,not heated
-
-      """
-    expect process.stderr().lines().has("oven: the load for 100 C never started")
-  })
-}
-
-const short_limit = " --oven-timeout 2s"
-const one_reading: List<Text> = [`"x":3,"y":4,"z":0`]
-
-test "a load that's refused until its time is up never started"
-    with scenarios, Peers = FakeControllers { max_loads: 1, first_readings: one_reading } {
-  with_lab(() => {
-    rows: [Text] = ["a,100,1,3,4,0,5,measured", "a,200,0,,,,,not heated"]
-    log = expect_run(["a,100 200,"], 1, rows, short_limit)
-    expect log.lines().has("oven: the load for 200 C never started")
-  })
-}
-
-test "a load that had one other answer may have started"
-    with scenarios,
-      Peers = FakeControllers {
-        max_loads: 1,
-        first_refusals: [FakeResponse { status: 500 }],
-        first_readings: one_reading,
-      } {
-  with_lab(() => {
-    rows: [Text] = [
-      "a,100,1,3,4,0,5,measured",
-      "a,200,1,,,,,voided: the oven didn't confirm the load",
-    ]
-    log = expect_run(["a,100 200,"], 1, rows, short_limit)
-    expect log.lines().has("oven: the load for 200 C wasn't confirmed")
-  })
-}
-
-test "a reheat that never started isn't counted"
-    with scenarios, Peers = FakeControllers { max_loads: 1, first_outcomes: ["stray_field"] } {
-  with_lab(() => {
-    _ = expect_run(["a,100,"], 1, ["a,100,1,,,,,voided: it cooled in a stray field"], short_limit)
-  })
-}
-
-// Answers that don't finish a load. A status of 0 hangs up, and the client then asks again at once.
-table Answer  | status: Int | body: Str                | delay_ms: Int {
-  busy        | 409         | ""                       | 0
-  busy_slowly | 409         | `{"state":"zero_field"}` | 1000
-  bad_request | 400         | ""                       | 0
-  too_many    | 429         | ""                       | 0
-  broken      | 500         | ""                       | 0
-  down        | 503         | ""                       | 0
-  working     | 200         | `{"state":"working"}`    | 0
-  garbled     | 200         | "?"                      | 0
-  hung_up     | 0           | ""                       | 0
-  too_late    | 409         | ""                       | 40_000
-}
-
-fn Answer.response(self) -> FakeResponse {
-  FakeResponse { status: @status, body: @body, delay_ms: @delay_ms }
-}
-
-// Checks what the report and the log say about A's first load.
-fn expect_verdict(process: HostProcess, may_have_started: Bool) {
-  (row, outcome) = if may_have_started {
-    ("A,100,1,,,,,voided: the oven didn't confirm the load", "wasn't confirmed")
-  } else {
-    ("A,100,0,,,,,not heated", "never started")
-  }
-
-  expect process.stdout().lines()[1] == row
-  expect process.stderr().lines().filter(line => line.starts_with("oven: the load"))
-    == ["oven: the load for 100 C {outcome}"]
-}
-
-// A limit of 2 s has room for three requests, so the odd answer is first, in the middle or last.
-test "a load never started exactly if each of its requests was answered with 409" with scenarios {
-  odd = each(Answer.all)
-  answers = List.filled(each(0..3), Answer.busy) + [odd]
-  is_interrupted = each(false, true)
-  with Peers = FakeControllers {
-    max_loads: 0,
-    first_refusals: answers.map(answer => answer.response()),
-  } {
-    with_lab(() => {
-      process = start_command(arguments() + if is_interrupted { "" } else { short_limit })
-      if is_interrupted {
-        wait(20_500ms)
-        process.signal(:int)
-      }
-
-      expect process.wait_for_exit(1m) == if is_interrupted { 130 } else { 1 }
-      expect Peers.refusals_given >= answers.size
-      expect_verdict(process, may_have_started: odd is not :busy | :busy_slowly)
-    })
-  }
-}
-
-// The oven takes a second to refuse, and is asked again a second after that.
-test "a load may have started if a signal comes before its request is answered"
-    with scenarios,
-      Peers = FakeControllers {
-        max_loads: 0,
-        first_refusals: List.filled(3, Answer.busy_slowly.response()),
-      } {
-  with_lab(() => {
-    (signal, exit_code) = each((SignalKind.term, 143), (SignalKind.hup, 129), (SignalKind.int, 130))
-    second = each(0..4)
-    process = start_command(arguments())
-    wait(1s * second + 500ms)
-    process.signal(signal)
-    expect process.wait_for_exit(1s) == exit_code
-    expect_verdict(process, may_have_started: second % 2 == 0)
-  })
-}
-
-// The magnetometer is given up at 3 s, and the oven comes free at a minute.
-test "after other trouble, a load is only asked for again if it may have started" with scenarios {
-  odd = each(Answer.all)
-  with Peers = FakeControllers {
-    capacity: 1,
-    max_loads: 1,
-    first_refusals: [odd.response()],
-    is_stuck: true,
-  } {
-    with_lab(() => {
-      process = start_command("{arguments()} --magnetometer-timeout 2s")
-      wait(1m)
-      Peers.max_loads = none
-      expect process.wait_for_exit(1m) == 1
-      expect process.stdout().lines().last()
-        == if odd is :busy | :busy_slowly {
-          "B,100,0,,,,,not heated"
-        } else {
-          "B,100,1,,,,,voided: the run stopped before it was measured"
-        }
-    })
-  }
-}
-
-test "a request that can't connect counts as one with no answer"
-    with scenarios, Peers = FakeControllers { max_loads: 0 } {
-  with_lab(() => {
-    process = start_command(arguments() + short_limit)
-    wait(500ms)
-    set_peer("oven", :down)
-    expect process.wait_for_exit(1m) == 1
-    expect_verdict(process, may_have_started: true)
-  })
-}
-
-test "a load that's refused at first is run once the oven is free"
-    with scenarios, Peers = FakeControllers { max_loads: 0 } {
-  with_lab(() => {
-    process = start_command(arguments())
-    wait(1m)
-    Peers.max_loads = none
-    expect process.wait_for_exit(1m) == 0 and process.stdout() == full_report
-  })
-}
-
-test "a magnetometer that's busy is asked until it's free" with scenarios {
-  with_lab(() => {
-    process = start_command(arguments())
-    wait(500ms)
-    set_peer("magnetometer", :status(409))
-    wait(1m)
-    set_peer("magnetometer", :ok)
-    expect process.wait_for_exit(1m) == 0 and process.stdout() == full_report
-  })
-}
-
-// The oven is given up while three specimens are still waiting for the magnetometer.
-test "after a load that never started, no other is sent, and cooled specimens are still measured"
-    with scenarios, Peers = FakeControllers { capacity: 5, max_loads: 1 } {
-  with_lab(() => {
-    names = "a b c d e f g h i j k".words().list()
-    plan_rows = names.map(name => "{name},100,")
-    rows = names[..5].map(name => "{name},100,1,{name[0] - 'A' + 1},7,-900,900,complete")
-      + names[5..].map(name => "{name},100,0,,,,,not heated")
-    log = expect_run(plan_rows, 1, rows, short_limit)
-    expect log.contains(`"j" goes in the oven`) and not log.contains(`"k" goes in the oven`)
-    expect log.cut_text("never started").1?.contains(`"e" at 100 C`) == true
-  })
-}
-
-test "a specimen is heated to one step three times, unless --max-firings says otherwise"
-    with scenarios, Peers = FakeControllers { first_outcomes: List.filled(20, "stray_field") } {
-  with_lab(() => {
-    (option, firings) = each(("", 3), (" --max-firings 5", 5))
-    expect run_command(arguments() + option).stdout == heading + """
-      A,100,{firings},,,,,voided: it cooled in a stray field
-      B,100,{firings},,,,,voided: it cooled in a stray field
-
-      """
-    expect Peers.loads.size == firings
-  })
-}
-
-// Checks that the run gives up within a minute of `time_limit`, and returns its report.
-fn report_after_giving_up(options: Str, time_limit: Duration) -> Text {
-  process = start_command(arguments() + options)
-  wait(5s)
-  wait(time_limit - 1m, jumps: 20)
-  expect process.exit_code() is none
-  expect process.wait_for_exit(2m) == 1
-  process.stdout()
-}
-
-test "a load has 12 hours, unless --oven-timeout says otherwise"
-    with scenarios, Peers = FakeControllers { first_outcomes: ["working"] } {
-  with_lab(() => {
-    (options, time_limit) = each(("", 12h), (" --oven-timeout 3h --magnetometer-timeout 20m", 3h))
-    expect report_after_giving_up(options, time_limit) == heading + """
-      A,100,1,,,,,voided: the oven didn't confirm the load
-      B,100,1,,,,,voided: the oven didn't confirm the load
-
-      """
-  })
-}
-
-test "a measurement has an hour, unless --magnetometer-timeout says otherwise"
-    with scenarios, Peers = FakeControllers { is_stuck: true } {
-  with_lab(() => {
-    (options, time_limit) = each(("", 1h), (" --oven-timeout 3h --magnetometer-timeout 20m", 20m))
-    expect report_after_giving_up(options, time_limit) == heading + """
-      A,100,1,,,,,voided: the run stopped before it was measured
-      B,100,1,,,,,voided: the run stopped before it was measured
-
-      """
-  })
-}
-
-test "a load that finished while the program was suspended isn't voided" with scenarios {
-  with_lab(() => {
-    process = start_command(arguments())
-    wait(500ms)
-    process.signal(:stop)
-    wait(13h, jumps: 1)
-    process.signal(:cont)
-    expect process.wait_for_exit(1m) == 0 and process.stdout() == full_report
-  })
-}
-
-test "a run can be suspended at any moment, for longer than either time limit" with scenarios {
-  with_lab(() => {
-    process = start_command(arguments())
-    wait(250ms * each(1..20))
-    process.signal(:stop)
-    wait(13h, jumps: 1)
-    process.signal(:cont)
-    expect process.wait_for_exit(1m) == 0 and process.stdout() == full_report
-    expect Peers.loads.size == 2 and Peers.measurements.size == 3
-  })
-}
-
-test "loads are as large as the oven says, with the names as they were written"
-    with scenarios, Peers = FakeControllers { capacity: 3 } {
-  with_lab(() => {
-    write_file("plans.csv", "specimen,steps\nd,100\nC,100\nb é,100\nA,100\n")
-    result = run_command(arguments())
-    expect result.exit_code == 0
-    expect result.stdout.lines().map(line => line.cut(',').0) == ["specimen", "d", "C", "b é", "A"]
-    expect Peers.load_bodies()
-      == [`{"celsius":100,"specimens":["d","C","b é"]}`, `{"celsius":100,"specimens":["A"]}`]
-  })
-}
-
-fn refusal(message: Str) -> CommandResult {
-  CommandResult { exit_code: 2, stderr: "demag: {message}\n" }
-}
-
-test "nothing is heated if the plans are wrong" with scenarios {
-  with_lab(() => {
-    expect run_command("no-{arguments()}") == refusal(`"no-plans.csv": no such file or folder`)
-
-    write_file("plans.csv", "specimen,steps\nA,200 100\n")
-    expect run_command(arguments())
-      == refusal("line 2: each step has to be hotter than the one before")
-
-    write_file("plans.csv", "specimen,steps\nA,100\nB,100 701\n")
-    expect run_command(arguments())
-      == refusal("B has a step of 701 C, but the oven only reaches 700 C")
-    expect Peers.loads.is_empty()
-  })
-}
-
-test "a fraction in the plans is refused, and not rounded" with scenarios {
-  with_lab(() => {
-    write_plans(["a,100 200,1234.5"])
-    expect run_command(arguments())
-      == refusal("line 2: stop_below has to be blank, or a whole number from 0 up")
-
-    write_plans(["a,100.5 200,"])
-    expect run_command(arguments())
-      == refusal("line 2: a step has to be whole degrees above 0, but one is 100.5")
-    expect Peers.loads.is_empty()
-  })
-}
-
-test "nothing is heated if a limit is 0" with scenarios {
-  with_lab(() => {
-    (option, zero) =
-      each(("--max-firings", "0"), ("--oven-timeout", "0s"), ("--magnetometer-timeout", "0s"))
-    result = run_command("{arguments()} {option} {zero}")
-    expect result.exit_code == 2 and result.stderr.starts_with("demag: {option}")
-    expect Peers.loads.is_empty()
-  })
-}
-
-test "nothing is heated unless both devices are ready" with scenarios {
-  with_lab(() => {
-    expect run_command("plans.csv --oven hot --magnetometer cold") == refusal("--oven isn't a URL")
-    expect run_command("plans.csv --oven {peer_address("oven")} --magnetometer cold")
-      == refusal("--magnetometer isn't a URL")
-
-    command = arguments()
-    device = each("oven", "magnetometer")
-    set_peer(device, each(:status(503), :status(404), :down, :stall))
-    result = run_command(command)
-    expect result.exit_code == 2 and result.stderr.starts_with("demag: the {device} isn't ready: ")
-    expect Peers.loads.is_empty()
-  })
 }

@@ -2,69 +2,21 @@
 // run, and that fail the test if a specimen gets heat that it mustn't.
 import file_details
 import io
-import server/scenarios {
-  CommandResult, HostProcess, Peers, checkpoint, main_host, power_loss, peer_address, read_file,
-  remove_file, run_command, set_disk_fault, set_peer, start_command, wait, write_file,
-}
 import tasks
 import unix { SignalKind }
-import ./end_to_end/fake_controllers { FakeControllers }
-import ./main
+import server/scenarios {
+  HostProcess, Peers, checkpoint, main_host, power_loss, read_file, remove_file, run_command,
+  set_disk_fault, set_peer, start_command, wait, write_file,
+}
+import ./fake_controllers { FakeControllers }
+import ./helpers {
+  FewLoads, Seconds, change_plans, command, completed, expect_recorded_run, expect_refused,
+  expect_shown, finished, four_plans, kill_at, measured, not_heated, not_measured, record, refusal,
+  report_of, resume, rows_for, show, start_until, unconfirmed, unconfirmed_pair, unheated_pair,
+  unmeasured_pair, with_plans,
+}
 
 with scenarios, Peers = FakeControllers {}
-
-fn plans_of(rows: Str) -> Text { "specimen,steps,stop_below\n{rows}\n" }
-
-fn with_plans(rows: Str, story: fn()) {
-  scenarios.run(main.main, autostart: false, files: [("plans.csv", plans_of(rows))], story)
-}
-
-fn change_plans(rows: Str) { write_file("plans.csv", plans_of(rows)) }
-
-fn command(options: Str) -> Text {
-  "plans.csv --oven {peer_address("oven")} --magnetometer {peer_address("magnetometer")} {options}"
-}
-
-const record = "--record site.rec"
-const resume = "--resume site.rec"
-const show = "plans.csv --show site.rec"
-
-fn report_of(rows: [Text]) -> Text {
-  "specimen,celsius,firings,x,y,z,moment,outcome\n{rows.join("\n")}\n"
-}
-
-fn expect_shown(exit_code: Int, rows: [Text]) {
-  (earlier, since) = (read_file("site.rec"), checkpoint())
-  shown = run_command(show)
-  expect (shown.exit_code, shown.stdout) == (exit_code, report_of(rows))
-  expect read_file("site.rec") == earlier and since.outgoing_calls("GET").is_empty()
-}
-
-// The record has to show just what the run reported.
-fn expect_run(options: Str, exit_code: Int, rows: [Text]) {
-  result = run_command(command(options))
-  expect (result.exit_code, result.stdout) == (exit_code, report_of(rows))
-  expect_shown(exit_code, rows)
-}
-
-// Checks too that no device was asked, and that the record is as it was.
-fn expect_refused(arguments: Str, message: Str) {
-  (earlier, since) = (read_file("site.rec"), checkpoint())
-  expect run_command(arguments) == CommandResult { exit_code: 2, stderr: "demag: {message}\n" }
-  expect read_file("site.rec") == earlier and since.outgoing_calls("GET").is_empty()
-}
-
-// Plan a's first load ends at 1 s, its reading at 2 s, and its second load at 3 s.
-fn start_until(options: Str, time: Duration) -> HostProcess {
-  process = start_command(command(options))
-  wait(time)
-  process
-}
-
-const measured = "a,100,1,3,4,0,5,measured"
-const finished: List<Text> = [measured, "a,200,1,3,4,0,5,complete"]
-const unconfirmed: List<Text> = [measured, "a,200,1,,,,,held: the oven didn't confirm the load"]
-const not_measured: List<Text> = ["a,100,1,,,,,held: the run stopped before it was measured"]
 
 test "a record can be shown at each stage of its run, which goes on undisturbed" {
   with_plans("a,100 200,", () => {
@@ -115,8 +67,6 @@ test "a signal that comes while a load is being recorded keeps it from starting"
 
 // A run that's held up can't act on a signal when it comes.
 type Holdup = no_holdup | suspended(Seconds) | slow_disk
-type Seconds = Int where 0 <= it <= 8
-type FewLoads = Int where 0 <= it <= 3
 
 fn firings_in(report: Str) -> Int {
   report.lines()[1..].sum(row => row.split(',').get(2)?.to_int() else panic("it's a number"))
@@ -197,7 +147,7 @@ test "no load starts once the record has been removed or replaced" {
     remove_file("site.rec")
     if each(false, true) { write_file("site.rec", earlier) }
     expect process.wait_for_exit(1m) == 3
-    expect process.stdout() == report_of([measured, "a,200,0,,,,,not heated"])
+    expect process.stdout() == report_of(not_heated)
   })
 }
 
@@ -236,8 +186,6 @@ fn expect_record_lost(process: HostProcess, rows: [Text]) {
   expect process.wait_for_exit(1m) == 3 and process.stdout() == report_of(rows)
   expect process.stderr().contains("don't resume an older copy")
 }
-
-const not_heated: List<Text> = [measured, "a,200,0,,,,,not heated"]
 
 test "a record is lost if it's swapped for a copy or emptied, even while the file has a name" {
   with_plans("a,100 200 300,", () => {
@@ -358,11 +306,7 @@ test "the exit code is 3 if only the record's end is lost" {
   })
 }
 
-const four_plans = "a,100 200,\nb,100 200,\nc,100 200,\nd,100 200,"
 const impatient = "--magnetometer-timeout 2s"
-const never_loaded: List<Text> = ["c,100,0,,,,,not heated", "d,100,0,,,,,not heated"]
-
-fn rows_for(names: Str, rest: Str) -> List<Text> { names.words().map(name => "{name},{rest}") }
 
 // The oven refuses the second load until 7.5 s, and by then the run has to have ended.
 fn expect_no_second_load(process: HostProcess, elapsed: Duration, exit_code: Int, rows: [Text]) {
@@ -375,21 +319,21 @@ test "a load that's waiting for the oven never starts once the magnetometer is g
     with Peers = FakeControllers { max_loads: 1, is_stuck: true } {
   with_plans(four_plans, () => {
     rows = rows_for("a b", "100,1,,,,,voided: the run stopped before it was measured")
-    expect_no_second_load(start_command(command(impatient)), 0s, 1, rows + never_loaded)
+    expect_no_second_load(start_command(command(impatient)), 0s, 1, rows + unheated_pair)
   })
 }
-
-const unmeasured_pair = rows_for("a b", "100,1,,,,,held: the run stopped before it was measured")
 
 test "the record says that such a load never started, and a resumed run goes on with it"
     with Peers = FakeControllers { max_loads: 1, is_stuck: true } {
   with_plans(four_plans, () => {
-    rows = unmeasured_pair + never_loaded
+    rows = unmeasured_pair + unheated_pair
     expect_no_second_load(start_command(command("{record} {impatient}")), 0s, 1, rows)
     expect_shown(1, rows)
 
     Peers.is_stuck = false
-    expect_run(resume, 0, "a b c d".words().list().flat_map(name => completed(name, [100, 200])))
+    expect_recorded_run(resume, 0, "a b c d".words()
+      .list()
+      .flat_map(name => completed(name, [100, 200])))
     expect Peers.loads.size == 4
   })
 }
@@ -398,7 +342,7 @@ test "an unconfirmed load that's only refused stays held once the magnetometer i
     with Peers = FakeControllers { max_loads: 1, is_stuck: true } {
   with_plans(four_plans, () => {
     kill_at("{record} {impatient}", 1500ms)
-    rows = unmeasured_pair + rows_for("c d", "100,1,,,,,held: the oven didn't confirm the load")
+    rows = unmeasured_pair + unconfirmed_pair
     expect_no_second_load(start_command(command("{resume} {impatient}")), 1500ms, 1, rows)
     expect_shown(1, rows)
   })
@@ -409,7 +353,7 @@ test "a load that's waiting for the oven never starts once the record is lost"
   with_plans(four_plans, () => {
     process = start_until(record, 1500ms)
     if each(true, false) { remove_file("site.rec") } else { set_disk_fault(each(:full, :error)) }
-    rows = not_heated + ["b,100,1,3,4,0,5,measured", "b,200,0,,,,,not heated"] + never_loaded
+    rows = not_heated + ["b,100,1,3,4,0,5,measured", "b,200,0,,,,,not heated"] + unheated_pair
     expect_no_second_load(process, 1500ms, 3, rows)
   })
 }
@@ -510,9 +454,13 @@ test "after an overheat, only the sound specimen is heated"
       "a,100,1,,,,,voided: the oven overheated",
       "b,100,1,,,,,voided: the oven overheated",
     ]
-    expect_run(record, 1, voided + ["c,100,0,,,,,not heated"])
+    expect_recorded_run(record, 1, voided + ["c,100,0,,,,,not heated"])
     for _ in 0..2 {
-      expect_run(resume, 1, voided + ["c,100,1,3,4,0,5,measured", "c,200,1,3,4,0,5,complete"])
+      expect_recorded_run(
+        resume,
+        1,
+        voided + ["c,100,1,3,4,0,5,measured", "c,200,1,3,4,0,5,complete"],
+      )
       expect Peers.load_bodies()[1..]
         == [`{"celsius":100,"specimens":["c"]}`, `{"celsius":200,"specimens":["c"]}`]
       expect Peers.measurements.size == 2
@@ -520,19 +468,11 @@ test "after an overheat, only the sound specimen is heated"
   })
 }
 
-fn kill_at(options: Str, time: Duration) {
-  process = start_until(options, time)
-  process.signal(:kill)
-  _ = process.wait_for_exit(1s)
-}
-
-fn kill_during_second_load() { kill_at(record, 2500ms) }
-
 test "a load that was under way at a kill is asked about, and not started again" {
   with_plans("a,100 200,", () => {
-    kill_during_second_load()
+    kill_at(record, 2500ms)  // The second load is under way.
     expect_shown(1, unconfirmed)
-    expect_run(resume, 0, finished)
+    expect_recorded_run(resume, 0, finished)
     expect Peers.loads.size == 2 and Peers.measurements.size == 2
   })
 }
@@ -540,19 +480,19 @@ test "a load that was under way at a kill is asked about, and not started again"
 test "an unconfirmed load stays held through any number of 409s, until the oven says how it went"
     with Peers = FakeControllers { first_outcomes: ["zero_field", "overheated"] } {
   with_plans("a,100 200,", () => {
-    kill_during_second_load()
+    kill_at(record, 2500ms)  // The second load is under way.
     Peers.refuses_all = true
-    expect_run("{resume} --oven-timeout 2s", 1, unconfirmed)
+    expect_recorded_run("{resume} --oven-timeout 2s", 1, unconfirmed)
     Peers.refuses_all = false
-    expect_run(resume, 1, [measured, "a,200,1,,,,,voided: the oven overheated"])
+    expect_recorded_run(resume, 1, [measured, "a,200,1,,,,,voided: the oven overheated"])
   })
 }
 
 test "an unreadable specimen gets three fresh tries, and no more heat" {
   Peers.unreadable_tries = 5
   with_plans("a,100 200,", () => {
-    expect_run(record, 1, ["a,100,1,,,,,held: the magnetometer couldn't read it"])
-    expect_run(resume, 0, finished)
+    expect_recorded_run(record, 1, ["a,100,1,,,,,held: the magnetometer couldn't read it"])
+    expect_recorded_run(resume, 0, finished)
     expect Peers.loads.size == 2
   })
 }
@@ -571,18 +511,18 @@ test "a resumed run that stops before its fresh tries are done says so" {
 test "firings add up across runs, to the record's limit"
     with Peers = FakeControllers { first_outcomes: List.filled(9, "stray_field"), max_loads: 1 } {
   with_plans("a,100,", () => {
-    expect_run("{record} --max-firings 4 --oven-timeout 2s", 1, [
+    expect_recorded_run("{record} --max-firings 4 --oven-timeout 2s", 1, [
       "a,100,1,,,,,held: it cooled in a stray field",
     ])
     for arguments in [command(resume), show] {
       expect_refused("{arguments} --max-firings 3", `"site.rec": its --max-firings is 4, and not 3`)
-      write_file("plans.csv", plans_of("a,150,"))
+      change_plans("a,150,")
       expect_refused(arguments, `"site.rec": the plan for a differs from the record's`)
       write_file("plans.csv", "Steps, specimen\n 100 ,a\n")
     }
 
     Peers.max_loads = none
-    expect_run(resume + each("", " --max-firings 4"), 1, [
+    expect_recorded_run(resume + each("", " --max-firings 4"), 1, [
       "a,100,4,,,,,voided: it cooled in a stray field",
     ])
     expect Peers.loads.size == 4
@@ -602,10 +542,10 @@ test "a record that failed can be resumed once the disk is well" {
     process = start_until(record, 500ms)
     set_disk_fault(each(:full, :error, :error_after(1)))
     expect process.wait_for_exit(1m) == 3 and Peers.loads.size == 1
-    expect process.stdout() == report_of([measured, "a,200,0,,,,,not heated"])
+    expect process.stdout() == report_of(not_heated)
 
     set_disk_fault(:ok)
-    expect_run(resume, 0, finished)
+    expect_recorded_run(resume, 0, finished)
     power_loss()
     expect_shown(0, finished)
     expect Peers.loads.size == 2
@@ -614,9 +554,7 @@ test "a record that failed can be resumed once the disk is well" {
 
 test "resuming on a full disk starts no load, and loses no reading" {
   with_plans("a,100,\nb,100,", () => {
-    process = start_until(record, 2500ms)
-    process.signal(:kill)
-    _ = process.wait_for_exit(1s)
+    kill_at(record, 2500ms)
 
     set_disk_fault(:full)
     expect run_command(command(resume)).exit_code == 3
@@ -632,7 +570,7 @@ test "a file that's missing, damaged or no record at all is refused" {
     arguments = each(command(resume), show)
     expect_refused(arguments, `"site.rec": no such file or folder`)
 
-    expect_run(record, 0, finished)
+    expect_recorded_run(record, 0, finished)
     whole = read_file("site.rec") else panic("the run has a record")
     without_last_line = whole.trim().cut_last('\n').0 + "\n"
     for damaged in [whole.replace("200,", "300,"), without_last_line] {
@@ -649,17 +587,12 @@ test "a file that's missing, damaged or no record at all is refused" {
 
 test "an oven that's too small for the unconfirmed load is refused" {
   with_plans("a,100,\nb,100,", () => {
-    process = start_until(record, 500ms)
-    process.signal(:kill)
-    _ = process.wait_for_exit(1s)
+    kill_at(record, 500ms)
 
     Peers.capacity = 1
     (earlier, since) = (read_file("site.rec"), checkpoint())
-    expect run_command(command(resume)) == CommandResult {
-      exit_code: 2,
-      stderr: "demag: the record's unconfirmed load has 2 specimens, but the oven only holds 1\n",
-    }
-
+    expect run_command(command(resume))
+      == refusal("the record's unconfirmed load has 2 specimens, but the oven only holds 1")
     expect read_file("site.rec") == earlier and since.outgoing_calls("PUT").is_empty()
   })
 }
@@ -691,7 +624,7 @@ fn with_a_reheat(story: fn()) {
 fn expect_recovery() {
   has_record = read_file("site.rec") is not none
   expect has_record or Peers.loads.is_empty()
-  expect_run(if has_record { resume } else { record }, 0, true_rows)
+  expect_recorded_run(if has_record { resume } else { record }, 0, true_rows)
   expect Peers.loads.size == 3
 
   power_loss()
@@ -709,9 +642,7 @@ test "whatever fails in a new run, it can be finished" {
 
 test "whatever fails in a resumed run, it can be finished" {
   with_a_reheat(() => {
-    process = start_until(record, each(500ms, 2500ms))
-    process.signal(:kill)
-    _ = process.wait_for_exit(1s)
+    kill_at(record, each(500ms, 2500ms))
 
     arguments = command(resume)
     _ = simulate(() => run_command(arguments))
@@ -754,22 +685,12 @@ test "of several runs that start at once on one record, only one heats at a time
 
 test "a resumed record is locked too, and two that race for it don't both run" {
   with_a_reheat(() => {
-    process = start_until(record, 500ms)
-    process.signal(:kill)
-    _ = process.wait_for_exit(1s)
+    kill_at(record, 500ms)
 
     commands = [command(resume), command(resume), show]
     results = simulate(only: [], () => tasks.map(commands, arguments => run_command(arguments)))
     expect results.map(result => result.exit_code).sorted() == [0, 1, 2]
     expect_recovery()
-  })
-}
-
-// The rows of a specimen that has been read at each of these steps, and has no more.
-fn completed(name: Str, steps: [Int]) -> List<Text> {
-  steps.map(step => {
-    outcome = if step == steps.last() { "complete" } else { "measured" }
-    "{name},{step},1,3,4,0,5,{outcome}"
   })
 }
 
@@ -782,25 +703,26 @@ const differs = "the plan for a differs from the record's"
 
 test "a complete specimen goes on to added steps, and the record then has those" {
   with_plans("a,100 200,", () => {
-    expect_run(record, 0, finished)
+    expect_recorded_run(record, 0, finished)
 
     earlier = read_file("site.rec")
     change_plans("a,100 200 720,")
-    expect run_command(command(resume)) == CommandResult {
-      exit_code: 2,
-      stderr: "demag: a has a step of 720 C, but the oven only reaches 700 C\n",
-    }
-
+    expect run_command(command(resume))
+      == refusal("a has a step of 720 C, but the oven only reaches 700 C")
     expect read_file("site.rec") == earlier
 
     change_plans("a,100 200 300,")
     expect_shown(1, [measured, "a,200,1,3,4,0,5,measured", "a,300,0,,,,,not heated"])
-    expect_run(resume, 0, [measured, "a,200,1,3,4,0,5,measured", "a,300,1,3,4,0,5,complete"])
+    expect_recorded_run(resume, 0, [
+      measured,
+      "a,200,1,3,4,0,5,measured",
+      "a,300,1,3,4,0,5,complete",
+    ])
     expect Peers.loads.size == 3
     expect_plans_refused("a,100 200,", differs)
 
     change_plans("a,100 200 300 400,")
-    expect_run(resume, 0, completed("a", [100, 200, 300, 400]))
+    expect_recorded_run(resume, 0, completed("a", [100, 200, 300, 400]))
     expect Peers.loads.size == 4
   })
 }
@@ -808,7 +730,7 @@ test "a complete specimen goes on to added steps, and the record then has those"
 test "a step can go in before one whose load never started, and loads are shared as usual"
     with Peers = FakeControllers { max_loads: 1 } {
   with_plans("a,100 300,\nb,100 300,", () => {
-    expect_run("{record} --oven-timeout 2s", 1, [
+    expect_recorded_run("{record} --oven-timeout 2s", 1, [
       measured,
       "a,300,0,,,,,not heated",
       "b,100,1,3,4,0,5,measured",
@@ -817,7 +739,7 @@ test "a step can go in before one whose load never started, and loads are shared
 
     Peers.max_loads = none
     change_plans("a,100 200 300,\nb,100 300,")
-    expect_run(resume, 0, completed("a", [100, 200, 300]) + completed("b", [100, 300]))
+    expect_recorded_run(resume, 0, completed("a", [100, 200, 300]) + completed("b", [100, 300]))
     expect Peers.load_bodies()[1..]
       == [`{"celsius":200,"specimens":["a"]}`, `{"celsius":300,"specimens":["a","b"]}`]
   })
@@ -825,7 +747,7 @@ test "a step can go in before one whose load never started, and loads are shared
 
 test "a run with added steps asks about an unconfirmed load, and can be killed in its turn" {
   with_plans("a,100 200,", () => {
-    kill_during_second_load()
+    kill_at(record, 2500ms)  // The second load is under way.
     change_plans("a,100 200 300,")
     kill_at(resume, 2500ms)
     expect_shown(1, [
@@ -834,7 +756,7 @@ test "a run with added steps asks about an unconfirmed load, and can be killed i
       "a,300,1,,,,,held: the oven didn't confirm the load",
     ])
 
-    expect_run(resume, 0, completed("a", [100, 200, 300]))
+    expect_recorded_run(resume, 0, completed("a", [100, 200, 300]))
     expect Peers.loads.size == 3
   })
 }
@@ -842,13 +764,13 @@ test "a run with added steps asks about an unconfirmed load, and can be killed i
 test "a specimen that's held for a stray field is reheated before its added step"
     with Peers = FakeControllers { first_outcomes: ["stray_field"], max_loads: 1 } {
   with_plans("a,100,", () => {
-    expect_run("{record} --max-firings 4 --oven-timeout 2s", 1, [
+    expect_recorded_run("{record} --max-firings 4 --oven-timeout 2s", 1, [
       "a,100,1,,,,,held: it cooled in a stray field",
     ])
 
     Peers.max_loads = none
     change_plans("a,100 200,")
-    expect_run(resume, 0, ["a,100,2,3,4,0,5,measured", "a,200,1,3,4,0,5,complete"])
+    expect_recorded_run(resume, 0, ["a,100,2,3,4,0,5,measured", "a,200,1,3,4,0,5,complete"])
   })
 }
 
@@ -867,10 +789,10 @@ test "demagnetized and voided specimens stay so, wherever they gain steps"
     with Peers = FakeControllers { first_outcomes: ["zero_field", "overheated"] } {
   with_plans("a,100 200,6\nb,200,", () => {
     rows: List<Text> = ["a,100,1,3,4,0,5,demagnetized", "b,200,1,,,,,voided: the oven overheated"]
-    expect_run(record, 1, rows)
+    expect_recorded_run(record, 1, rows)
 
     change_plans("a,50 100 200 300,6\nb,100 200 300,")
-    expect_run(resume, 1, rows)
+    expect_recorded_run(resume, 1, rows)
     expect Peers.loads.size == 2
     expect_plans_refused("a,100 200 300,6\nb,100 200 300,", differs)
   })
@@ -878,7 +800,7 @@ test "demagnetized and voided specimens stay so, wherever they gain steps"
 
 test "a run that can't start doesn't give the record its added steps" {
   with_plans("a,100 200,", () => {
-    expect_run(record, 0, finished)
+    expect_recorded_run(record, 0, finished)
     earlier = read_file("site.rec")
     change_plans("a,100 200 300,")
 
@@ -895,7 +817,7 @@ test "a run that can't start doesn't give the record its added steps" {
 
 test "the record has the added steps before any load starts" {
   with_plans("a,100 200,", () => {
-    kill_during_second_load()
+    kill_at(record, 2500ms)  // The second load is under way.
     Peers.refuses_all = true
     change_plans("a,100 200 300,")
     _ = start_until(resume, 500ms)
@@ -912,7 +834,7 @@ test "whatever fails in a run that adds steps, it can be finished with those" {
     change_plans(two_plans)
     arguments = command(resume)
     _ = simulate(() => run_command(arguments))
-    expect_run(resume, 0, true_rows)
+    expect_recorded_run(resume, 0, true_rows)
     power_loss()
     expect_shown(0, true_rows)
   })
@@ -923,7 +845,7 @@ fn expect_steps_survive(plans: Str, exit_code: Int, rows: [Text]) {
   change_plans(plans)
   arguments = command(resume)
   _ = simulate(() => run_command(arguments))
-  expect_run(resume, exit_code, rows)
+  expect_recorded_run(resume, exit_code, rows)
 }
 
 test "whatever fails, a step that's added before a load that never started is still taken"
@@ -1072,7 +994,7 @@ test "an old record is left as it was if the oven is down, and takes added steps
       set_peer("oven", :ok)
       change_plans("basalt-1,500 580 620 650 680,\nbasalt-2,500 580,10\nbasalt-3,500 580,")
       gained = ["basalt-1,580,1,120,160,0,200,measured"] + completed("basalt-1", [620, 650, 680])
-      expect_run(resume, 0, first + gained + others)
+      expect_recorded_run(resume, 0, first + gained + others)
     },
   )
 }
@@ -1129,11 +1051,8 @@ test "a load that never started leaves its step unheated, and room for a cooler 
 
 test "a waiting load is shown as never started, unless an earlier run left it unconfirmed" {
   with_record(given_up_record, four_plans, () => {
-    expect_shown(1, unmeasured_pair + never_loaded)
+    expect_shown(1, unmeasured_pair + unheated_pair)
     write_file("site.rec", twice_stopped_record)
-    expect_shown(
-      1,
-      unmeasured_pair + rows_for("c d", "100,1,,,,,held: the oven didn't confirm the load"),
-    )
+    expect_shown(1, unmeasured_pair + unconfirmed_pair)
   })
 }
