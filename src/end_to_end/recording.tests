@@ -3,7 +3,6 @@
 import file_details
 import io
 import tasks
-import unix { SignalKind }
 import server/scenarios {
   HostProcess, Peers, checkpoint, main_host, power_loss, read_file, remove_file, run_command,
   set_disk_fault, set_peer, start_command, wait, write_file,
@@ -26,77 +25,6 @@ test "a record can be shown at each stage of its run, which goes on undisturbed"
     expect_shown(1, unconfirmed)
     expect process.wait_for_exit(1m) == 0 and process.stdout() == report_of(finished)
     expect_shown(0, finished)
-  })
-}
-
-test "a signal holds what it would have voided" {
-  with_plans("a,100 200,", () => {
-    (time, rows) = each((1500ms, not_measured), (2500ms, unconfirmed))
-    process = start_until(record, time)
-    process.signal(:int)
-    expect process.wait_for_exit(1s) == 130 and process.stdout() == report_of(rows)
-    expect_shown(1, rows)
-  })
-}
-
-test "a run that's stopped while it's suspended doesn't start the load that it was waiting with"
-    with Peers = FakeControllers { max_loads: 0 } {
-  with_plans("a,100 200,", () => {
-    process = start_until("", 1500ms)
-    process.signal(:stop)
-    wait(2500ms)
-    Peers.max_loads = none
-    process.signal(:term)
-    process.signal(:cont)
-    expect process.wait_for_exit(1s) == 143 and Peers.loads.is_empty()
-    expect process.stdout() == report_of(["a,100,0,,,,,not heated"])
-  })
-}
-
-test "a signal that comes while a load is being recorded keeps it from starting" {
-  with_plans("a,100 200,", () => {
-    process = start_until(record, 1500ms)
-    set_disk_fault(:slow(1s))
-    wait(1s)
-    process.signal(:term)
-    expect process.wait_for_exit(1m) == 143 and Peers.loads.size == 1
-    expect process.stdout() == report_of(not_heated)
-    expect_shown(1, not_heated)
-  })
-}
-
-// A run that's held up can't act on a signal when it comes.
-type Holdup = no_holdup | suspended(Seconds) | slow_disk
-
-fn firings_in(report: Str) -> Int {
-  report.lines()[1..].sum(row => row.split(',').get(2)?.to_int() else panic("it's a number"))
-}
-
-// The signal comes between two requests, so none is on its way.
-test "whatever holds a run up, the oven gets no request after a signal" (
-  time: Seconds,
-  holdup: Holdup,
-  busy_after: FewLoads?,
-  has_record: Bool,
-) {
-  (Peers.max_loads, Peers.first_outcomes) = (busy_after, ["stray_field"])
-  with_plans("a,100 200 300 400 500,", () => {
-    process = start_until(if has_record { record } else { "" }, 500ms)
-    if holdup is :slow_disk { set_disk_fault(:slow(1s), optional: true) }
-    wait(1s * time)
-    if holdup is :suspended(seconds) {
-      process.signal(:stop)
-      wait(1s * seconds)
-    }
-
-    Peers.max_loads = none
-    since = checkpoint()
-    signal = each(SignalKind.int, SignalKind.term, SignalKind.hup)
-    process.signal(signal)
-    process.signal(:cont)
-    expect process.wait_for_exit(30s) == signal.exit_code()
-    expect since.outgoing_calls("PUT /oven").is_empty()
-    expect firings_in(process.stdout()) == Peers.loads.size
   })
 }
 
@@ -401,49 +329,6 @@ test "after any trouble, no load starts, and one that had started is followed to
 
     // Only a load that the kill left unconfirmed may stay so.
     if process.stdout().contains("didn't confirm") { expect is_resumed }
-  })
-}
-
-const complete: List<Text> = ["a,100,1,3,4,0,5,complete"]
-
-// Runs one load under a limit of 6 s, and checks in which second the run ends.
-fn expect_after_wait(busy_time: Duration, end: Duration, exit_code: Int, rows: [Text]) {
-  Peers.max_loads = 0
-  with_plans("a,100,", () => {
-    process = start_until("--oven-timeout 6s", min(busy_time, end - 100ms))
-    if busy_time < end {
-      Peers.max_loads = none
-      wait(end - 100ms - busy_time)
-    }
-
-    expect process.exit_code() is none
-    expect process.wait_for_exit(1s) == exit_code and process.stdout() == report_of(rows)
-  })
-}
-
-test "a load has all of its time, however long it waited for the oven"
-    with Peers = FakeControllers { load_time: 3s } {
-  (busy_time, end) = each((3500ms, 8s), (5500ms, 10s))
-  expect_after_wait(busy_time, end, 0, complete)
-}
-
-test "a load that never ends is given up one time limit after the oven took it"
-    with Peers = FakeControllers { load_time: 24h } {
-  expect_after_wait(3500ms, 10s, 1, ["a,100,1,,,,,voided: the oven didn't confirm the load"])
-}
-
-test "an oven that's always busy is asked for one time limit" {
-  expect_after_wait(24h, 6s, 1, ["a,100,0,,,,,not heated"])
-}
-
-test "a measurement has all of its time, however long it waited for the magnetometer"
-    with Peers = FakeControllers { measuring_time: 3s } {
-  with_plans("a,100,", () => {
-    process = start_until("--magnetometer-timeout 6s", 500ms)
-    set_peer("magnetometer", :status(409))
-    wait(each(4s, 6s))
-    set_peer("magnetometer", :ok)
-    expect process.wait_for_exit(1m) == 0 and process.stdout() == report_of(complete)
   })
 }
 

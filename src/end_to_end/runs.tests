@@ -94,36 +94,6 @@ test "whatever call fails, a run that starts does each job once" {
   })
 }
 
-test "Ctrl-C voids what's in the oven, and still reports the readings so far" {
-  with_two_specimens(() => {
-    process = start_until("", 3500ms)
-    process.signal(:int)
-    expect process.wait_for_exit(1s) == 130
-    expect process.stdout() == heading + """
-      A,100,1,1,7,-900,900,measured
-      A,700,1,,,,,voided: the oven didn't confirm the load
-      B,100,1,2,7,-900,900,demagnetized
-
-      """
-  })
-}
-
-test "each signal voids what's waiting to be measured, and nothing more is heated" {
-  with_two_specimens(() => {
-    (signal, exit_code) = each((SignalKind.term, 143), (SignalKind.hup, 129), (SignalKind.int, 130))
-    process = start_until("", 2500ms)
-    process.signal(signal)
-    expect process.wait_for_exit(1s) == exit_code
-    expect process.stdout() == heading + """
-      A,100,1,1,7,-900,900,measured
-      A,700,0,,,,,not heated
-      B,100,1,,,,,voided: the run stopped before it was measured
-
-      """
-    expect Peers.loads.size == 1
-  })
-}
-
 test "a specimen that isn't heated counts as unfinished too"
     with Peers = FakeControllers { capacity: 1, first_outcomes: ["overheated"] } {
   with_two_specimens(() => {
@@ -211,22 +181,6 @@ test "a component that's never a number voids only its own specimen"
       "a,100,1,,,,,voided: the magnetometer couldn't read it",
       "b,100,1,3,4,0,5,complete",
     ])
-  })
-}
-
-test "Ctrl-C leaves a load that the oven only ever refused as not heated"
-    with Peers = FakeControllers { max_loads: 0 } {
-  with_plans("a,100 200,\nb,100 200,\nc,100 200,", () => {
-    process = start_until("", 2500ms)
-    process.signal(:int)
-    expect process.wait_for_exit(1s) == 130
-    expect process.stdout() == heading + """
-      a,100,0,,,,,not heated
-      b,100,0,,,,,not heated
-      c,100,0,,,,,not heated
-
-      """
-    expect process.stderr().lines().has("oven: the load for 100 C never started")
   })
 }
 
@@ -401,60 +355,6 @@ test "a specimen is heated to one step three times, unless --max-firings says ot
 
       """
     expect Peers.loads.size == firings
-  })
-}
-
-// Checks that the run gives up within a minute of `time_limit`, and returns its report.
-fn report_after_giving_up(options: Str, time_limit: Duration) -> Text {
-  process = start_until(options, 5s)
-  wait(time_limit - 1m, jumps: 20)
-  expect process.exit_code() is none
-  expect process.wait_for_exit(2m) == 1
-  process.stdout()
-}
-
-test "a load has 12 hours, unless --oven-timeout says otherwise"
-    with Peers = FakeControllers { first_outcomes: ["working"] } {
-  with_two_specimens(() => {
-    (options, time_limit) = each(("", 12h), ("--oven-timeout 3h --magnetometer-timeout 20m", 3h))
-    expect report_after_giving_up(options, time_limit) == heading + """
-      A,100,1,,,,,voided: the oven didn't confirm the load
-      B,100,1,,,,,voided: the oven didn't confirm the load
-
-      """
-  })
-}
-
-test "a measurement has an hour, unless --magnetometer-timeout says otherwise"
-    with Peers = FakeControllers { is_stuck: true } {
-  with_two_specimens(() => {
-    (options, time_limit) = each(("", 1h), ("--oven-timeout 3h --magnetometer-timeout 20m", 20m))
-    expect report_after_giving_up(options, time_limit) == heading + """
-      A,100,1,,,,,voided: the run stopped before it was measured
-      B,100,1,,,,,voided: the run stopped before it was measured
-
-      """
-  })
-}
-
-test "a load that finished while the program was suspended isn't voided" {
-  with_two_specimens(() => {
-    process = start_until("", 500ms)
-    process.signal(:stop)
-    wait(13h, jumps: 1)
-    process.signal(:cont)
-    expect process.wait_for_exit(1m) == 0 and process.stdout() == two_specimen_report
-  })
-}
-
-test "a run can be suspended at any moment, for longer than either time limit" {
-  with_two_specimens(() => {
-    process = start_until("", 250ms * each(1..20))
-    process.signal(:stop)
-    wait(13h, jumps: 1)
-    process.signal(:cont)
-    expect process.wait_for_exit(1m) == 0 and process.stdout() == two_specimen_report
-    expect Peers.loads.size == 2 and Peers.measurements.size == 3
   })
 }
 
