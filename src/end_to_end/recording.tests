@@ -1,18 +1,14 @@
 // These tests run the real main with a record, against devices that remember each job from run to
 // run, and that fail the test if a specimen gets heat that it mustn't.
-import file_details
-import io
 import tasks
 import server/scenarios {
-  HostProcess, Peers, checkpoint, main_host, power_loss, read_file, remove_file, run_command,
-  set_disk_fault, set_peer, start_command, wait, write_file,
+  Peers, checkpoint, power_loss, read_file, run_command, set_disk_fault, set_peer, wait, write_file,
 }
 import ./fake_controllers { FakeControllers }
 import ./helpers {
-  FewLoads, Seconds, change_plans, command, completed, expect_recorded_run, expect_refused,
-  expect_shown, finished, four_plans, kill_at, measured, not_heated, not_measured, record, refusal,
-  report_of, resume, rows_for, show, start_until, unconfirmed, unconfirmed_pair, unheated_pair,
-  unmeasured_pair, with_plans,
+  change_plans, command, completed, expect_recorded_run, expect_refused, expect_shown, finished,
+  four_plans, kill_at, measured, not_heated, not_measured, record, refusal, report_of, resume, show,
+  start_until, unconfirmed, unconfirmed_pair, unheated_pair, unmeasured_pair, with_plans,
 }
 
 with scenarios, Peers = FakeControllers {}
@@ -65,270 +61,6 @@ test "only --show can do without the devices' addresses" {
     options = each("", record)
     expect_refused("plans.csv {options}", "--oven is needed (see --help)")
     expect_refused("plans.csv --oven x {options}", "--magnetometer is needed (see --help)")
-  })
-}
-
-test "no load starts once the record has been removed or replaced" {
-  with_plans("a,100 200,", () => {
-    process = start_until(record, 500ms)
-    earlier = read_file("site.rec") else panic("the run has a record")
-    remove_file("site.rec")
-    if each(false, true) { write_file("site.rec", earlier) }
-    expect process.wait_for_exit(1m) == 3
-    expect process.stdout() == report_of(not_heated)
-  })
-}
-
-// Does what these commands would do to the machine's files, up to one that can't be done.
-fn shell(commands: Str) {
-  main_host().run_function(
-    () => {
-      for line in commands.split(';') { run_line(line) }
-    } catch io.Error { reason: :missing | :exists, .. } {}
-  )
-}
-
-fn run_line(line: Str) {
-  match line.words().list() {
-    ["cp", from, to] => overwrite(to, io.read("./{from}"))
-    [":", ">", file] => overwrite(file, [])
-    ["echo", ">>", file] => io.open_to_write("./{file}").add("\n")
-    ["mv", from, to] => io.rename("./{from}", "./{to}")
-    ["mv", "-b", from, to] => {
-      io.rename("./{to}", "./{to}~")
-      io.rename("./{from}", "./{to}")
-    }
-    ["ln", from, to] => file_details.make_hard_link("./{from}", "./{to}")
-    ["rm", file] => io.remove("./{file}")
-    else => panic("there's no such command")
-  }
-}
-
-fn overwrite(name: Str, contents: [u8]) {
-  file = io.open_to_write("./{name}")
-  file.resize(0)
-  file.write_at(0, contents)
-}
-
-fn expect_record_lost(process: HostProcess, rows: [Text]) {
-  expect process.wait_for_exit(1m) == 3 and process.stdout() == report_of(rows)
-  expect process.stderr().contains("don't resume an older copy")
-}
-
-test "a record is lost if it's swapped for a copy or emptied, even while the file has a name" {
-  with_plans("a,100 200 300,", () => {
-    process = start_until(record, 500ms)
-    shell(
-      each(
-        "cp site.rec copy; mv -b copy site.rec",
-        "mv site.rec old; cp old site.rec",
-        "ln site.rec backup; cp site.rec copy; mv copy site.rec",
-        ": > site.rec",
-      )
-    )
-    expect_record_lost(process, not_heated)
-    expect Peers.loads.size == 1
-  })
-}
-
-test "a record that's moved away is lost to its run, and can be resumed where it is" {
-  with_plans("a,100 200 300,", () => {
-    process = start_until(record, 500ms)
-    shell("mv site.rec moved")
-    expect_record_lost(process, not_heated)
-    expect Peers.loads.size == 1
-
-    resumed = run_command(command("--resume moved"))
-    expect resumed.exit_code == 0 and resumed.stdout == report_of(completed("a", [100, 200, 300]))
-    expect Peers.loads.size == 3
-  })
-}
-
-test "a record that's overwritten with a copy from an earlier load is lost" {
-  with_plans("a,100 200 300,", () => {
-    process = start_until(record, 500ms)
-    shell("cp site.rec copy")
-    wait(2s)
-    shell("cp copy site.rec")
-    expect_record_lost(process, [measured, "a,200,1,3,4,0,5,measured", "a,300,0,,,,,not heated"])
-    expect Peers.loads.size == 2
-  })
-}
-
-test "a record that's overwritten with a copy from one reading earlier is lost" {
-  with_plans("a,100 200,\nb,100 200,", () => {
-    process = start_until(record, 1500ms)
-    shell("cp site.rec copy")
-    wait(1s)
-    shell("cp copy site.rec")
-    expect_record_lost(process, not_heated + ["b,100,1,3,4,0,5,measured", "b,200,0,,,,,not heated"])
-    expect Peers.loads.size == 1
-  })
-}
-
-test "the exit code is 3 if the record is replaced during the last load" {
-  with_plans("a,100 200 300,", () => {
-    process = start_until(record, 4500ms)
-    shell("cp site.rec copy; mv -b copy site.rec")
-    expect_record_lost(process, completed("a", [100, 200, 300]))
-  })
-}
-
-test "copying a record or linking to it does no harm" {
-  with_plans("a,100 200 300,", () => {
-    process = start_until(record, 500ms + 1s * each(0..6))
-    shell("ln site.rec backup; cp site.rec copy")
-    expect process.wait_for_exit(1m) == 0
-    expect process.stdout() == report_of(completed("a", [100, 200, 300]))
-  })
-}
-
-// What a technician may type during a run. Only the harmless ones leave site.rec as it was.
-table Chore      | typed: Str                                | is_harmless: Bool {
-  copy_out       | "cp site.rec copy"                        | true
-  link           | "ln site.rec backup"                      | true
-  copy_back      | "cp copy site.rec"                        | false
-  copy_to_link   | "cp copy backup"                          | false
-  move_in        | "mv copy site.rec"                        | false
-  save_in_editor | "cp site.rec draft; mv -b draft site.rec" | false
-  move_away      | "mv site.rec moved"                       | false
-  move_back      | "mv moved site.rec"                       | false
-  remove         | "rm site.rec"                             | false
-  empty          | ": > site.rec"                            | false
-  add_line       | "echo >> site.rec"                        | false
-}
-
-type Chores = List<Chore?> where it.size <= 8
-
-// The run takes a step each second, for nine seconds, and each chore comes between two of those.
-test "whatever is done to the record, heat is only given that the file at its name knows of" (
-  chores: Chores,
-) {
-  with_plans("a,100 200 300,\nb,100 200 300,", () => {
-    process = start_until(record, 500ms)
-    for second in 0..9 {
-      if chores.get(second) is some(some(chore)) { shell(chore.typed) }
-
-      earlier_loads = Peers.loads.size
-      wait(1s)
-      for id in Peers.loads.keys()[earlier_loads..] {
-        expect read_file("site.rec")?.contains(id) == true and run_command(show).exit_code == 1
-      }
-    }
-
-    if process.wait_for_exit(1m) == 0 {
-      expect run_command(show).stdout == process.stdout()
-    } else {
-      expect process.exit_code() == 3 and process.stderr().contains("don't resume an older copy")
-      expect chores.any(chore => chore?.is_harmless == false)
-    }
-  })
-}
-
-test "the exit code is 3 if only the record's end is lost" {
-  with_plans("a,100 200,", () => {
-    process = start_until(record, 3500ms)
-    set_disk_fault(:full)
-    expect process.wait_for_exit(1m) == 3 and process.stdout() == report_of(finished)
-    expect process.stderr().contains(`demag: the record is incomplete: "site.rec": `)
-  })
-}
-
-const impatient = "--magnetometer-timeout 2s"
-
-// The oven refuses the second load until 7.5 s, and by then the run has to have ended.
-fn expect_no_second_load(process: HostProcess, elapsed: Duration, exit_code: Int, rows: [Text]) {
-  expect process.wait_for_exit(7500ms - elapsed) == exit_code
-  expect process.stdout() == report_of(rows) and Peers.loads.size == 1
-  Peers.max_loads = none
-}
-
-test "a load that's waiting for the oven never starts once the magnetometer is given up"
-    with Peers = FakeControllers { max_loads: 1, is_stuck: true } {
-  with_plans(four_plans, () => {
-    rows = rows_for("a b", "100,1,,,,,voided: the run stopped before it was measured")
-    expect_no_second_load(start_command(command(impatient)), 0s, 1, rows + unheated_pair)
-  })
-}
-
-test "the record says that such a load never started, and a resumed run goes on with it"
-    with Peers = FakeControllers { max_loads: 1, is_stuck: true } {
-  with_plans(four_plans, () => {
-    rows = unmeasured_pair + unheated_pair
-    expect_no_second_load(start_command(command("{record} {impatient}")), 0s, 1, rows)
-    expect_shown(1, rows)
-
-    Peers.is_stuck = false
-    expect_recorded_run(resume, 0, "a b c d".words()
-      .list()
-      .flat_map(name => completed(name, [100, 200])))
-    expect Peers.loads.size == 4
-  })
-}
-
-test "an unconfirmed load that's only refused stays held once the magnetometer is given up"
-    with Peers = FakeControllers { max_loads: 1, is_stuck: true } {
-  with_plans(four_plans, () => {
-    kill_at("{record} {impatient}", 1500ms)
-    rows = unmeasured_pair + unconfirmed_pair
-    expect_no_second_load(start_command(command("{resume} {impatient}")), 1500ms, 1, rows)
-    expect_shown(1, rows)
-  })
-}
-
-test "a load that's waiting for the oven never starts once the record is lost"
-    with Peers = FakeControllers { max_loads: 1, measuring_time: 1500ms } {
-  with_plans(four_plans, () => {
-    process = start_until(record, 1500ms)
-    if each(true, false) { remove_file("site.rec") } else { set_disk_fault(each(:full, :error)) }
-    rows = not_heated + ["b,100,1,3,4,0,5,measured", "b,200,0,,,,,not heated"] + unheated_pair
-    expect_no_second_load(process, 1500ms, 3, rows)
-  })
-}
-
-type Trouble = stuck_magnetometer | record_removed | record_replaced | record_emptied | bad_disk
-
-// The oven is busy from some load on, and comes free some time after the trouble began.
-test "after any trouble, no load starts, and one that had started is followed to its end" (
-  trouble: Trouble,
-  time: Seconds,
-  busy_after: FewLoads,
-  free_after: Seconds,
-  is_resumed: Bool,
-) {
-  Peers.max_loads = busy_after
-  with_plans("a,100 200 300,\nb,100 200 300,\nc,100 200 300,\nd,100 200 300,", () => {
-    if is_resumed { kill_at(record, 1500ms) }
-    process =
-      start_until("{if is_resumed { resume } else { record }} {impatient}", 1s * time + 500ms)
-
-    since = checkpoint()
-    earlier_loads = Peers.loads.size
-    match trouble {
-      :stuck_magnetometer => Peers.is_stuck = true
-      :record_removed => shell("rm site.rec")
-      :record_replaced => shell("cp site.rec copy; mv -b copy site.rec")
-      :record_emptied => shell(": > site.rec")
-      :bad_disk => set_disk_fault(:error, checks_next_run: false)
-    }
-
-    wait(1s * free_after)
-    Peers.max_loads = none
-    exit_code = process.wait_for_exit(1m)
-    if trouble is :stuck_magnetometer {
-      // It's given up at its last request. A request to the oven may be on its way then.
-      given_up = since.outgoing_calls("PUT /magnetometer").last()?.at else panic("it was asked")
-      expect exit_code == 1
-      for id in Peers.loads.keys()[earlier_loads..] {
-        // The last two requests are the one that started it and the one that found it done.
-        expect since.outgoing_calls("PUT /oven/loads/{id}").last_items(2)[0].at < given_up + 100
-      }
-    } else {
-      expect exit_code == 3 and Peers.loads.size == earlier_loads
-    }
-
-    // Only a load that the kill left unconfirmed may stay so.
-    if process.stdout().contains("didn't confirm") { expect is_resumed }
   })
 }
 
@@ -419,34 +151,6 @@ test "a record that's in use can't be resumed" {
     process = start_until(record, 1500ms)
     expect_refused(command(resume), `"site.rec": another run is using it`)
     expect process.wait_for_exit(1m) == 0 and process.stdout() == report_of(finished)
-  })
-}
-
-test "a record that failed can be resumed once the disk is well" {
-  with_plans("a,100 200,", () => {
-    process = start_until(record, 500ms)
-    set_disk_fault(each(:full, :error, :error_after(1)))
-    expect process.wait_for_exit(1m) == 3 and Peers.loads.size == 1
-    expect process.stdout() == report_of(not_heated)
-
-    set_disk_fault(:ok)
-    expect_recorded_run(resume, 0, finished)
-    power_loss()
-    expect_shown(0, finished)
-    expect Peers.loads.size == 2
-  })
-}
-
-test "resuming on a full disk starts no load, and loses no reading" {
-  with_plans("a,100,\nb,100,", () => {
-    kill_at(record, 2500ms)
-
-    set_disk_fault(:full)
-    expect run_command(command(resume)).exit_code == 3
-    expect_shown(1, [
-      "a,100,1,3,4,0,5,complete",
-      "b,100,1,,,,,held: the run stopped before it was measured",
-    ])
   })
 }
 

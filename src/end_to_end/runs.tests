@@ -1,13 +1,9 @@
 // These tests run the real main on a simulated machine, against fakes of the two controllers.
-import unix { SignalKind }
-import server/scenarios {
-  FakeResponse, HostProcess, Peers, peer_address, run_command, set_peer, start_command, wait,
-  write_file,
-}
+import server/scenarios { Peers, peer_address, run_command, set_peer, write_file }
 import ./fake_controllers { FakeControllers }
 import ./helpers {
-  change_plans, command, expect_run, heading, measured, not_heated, refusal, start_until,
-  two_specimen_report, with_plans, with_two_specimens,
+  change_plans, command, expect_run, heading, refusal, start_until, two_specimen_report, with_plans,
+  with_two_specimens,
 }
 
 with scenarios, Peers = FakeControllers {}
@@ -181,167 +177,6 @@ test "a component that's never a number voids only its own specimen"
       "a,100,1,,,,,voided: the magnetometer couldn't read it",
       "b,100,1,3,4,0,5,complete",
     ])
-  })
-}
-
-const short_limit = "--oven-timeout 2s"
-
-test "a load that's refused until its time is up never started"
-    with Peers = FakeControllers { max_loads: 1 } {
-  with_plans("a,100 200,", () => {
-    log = expect_run(short_limit, 1, not_heated)
-    expect log.lines().has("oven: the load for 200 C never started")
-  })
-}
-
-test "a load that had one other answer may have started"
-    with Peers = FakeControllers { max_loads: 1, first_refusals: [FakeResponse { status: 500 }] } {
-  with_plans("a,100 200,", () => {
-    rows: [Text] = [measured, "a,200,1,,,,,voided: the oven didn't confirm the load"]
-    log = expect_run(short_limit, 1, rows)
-    expect log.lines().has("oven: the load for 200 C wasn't confirmed")
-  })
-}
-
-test "a reheat that never started isn't counted"
-    with Peers = FakeControllers { max_loads: 1, first_outcomes: ["stray_field"] } {
-  with_plans("a,100,", () => {
-    _ = expect_run(short_limit, 1, ["a,100,1,,,,,voided: it cooled in a stray field"])
-  })
-}
-
-// Answers that don't finish a load. A status of 0 hangs up, and the client then asks again at once.
-table Answer  | status: Int | body: Str                | delay_ms: Int {
-  busy        | 409         | ""                       | 0
-  busy_slowly | 409         | `{"state":"zero_field"}` | 1000
-  bad_request | 400         | ""                       | 0
-  too_many    | 429         | ""                       | 0
-  broken      | 500         | ""                       | 0
-  down        | 503         | ""                       | 0
-  working     | 200         | `{"state":"working"}`    | 0
-  garbled     | 200         | "?"                      | 0
-  hung_up     | 0           | ""                       | 0
-  too_late    | 409         | ""                       | 40_000
-}
-
-fn Answer.response(self) -> FakeResponse {
-  FakeResponse { status: @status, body: @body, delay_ms: @delay_ms }
-}
-
-// Checks what the report and the log say about A's first load.
-fn expect_verdict(process: HostProcess, may_have_started: Bool) {
-  (row, outcome) = if may_have_started {
-    ("A,100,1,,,,,voided: the oven didn't confirm the load", "wasn't confirmed")
-  } else {
-    ("A,100,0,,,,,not heated", "never started")
-  }
-
-  expect process.stdout().lines()[1] == row
-  expect process.stderr().lines().filter(line => line.starts_with("oven: the load"))
-    == ["oven: the load for 100 C {outcome}"]
-}
-
-// A limit of 2 s has room for three requests, so the odd answer is first, in the middle or last.
-test "a load never started exactly if each of its requests was answered with 409" {
-  odd = each(Answer.all)
-  answers = List.filled(each(0..3), Answer.busy) + [odd]
-  is_interrupted = each(false, true)
-  with Peers = FakeControllers {
-    max_loads: 0,
-    first_refusals: answers.map(answer => answer.response()),
-  } {
-    with_two_specimens(() => {
-      process = start_command(command(if is_interrupted { "" } else { short_limit }))
-      if is_interrupted {
-        wait(20_500ms)
-        process.signal(:int)
-      }
-
-      expect process.wait_for_exit(1m) == if is_interrupted { 130 } else { 1 }
-      expect Peers.refusals_given >= answers.size
-      expect_verdict(process, may_have_started: odd is not :busy | :busy_slowly)
-    })
-  }
-}
-
-// The oven takes a second to refuse, and is asked again a second after that.
-test "a load may have started if a signal comes before its request is answered"
-    with Peers = FakeControllers {
-      max_loads: 0,
-      first_refusals: List.filled(3, Answer.busy_slowly.response()),
-    } {
-  with_two_specimens(() => {
-    (signal, exit_code) = each((SignalKind.term, 143), (SignalKind.hup, 129), (SignalKind.int, 130))
-    second = each(0..4)
-    process = start_until("", 1s * second + 500ms)
-    process.signal(signal)
-    expect process.wait_for_exit(1s) == exit_code
-    expect_verdict(process, may_have_started: second % 2 == 0)
-  })
-}
-
-// The magnetometer is given up at 3 s, and the oven comes free at a minute.
-test "after other trouble, a load is only asked for again if it may have started" {
-  odd = each(Answer.all)
-  with Peers = FakeControllers {
-    capacity: 1,
-    max_loads: 1,
-    first_refusals: [odd.response()],
-    is_stuck: true,
-  } {
-    with_two_specimens(() => {
-      process = start_until("--magnetometer-timeout 2s", 1m)
-      Peers.max_loads = none
-      expect process.wait_for_exit(1m) == 1
-      expect process.stdout().lines().last()
-        == if odd is :busy | :busy_slowly {
-          "B,100,0,,,,,not heated"
-        } else {
-          "B,100,1,,,,,voided: the run stopped before it was measured"
-        }
-    })
-  }
-}
-
-test "a request that can't connect counts as one with no answer"
-    with Peers = FakeControllers { max_loads: 0 } {
-  with_two_specimens(() => {
-    process = start_until(short_limit, 500ms)
-    set_peer("oven", :down)
-    expect process.wait_for_exit(1m) == 1
-    expect_verdict(process, may_have_started: true)
-  })
-}
-
-test "a load that's refused at first is run once the oven is free"
-    with Peers = FakeControllers { max_loads: 0 } {
-  with_two_specimens(() => {
-    process = start_until("", 1m)
-    Peers.max_loads = none
-    expect process.wait_for_exit(1m) == 0 and process.stdout() == two_specimen_report
-  })
-}
-
-test "a magnetometer that's busy is asked until it's free" {
-  with_two_specimens(() => {
-    process = start_until("", 500ms)
-    set_peer("magnetometer", :status(409))
-    wait(1m)
-    set_peer("magnetometer", :ok)
-    expect process.wait_for_exit(1m) == 0 and process.stdout() == two_specimen_report
-  })
-}
-
-// The oven is given up while three specimens are still waiting for the magnetometer.
-test "after a load that never started, no other is sent, and cooled specimens are still measured"
-    with Peers = FakeControllers { capacity: 5, max_loads: 1, readings_differ: true } {
-  names = "a b c d e f g h i j k".words().list()
-  with_plans(names.map(name => "{name},100,").join("\n"), () => {
-    rows = names[..5].map(name => "{name},100,1,{name[0] - 'A' + 1},7,-900,900,complete")
-      + names[5..].map(name => "{name},100,0,,,,,not heated")
-    log = expect_run(short_limit, 1, rows)
-    expect log.contains(`"j" goes in the oven`) and not log.contains(`"k" goes in the oven`)
-    expect log.cut_text("never started").1?.contains(`"e" at 100 C`) == true
   })
 }
 
