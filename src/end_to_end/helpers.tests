@@ -122,6 +122,11 @@ pub fn expect_refused(arguments: Str, message: Str) {
   expect read_file("site.rec") == earlier and since.outgoing_calls("GET").is_empty()
 }
 
+pub fn expect_plans_refused(rows: Str, problem: Str) {
+  change_plans(rows)
+  for arguments in [command(resume), show] { expect_refused(arguments, "\"site.rec\": {problem}") }
+}
+
 // Generated inputs
 
 pub type Seconds = Int where 0 <= it <= 8
