@@ -1,9 +1,8 @@
-// These tests run the real main on a simulated machine, against fakes of the two controllers.
-import server/scenarios { Peers, peer_address, run_command, set_peer, write_file }
+// Runs with no record: their loads, readings, log, report and exit code.
+import server/scenarios { Peers, run_command, write_file }
 import ./fake_controllers { FakeControllers }
 import ./helpers {
-  change_plans, command, expect_run, heading, refusal, start_until, two_specimen_report, with_plans,
-  with_two_specimens,
+  command, expect_run, heading, start_until, two_specimen_report, with_plans, with_two_specimens,
 }
 
 with scenarios, Peers = FakeControllers {}
@@ -24,6 +23,18 @@ test "a run logs each reading, and reports each series" {
     ]
     expect Peers.load_bodies()
       == [`{"celsius":100,"specimens":["A","B"]}`, `{"celsius":700,"specimens":["A"]}`]
+  })
+}
+
+test "loads are as large as the oven says, with the names as they were written"
+    with Peers = FakeControllers { capacity: 3 } {
+  with_two_specimens(() => {
+    write_file("plans.csv", "specimen,steps\nd,100\nC,100\nb é,100\nA,100\n")
+    result = run_command(command())
+    expect result.exit_code == 0
+    expect result.stdout.lines().map(line => line.cut(',').0) == ["specimen", "d", "C", "b é", "A"]
+    expect Peers.load_bodies()
+      == [`{"celsius":100,"specimens":["d","C","b é"]}`, `{"celsius":100,"specimens":["A"]}`]
   })
 }
 
@@ -58,20 +69,6 @@ test "after a kill, the log has all the heat so far, and each reading that was t
   })
 }
 
-test "a voided specimen makes the exit code 1"
-    with Peers = FakeControllers { first_outcomes: ["stray_field"] } {
-  with_two_specimens(() => {
-    result = run_command(command("--max-firings 1"))
-    expect result.exit_code == 1
-    expect result.stderr.ends_with("demag: 2 of 2 specimens didn't finish\n")
-    expect result.stdout == heading + """
-      A,100,1,,,,,voided: it cooled in a stray field
-      B,100,1,,,,,voided: it cooled in a stray field
-
-      """
-  })
-}
-
 test "whatever call fails, a run that starts does each job once" {
   with_two_specimens(() => {
     arguments = command()
@@ -87,6 +84,22 @@ test "whatever call fails, a run that starts does each job once" {
     } else {
       expect result.exit_code == 0 and result.stdout == two_specimen_report
     }
+  })
+}
+
+// Specimens that don't finish
+
+test "a voided specimen makes the exit code 1"
+    with Peers = FakeControllers { first_outcomes: ["stray_field"] } {
+  with_two_specimens(() => {
+    result = run_command(command("--max-firings 1"))
+    expect result.exit_code == 1
+    expect result.stderr.ends_with("demag: 2 of 2 specimens didn't finish\n")
+    expect result.stdout == heading + """
+      A,100,1,,,,,voided: it cooled in a stray field
+      B,100,1,,,,,voided: it cooled in a stray field
+
+      """
   })
 }
 
@@ -117,6 +130,21 @@ test "one specimen that can't be read is counted, and the other finishes"
       """
   })
 }
+
+test "a specimen is heated to one step three times, unless --max-firings says otherwise"
+    with Peers = FakeControllers { first_outcomes: List.filled(20, "stray_field") } {
+  with_two_specimens(() => {
+    (option, firings) = each(("", 3), ("--max-firings 5", 5))
+    expect run_command(command(option)).stdout == heading + """
+      A,100,{firings},,,,,voided: it cooled in a stray field
+      B,100,{firings},,,,,voided: it cooled in a stray field
+
+      """
+    expect Peers.loads.size == firings
+  })
+}
+
+// Odd readings
 
 test "a reading with a fraction is rounded, and the run goes on"
     with Peers = FakeControllers {
@@ -177,82 +205,5 @@ test "a component that's never a number voids only its own specimen"
       "a,100,1,,,,,voided: the magnetometer couldn't read it",
       "b,100,1,3,4,0,5,complete",
     ])
-  })
-}
-
-test "a specimen is heated to one step three times, unless --max-firings says otherwise"
-    with Peers = FakeControllers { first_outcomes: List.filled(20, "stray_field") } {
-  with_two_specimens(() => {
-    (option, firings) = each(("", 3), ("--max-firings 5", 5))
-    expect run_command(command(option)).stdout == heading + """
-      A,100,{firings},,,,,voided: it cooled in a stray field
-      B,100,{firings},,,,,voided: it cooled in a stray field
-
-      """
-    expect Peers.loads.size == firings
-  })
-}
-
-test "loads are as large as the oven says, with the names as they were written"
-    with Peers = FakeControllers { capacity: 3 } {
-  with_two_specimens(() => {
-    write_file("plans.csv", "specimen,steps\nd,100\nC,100\nb é,100\nA,100\n")
-    result = run_command(command())
-    expect result.exit_code == 0
-    expect result.stdout.lines().map(line => line.cut(',').0) == ["specimen", "d", "C", "b é", "A"]
-    expect Peers.load_bodies()
-      == [`{"celsius":100,"specimens":["d","C","b é"]}`, `{"celsius":100,"specimens":["A"]}`]
-  })
-}
-
-test "nothing is heated if the plans are wrong" {
-  with_two_specimens(() => {
-    expect run_command("no-{command()}") == refusal(`"no-plans.csv": no such file or folder`)
-
-    write_file("plans.csv", "specimen,steps\nA,200 100\n")
-    expect run_command(command())
-      == refusal("line 2: each step has to be hotter than the one before")
-
-    write_file("plans.csv", "specimen,steps\nA,100\nB,100 701\n")
-    expect run_command(command())
-      == refusal("B has a step of 701 C, but the oven only reaches 700 C")
-    expect Peers.loads.is_empty()
-  })
-}
-
-test "a fraction in the plans is refused, and not rounded" {
-  with_plans("a,100 200,1234.5", () => {
-    expect run_command(command())
-      == refusal("line 2: stop_below has to be blank, or a whole number from 0 up")
-
-    change_plans("a,100.5 200,")
-    expect run_command(command())
-      == refusal("line 2: a step has to be whole degrees above 0, but one is 100.5")
-    expect Peers.loads.is_empty()
-  })
-}
-
-test "nothing is heated if a limit is 0" {
-  with_two_specimens(() => {
-    (option, zero) =
-      each(("--max-firings", "0"), ("--oven-timeout", "0s"), ("--magnetometer-timeout", "0s"))
-    result = run_command(command("{option} {zero}"))
-    expect result.exit_code == 2 and result.stderr.starts_with("demag: {option}")
-    expect Peers.loads.is_empty()
-  })
-}
-
-test "nothing is heated unless both devices are ready" {
-  with_two_specimens(() => {
-    expect run_command("plans.csv --oven hot --magnetometer cold") == refusal("--oven isn't a URL")
-    expect run_command("plans.csv --oven {peer_address("oven")} --magnetometer cold")
-      == refusal("--magnetometer isn't a URL")
-
-    arguments = command()
-    device = each("oven", "magnetometer")
-    set_peer(device, each(:status(503), :status(404), :down, :stall))
-    result = run_command(arguments)
-    expect result.exit_code == 2 and result.stderr.starts_with("demag: the {device} isn't ready: ")
-    expect Peers.loads.is_empty()
   })
 }
