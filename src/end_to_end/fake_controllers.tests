@@ -12,6 +12,7 @@ pub shared type FakeControllers {
   pub first_outcomes: List<Text> = [],          // The other loads cool in zero field.
   pub max_loads: Int? = none,                   // It refuses to start any more.
   pub refuses_all: Bool = false,                // It even refuses to say how a load went.
+  pub botches_starts: Bool = false,             // It answers 500 to a request that starts a load.
   pub first_refusals: List<FakeResponse> = [],  // The other refusals are 409s.
 
   // How the magnetometer behaves.
@@ -55,6 +56,7 @@ fn FakeControllers.put_load(edit self, id: Str, request: PeerRequest) -> FakeRes
   if not @loads.has(id) {
     if not is_idle(@loads) or @max_loads == @loads.size { return @refuse_load() }
     @start_load(id, request)
+    if @botches_starts { return FakeResponse { status: 500 } }
   }
 
   FakeResponse { body: @loads[id].reply_to(request) }

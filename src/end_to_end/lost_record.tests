@@ -96,6 +96,20 @@ test "a record that's overwritten with a copy from one reading earlier is lost" 
   })
 }
 
+test "a record is lost if only its first line is put back to an earlier one" {
+  with_plans("a,100 200 300,", () => {
+    process = start_until(record, 500ms)
+    shell("head -1 site.rec > header")
+    wait(2s)
+    size = read_file("site.rec")?.size
+    shell("cat header 1<> site.rec")
+    expect read_file("site.rec")?.size == size
+
+    expect_record_lost(process, [measured, "a,200,1,3,4,0,5,measured", "a,300,0,,,,,not heated"])
+    expect Peers.loads.size == 2
+  })
+}
+
 test "the exit code is 3 if the record is replaced during the last load" {
   with_plans("a,100 200 300,", () => {
     process = start_until(record, 4500ms)

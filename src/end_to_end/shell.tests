@@ -17,6 +17,8 @@ fn run_line(line: Str) {
     ["cp", from, to] => overwrite(to, io.read("./{from}"))
     [":", ">", file] => overwrite(file, [])
     ["echo", ">>", file] => io.open_to_write("./{file}").add("\n")
+    ["head", "-1", from, ">", to] => overwrite(to, io.read_text("./{from}").lines()[0] + "\n")
+    ["cat", from, "1<>", to] => io.open_to_write("./{to}").write_at(0, io.read("./{from}"))
     ["mv", from, to] => io.rename("./{from}", "./{to}")
     ["mv", "-b", from, to] => {
       io.rename("./{to}", "./{to}~")

@@ -2,7 +2,8 @@
 import server/scenarios { Peers, set_peer, wait }
 import ./fake_controllers { FakeControllers }
 import ./helpers {
-  heading, report_of, start_until, two_specimen_report, with_plans, with_two_specimens,
+  expect_recorded_run, heading, record, report_of, resume, start_until, two_specimen_report,
+  with_plans, with_two_specimens,
 }
 
 with scenarios, Peers = FakeControllers {}
@@ -70,6 +71,21 @@ test "a load that never ends is given up one time limit after the oven took it"
 
 test "an oven that's always busy is asked for one time limit" {
   expect_after_wait(24h, 6s, 1, ["a,100,0,,,,,not heated"])
+}
+
+test "only a `working` starts a load's time, so one that's taken with an error at the limit is held"
+    with Peers = FakeControllers { max_loads: 0, botches_starts: true, load_time: 3s } {
+  with_plans("a,100,", () => {
+    process = start_until("{record} --oven-timeout 6s", 5500ms)
+    Peers.max_loads = none
+    wait(400ms)
+    expect process.exit_code() is none
+    expect process.wait_for_exit(1s) == 1 and Peers.loads.size == 1
+    expect process.stdout() == report_of(["a,100,1,,,,,held: the oven didn't confirm the load"])
+
+    expect_recorded_run(resume, 0, complete)
+    expect Peers.loads.size == 1
+  })
 }
 
 test "a measurement has all of its time, however long it waited for the magnetometer"
