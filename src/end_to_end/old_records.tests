@@ -2,9 +2,9 @@
 import server/scenarios { Peers, run_command, set_peer, write_file }
 import ./fake_controllers { FakeControllers }
 import ./helpers {
-  change_plans, command, completed, expect_plans_refused, expect_recorded_run, expect_shown,
-  four_plans, measured, not_heated, resume, unconfirmed_pair, unheated_pair, unmeasured_pair,
-  with_plans,
+  change_plans, command, completed, expect_plans_refused, expect_recorded_run, expect_refused,
+  expect_shown, four_plans, measured, not_heated, resume, show, unconfirmed_pair, unheated_pair,
+  unmeasured_pair, with_plans,
 }
 
 with scenarios, Peers = FakeControllers {}
@@ -187,5 +187,120 @@ test "a waiting load is shown as never started, unless an earlier run left it un
     expect_shown(1, unmeasured_pair + unheated_pair)
     write_file("site.rec", twice_stopped_record)
     expect_shown(1, unmeasured_pair + unconfirmed_pair)
+  })
+}
+
+test "an old record's stray fields void a specimen only on its last firing" {
+  text = [
+    `demag record 1 0000000000000240 03db310c`,
+    `bbadf940 {"max_firings":2,"plans":[{"name":"a","steps":[100,200],"stop_below":0},{"name":"b","steps":[100],"stop_below":0},{"name":"c","steps":[100],"stop_below":0}]}`,
+    `a34b902c {"load":{"job":"j1","celsius":100,"specimens":["a","b"]}}`,
+    `d2626151 {"outcome":"stray_field"}`,
+    `49c08b7c {"load":{"job":"j2","celsius":100,"specimens":["a"]}}`,
+    `33d606f4 {"outcome":"zero_field"}`,
+    `6357abc4 {"reading":{"specimen":"a","moment":{"x":3,"y":4,"z":0}}}`,
+    `8a54fdf4 {"load":{"job":"j3","celsius":100,"specimens":["b","c"]}}`,
+    `03db310c {"outcome":"stray_field"}`,
+    "",
+  ].join("\n")
+  with_record(text, "a,100 200,\nb,100,\nc,100,", () => {
+    expect_shown(1, [
+      "a,100,2,3,4,0,5,measured",
+      "a,200,0,,,,,not heated",
+      "b,100,2,,,,,voided: it cooled in a stray field",
+      "c,100,1,,,,,held: it cooled in a stray field",
+    ])
+  })
+}
+
+test "an old record keeps the whole lines that weren't synced, and drops a torn one" {
+  text = [
+    `demag record 1 00000000000000ed 30ecbc0a`,
+    `5b2f1925 {"max_firings":3,"plans":[{"name":"a","steps":[100,200],"stop_below":0},{"name":"b","steps":[100,200],"stop_below":0}]}`,
+    `30ecbc0a {"load":{"job":"j1","celsius":100,"specimens":["a","b"]}}`,
+    `ae3ceac2 {"outcome":"zero_field"}`,
+    `7e58041a {"reading":{"specimen":"a","moment":{"x":3,"y":4,"z":0}}}`,
+    `4daf7d37 {"reading":{"specimen":"b","moment":{"x":6,"y"`,
+  ].join("\n")
+  with_record(text, "a,100 200,\nb,100 200,", () => {
+    expect_shown(1, [
+      "a,100,1,3,4,0,5,measured",
+      "a,200,0,,,,,not heated",
+      "b,100,1,,,,,held: the run stopped before it was measured",
+    ])
+  })
+}
+
+test "an old record is damaged if a line that was synced has changed" {
+  text = [
+    `demag record 1 0000000000000195 4daf7d37`,
+    `5b2f1925 {"max_firings":3,"plans":[{"name":"a","steps":[100,200],"stop_below":0},{"name":"b","steps":[100,200],"stop_below":0}]}`,
+    `30ecbc0a {"load":{"job":"j1","celsius":100,"specimens":["a","b"]}}`,
+    `ae3ceac2 {"outcome":"zero_field"}`,
+    `7e58041a {"reading":{"specimen":"a","moment":{"x":3,"y":4,"z":0}}}`,
+    `4daf7d37 {"reading":{"specimen":"b","moment":{"x":7,"y":8,"z":0}}}`,
+    "",
+  ].join("\n")
+  with_record(text, "a,100 200,\nb,100 200,", () => {
+    expect_refused(show, `"site.rec": the record is damaged`)
+  })
+}
+
+test "an old record refuses a cooler step while the reading that would allow it isn't synced" {
+  text = [
+    `demag record 1 00000000000000bc 1c57851b`,
+    `d6e89ef4 {"max_firings":3,"plans":[{"name":"a","steps":[200,300],"stop_below":10}]}`,
+    `1c57851b {"load":{"job":"j1","celsius":200,"specimens":["a"]}}`,
+    `8652e9e6 {"outcome":"zero_field"}`,
+    `d188e8eb {"reading":{"specimen":"a","moment":{"x":3,"y":4,"z":0}}}`,
+    "",
+  ].join("\n")
+  with_record(text, "a,100 200 300,10", () => {
+    expect_refused(
+      show,
+      `"site.rec": a step added for a has to be above 200 C, since it may have had that much heat`,
+    )
+  })
+}
+
+test "an old record is shown with the steps that one of its runs added" {
+  text = [
+    `demag record 1 0000000000000217 9e10b32e`,
+    `95761693 {"max_firings":3,"plans":[{"name":"a","steps":[100],"stop_below":0}]}`,
+    `6d39b428 {"load":{"job":"j1","celsius":100,"specimens":["a"]}}`,
+    `f9619556 {"outcome":"zero_field"}`,
+    `aaaebab7 {"reading":{"specimen":"a","moment":{"x":3,"y":4,"z":0}}}`,
+    `56f06f26 "resumed"`,
+    `fbe8860b {"plans":[{"name":"a","steps":[100,200],"stop_below":0}]}`,
+    `f8d53c1c {"load":{"job":"j2","celsius":200,"specimens":["a"]}}`,
+    `065db6a9 {"outcome":"zero_field"}`,
+    `9e10b32e {"reading":{"specimen":"a","moment":{"x":0,"y":0,"z":-2}}}`,
+    "",
+  ].join("\n")
+  with_record(text, "a,100 200,", () => {
+    expect_shown(0, ["a,100,1,3,4,0,5,measured", "a,200,1,0,0,-2,2,complete"])
+  })
+}
+
+test "an old record is shown with plans as a spreadsheet saves them" {
+  text = [
+    `demag record 1 00000000000001c4 73ac02a8`,
+    `0be78660 {"max_firings":3,"plans":[{"name":"site 7, core 1","steps":[100,200],"stop_below":50},{"name":"b","steps":[100,200],"stop_below":50}]}`,
+    `a801e150 {"load":{"job":"j1","celsius":100,"specimens":["site 7, core 1","b"]}}`,
+    `c0c0afd4 {"outcome":"zero_field"}`,
+    `82f07974 {"reading":{"specimen":"site 7, core 1","moment":{"x":30,"y":-40,"z":0}}}`,
+    `73ac02a8 {"reading":{"specimen":"b","moment":{"x":30,"y":-39,"z":8}}}`,
+    "",
+  ].join("\n")
+  with_record(text, "", () => {
+    write_file(
+      "plans.csv",
+      "Steps, Specimen ,stop_below\r\n100 200,\"site 7, core 1\",50\r\n,,\r\n100 200,b,50\r\n",
+    )
+    expect_shown(1, [
+      `"site 7, core 1",100,1,30,-40,0,50,measured`,
+      `"site 7, core 1",200,0,,,,,not heated`,
+      "b,100,1,30,-39,8,49,demagnetized",
+    ])
   })
 }
