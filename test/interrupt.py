@@ -4,61 +4,24 @@
 It's in Python because a shell can't tell exit code 130 from an end by SIGINT.
 """
 import csv
-import os
 import signal
-import subprocess
-import sys
-import time
 from pathlib import Path
 
-names = [f"core-{number}" for number in range(2000)]
-Path("plans.csv").write_text("specimen,steps\n" + "".join(f"{name},100 200\n" for name in names))
+from helpers import bench, core_names, demag, wait_until, write_plans
 
 
-def start_bench():
-    options = "--capacity 24 --load-seconds 0 --outcomes zero_field zero_field working".split()
-    script = Path(__file__).parent / "../demo/bench.py"
-    return subprocess.Popen([sys.executable, script, os.environ["PORT"], *options], stdout=subprocess.PIPE)
+def is_in_third_load():
+    log = Path("err").read_text()
+    return log.count(" at 100 C: ") == 48 and log.count(" goes in the oven ") == 72
 
 
-def start_run():
-    url = os.environ["URL"]
-    with open("out", "w") as out, open("err", "w") as err:
-        return subprocess.Popen(
-            [os.environ["PROGRAM"], "plans.csv", "--oven", url, "--magnetometer", url],
-            stdout=out,
-            stderr=err,
-            # This script may itself have been started with SIGINT ignored.
-            preexec_fn=lambda: signal.signal(signal.SIGINT, signal.SIG_DFL),
-        )
-
-
-def wait_for_third_load():
-    deadline = time.monotonic() + 50
-    while True:
-        log = Path("err").read_text()
-        if log.count(" at 100 C: ") == 48 and log.count(" goes in the oven ") == 72:
-            return
-        assert time.monotonic() < deadline, f"the third load never came: {log[-500:]}"
-        time.sleep(0.05)
-
-
-def interrupt_run():
-    run = start_run()
-    try:
-        wait_for_third_load()
+names = core_names(2000)
+write_plans(names, [100, 200])
+with bench("--capacity 24 --load-seconds 0 --outcomes zero_field zero_field working"):
+    with open("out", "w") as out, open("err", "w") as err, demag(stdout=out, stderr=err) as run:
+        wait_until(is_in_third_load)
         run.send_signal(signal.SIGINT)
-        return run.wait(50)
-    finally:
-        run.kill()
-
-
-bench = start_bench()
-try:
-    bench.stdout.readline()
-    status = interrupt_run()
-finally:
-    bench.kill()
+        status = run.wait(50)
 
 assert status == -signal.SIGINT, f"it ended with {status}"
 

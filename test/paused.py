@@ -66,7 +66,7 @@ def interrupt_background_job():
         assert run.wait(50) == 0 and started_steps() == [100, 200]
 
 
-write_plans(["a,100 200"])
+write_plans(["a"], [100, 200])
 pause_terminal()
 fill_log()
 suspend()

@@ -6,9 +6,9 @@ import select
 import signal
 import time
 
-from helpers import bench, demag, started_steps, stop_signals, wait_until, write_plans
+from helpers import bench, core_names, demag, started_steps, stop_signals, wait_until, write_plans
 
-steps = " ".join(map(str, range(100, 521, 35)))
+steps = range(100, 521, 35)
 
 
 def expect_whole(run, kinds, row_count):
@@ -61,10 +61,10 @@ def stop_in_every_way():
             expect_whole(run, kinds, 3000 * 13)
 
 
-write_plans(f"core-{number},{steps}" for number in range(96))
+write_plans(core_names(96), steps)
 for tenths in range(15):
     stop_twice(tenths / 10_000)
 
-write_plans(f"core-{number},{steps}" for number in range(3000))
+write_plans(core_names(3000), steps)
 stop_finished_run()
 stop_in_every_way()
