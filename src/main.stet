@@ -146,7 +146,7 @@ fn run_plans(options: Options) -> Results {
   // A resumed run goes on from what its record says.
   claim before lab.run(ledger, _) {
     options.resume is none
-      or (last record_text.parse returned contents and identical(contents.ledger, ledger))
+      or (last record_text.contents_for returned contents and identical(contents.ledger, ledger))
   }
 
   claim if succeeds { last lab.run returned result.all_series }

@@ -67,7 +67,7 @@ pub fn open(path: Path, plans: [Plan], max_firings: MaxFirings?) -> RecordFile {
   // added. If the disk is bad, `resume` finds that out.
   _ = Disk.sync(file.handle, false)
   text = read_text(file)
-  contents = record_text.parse(text, plans, max_firings)
+  contents = record_text.contents_for(text, plans, max_firings)
 
   // The run that created it may have been killed before it synced the name.
   io.sync_parent(path)
@@ -116,8 +116,8 @@ pub fn read(path: Path, plans: [Plan], max_firings: MaxFirings?) -> Ledger {
   file = io.open(path)
 
   // The run may have been rewriting the header at that very moment.
-  contents = record_text.parse(read_text(file), plans, max_firings) catch _ {
-    record_text.parse(read_text(file), plans, max_firings)
+  contents = record_text.contents_for(read_text(file), plans, max_firings) catch _ {
+    record_text.contents_for(read_text(file), plans, max_firings)
   }
 
   contents.ledger

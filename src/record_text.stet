@@ -64,8 +64,9 @@ pub data Contents {
 // Why a record can't be used for this run.
 pub data Unusable { problem: Text }
 
-// The plans may add steps to the record's. If `max_firings` is none, the record's applies.
-pub fn parse(text: [u8], plans: [Plan], max_firings: MaxFirings?) -> Contents {
+// Reads a record for a run with these plans, which may add steps to the record's. If `max_firings`
+// is none, the record's applies.
+pub fn contents_for(text: [u8], plans: [Plan], max_firings: MaxFirings?) -> Contents {
   claim if succeeds {
     result.ledger.plans == plans
       and (max_firings is none or result.ledger.max_firings == max_firings)
@@ -74,43 +75,68 @@ pub fn parse(text: [u8], plans: [Plan], max_firings: MaxFirings?) -> Contents {
       and setup.max_firings == result.ledger.max_firings
   }
 
+  lines = read_lines(text)
+  var ledgers = replay(lines)
+  has_added_steps = plans != ledgers.latest.plans
+  ledgers.add_steps(plans) catch e { fail Unusable { problem: e.problem } }
+  check_max_firings(ledgers.latest.max_firings, max_firings)
+
+  unsynced = text.slice(lines.safe_end.size, lines.end.size)
+    else panic("those lines were read from the text")
+  Contents { ledger: ledgers.latest, has_added_steps, unsynced, end: lines.end }
+}
+
+// The JSON of a record's whole lines. The header counts the safe ones.
+data Lines { safe: List<Text>, safe_end: Mark, unsynced: List<Text>, end: Mark }
+
+fn read_lines(text: [u8]) -> Lines {
   if not has_signature(text) { fail Unusable { problem: "it isn't a record" } }
 
-  var end = Mark {}, found: (Mark, Int)? = none, bodies = List<Text>()
-  while end.read_line(text) is some(body) {
-    bodies.push(body)
-    if text.starts_with(end.header()) { found = (end, bodies.size) }
+  var safe = List<Text>(), safe_end = Mark {}
+  while not text.starts_with(safe_end.header()) {
+    safe.push(safe_end.read_line(text) else fail damage())
   }
 
-  (safe, safe_count) = found else fail damage()
-  setup = json.try_decode<Setup>(bodies.first() else fail damage()) else fail damage()
+  var unsynced = List<Text>(), end = safe_end
+  while end.read_line(text) is some(body) { unsynced.push(body) }
+
+  Lines { safe, safe_end, unsynced, end }
+}
+
+data Ledgers {
+  latest: Ledger,
+  after_crash: Ledger?,  // What's left if the unsynced lines are lost, if there are any.
+}
+
+fn replay(lines: Lines) -> Ledgers {
+  setup = json.try_decode<Setup>(lines.safe.first() else fail damage()) else fail damage()
   if plan.repeats_a_name(setup.plans) { fail damage() }
 
-  var ledger = Ledger.new(setup.plans, setup.max_firings), safe_ledger: Ledger? = none
-  for at, body in bodies[1..] {
-    invariant all_extend(ledger.plans, setup.plans)
+  var ledger = Ledger.new(setup.plans, setup.max_firings)
+  add_entries(edit ledger, lines.safe[1..])
+  after_crash = if lines.unsynced.is_empty() { none } else { copy ledger }
+  add_entries(edit ledger, lines.unsynced)
+  Ledgers { latest: ledger, after_crash }
+}
 
-    if at + 1 == safe_count { safe_ledger = copy ledger }
+fn add_entries(edit ledger: Ledger, bodies: [Text]) {
+  for body in bodies {
+    invariant all_extend(ledger.plans, old ledger.plans)
+
     ledger.add(json.try_decode<Entry>(body) else fail damage()) catch _ { fail damage() }
   }
+}
 
-  has_added_steps = plans != ledger.plans
-  {
-    ledger.add_steps(plans)
+// Plans that are taken now have to be taken after a crash too.
+fn Ledgers.add_steps(edit self, plans: [Plan]) {
+  @latest.add_steps(plans)
+  if edit @after_crash is some(earlier) { earlier.add_steps(plans) }
+}
 
-    // A crash could still lose the lines that the header doesn't count, and the plans have to be
-    // taken after that too.
-    if edit safe_ledger is some(earlier) { earlier.add_steps(plans) }
-  } catch e {
-    fail Unusable { problem: e.problem }
+fn check_max_firings(recorded: MaxFirings, option: MaxFirings?) {
+  if option is some(given) and given != recorded {
+    fail Unusable { problem: "its --max-firings is {recorded}, and not {given}" }
   }
-
-  if max_firings is some(given) and given != setup.max_firings {
-    fail Unusable { problem: "its --max-firings is {setup.max_firings}, and not {given}" }
-  }
-
-  unsynced = text.slice(safe.size, end.size) else panic("those lines were read from the text")
-  Contents { ledger, has_added_steps, unsynced, end }
 }
 
 fn damage() -> Unusable { Unusable { problem: "the record is damaged" } }

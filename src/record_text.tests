@@ -17,7 +17,7 @@ const entries: List<Entry> = [
 // A record of these entries, of which the first `safe_count` are safely on disk.
 fn record_of(added: [Entry], safe_count: Int) -> List<u8> {
   var text = new(plans, 3)
-  var end = parse(text, plans, none).end, safe = end
+  var end = contents_for(text, plans, none).end, safe = end
   for at, entry in added {
     text.append(end.add(entry))
     if at < safe_count { safe = end }
@@ -46,7 +46,7 @@ const sample = [
 
 test "a record is written in the form that README.md gives, and read back" {
   expect record_of(entries, 1).utf8() == sample
-  contents = parse(sample, plans, each(none, some(3)))
+  contents = contents_for(sample, plans, each(none, some(3)))
   expect contents.ledger.all_series() == series_after(5) and contents.end.size == sample.size
 }
 
@@ -58,12 +58,12 @@ const added_steps = `505af748 {"plans":[{"name":"a","steps":[100,150,200],"stop_
 test "added steps are written as one line, and later plans are compared with that" {
   text = record_of(entries + [Entry.plans(longer_plans)], 1)
   expect text.utf8() == "{sample}{added_steps}\n"
-  expect parse(sample, longer_plans, none).has_added_steps
+  expect contents_for(sample, longer_plans, none).has_added_steps
 
-  contents = parse(text, longer_plans, none)
-  expect contents.ledger == parse(sample, longer_plans, none).ledger
+  contents = contents_for(text, longer_plans, none)
+  expect contents.ledger == contents_for(sample, longer_plans, none).ledger
     and not contents.has_added_steps
-  expect parse(text, plans, none) fails Unusable {
+  expect contents_for(text, plans, none) fails Unusable {
     problem: "the plan for a differs from the record's",
   }
 }
@@ -71,22 +71,24 @@ test "added steps are written as one line, and later plans are compared with tha
 test "a step can't be added on the strength of a line that a crash could still lose" {
   never_started = [entries[0], :outcome(:never_started)]
   earlier_step = [Plan { name: "a", steps: [50, 100, 200] }, plans[1]]
-  expect parse(record_of(never_started, 1), earlier_step, none) fails Unusable { .. }
-  expect parse(record_of(never_started, 2), earlier_step, none) succeeds
+  expect contents_for(record_of(never_started, 1), earlier_step, none) fails Unusable { .. }
+  expect contents_for(record_of(never_started, 2), earlier_step, none) succeeds
 }
 
 test "a step is refused for a load that's written, even if it isn't safely on disk" {
   earlier_step = [Plan { name: "a", steps: [50, 100, 200] }, plans[1]]
-  expect parse(record_of(entries[..1], 0), earlier_step, none) fails Unusable { .. }
+  expect contents_for(record_of(entries[..1], 0), earlier_step, none) fails Unusable { .. }
 }
 
 test "a record that lists a specimen twice is damaged" {
   twice = [plans[0], plans[0]]
-  expect parse(new(twice, 3), twice, none) fails Unusable { problem: "the record is damaged" }
+  expect contents_for(new(twice, 3), twice, none) fails Unusable {
+    problem: "the record is damaged",
+  }
 }
 
 test "any plans are read back, whatever their names hold" (plan: Plan, max_firings: MaxFirings) {
-  ledger = parse(new([plan], max_firings), [plan], none).ledger
+  ledger = contents_for(new([plan], max_firings), [plan], none).ledger
   expect ledger.plans == [plan] and ledger.max_firings == max_firings
 }
 
@@ -96,9 +98,10 @@ test "a record that's cut short is damaged, unless it still has all that was saf
   for size in 0..=text.size {
     whole_entries = text[..size].count(byte => byte == '\n') - 2
     if whole_entries < safe_count {
-      expect parse(text[..size], plans, none) fails Unusable { .. }
+      expect contents_for(text[..size], plans, none) fails Unusable { .. }
     } else {
-      expect parse(text[..size], plans, none).ledger.all_series() == series_after(whole_entries)
+      expect contents_for(text[..size], plans, none).ledger.all_series()
+        == series_after(whole_entries)
     }
   }
 }
@@ -111,9 +114,9 @@ test "a changed byte is damage, or else loses only what wasn't safely on disk" {
     changed[at] ^= flip
     whole_entries = text[..at].count(byte => byte == '\n') - 2
     if whole_entries < safe_count {
-      expect parse(changed, plans, none) fails Unusable { .. }
+      expect contents_for(changed, plans, none) fails Unusable { .. }
     } else {
-      expect parse(changed, plans, none).ledger.all_series() == series_after(whole_entries)
+      expect contents_for(changed, plans, none).ledger.all_series() == series_after(whole_entries)
     }
   }
 }
@@ -121,23 +124,25 @@ test "a changed byte is damage, or else loses only what wasn't safely on disk" {
 test "a line that's removed or moved is damage" {
   var lines = record_of(entries, 5).split('\n').map(line => copy line)
   if each(false, true) { lines.swap(4, 5) } else { _ = lines.remove(4) }
-  expect parse(lines.join("\n"), plans, none) fails Unusable { problem: "the record is damaged" }
+  expect contents_for(lines.join("\n"), plans, none) fails Unusable {
+    problem: "the record is damaged",
+  }
 }
 
 test "an entry that no run could have written is damage, though its checksum is right" {
-  expect parse(record_of(entries[1..], each(0, 4)), plans, none) fails Unusable {
+  expect contents_for(record_of(entries[1..], each(0, 4)), plans, none) fails Unusable {
     problem: "the record is damaged",
   }
 }
 
 test "other files aren't records" {
-  expect parse(each("", "kept\n", "demag record 2 "), plans, none) fails Unusable {
+  expect contents_for(each("", "kept\n", "demag record 2 "), plans, none) fails Unusable {
     problem: "it isn't a record",
   }
 }
 
 fn problem_with(rows: Str, max_firings: MaxFirings? = none) -> Text {
-  _ = parse(
+  _ = contents_for(
     sample,
     plan.parse("specimen,steps,stop_below\n{rows}"),
     max_firings,
