@@ -106,13 +106,13 @@ fn resume(earlier: Series, max_firings: MaxFirings) -> Series {
     or earlier.ending is :complete | :demagnetized | :voided(_, _, _)
 
   // It's never heated to a step at which it had cooled in zero field, or to a cooler one.
-  claim before oven_queue.fire(name, step) {
+  claim before oven_queue.heat(name, step) {
     name == earlier.plan.name and step > earlier.cooled_to()
   }
 
   // One that's finished or voided is left alone.
   claim if earlier.ending is :complete | :demagnetized | :voided(_, _, _) {
-    oven_queue.fire never called and magnetometer_queue.measure never called
+    oven_queue.heat never called and magnetometer_queue.measure never called
   }
 
   progress: Progress = match take earlier.resumed() {
@@ -152,19 +152,19 @@ fn demagnetize(take start: Specimen, max_firings: MaxFirings) -> Series {
   }
 
   // It's never heated again once the magnetometer has found it weak enough.
-  claim before oven_queue.fire(_, _) {
+  claim before oven_queue.heat(_, _) {
     every magnetometer_queue.measure(_) returned reply {
       if reply is some(:read(moment)) { not is_weak(moment, plan) }
     }
   }
 
   // It's never heated again after a load that voided it.
-  claim before oven_queue.fire(_, _) {
-    every oven_queue.fire(_, _) returned firing { firing is some(:zero_field | :stray_field) }
+  claim before oven_queue.heat(_, _) {
+    every oven_queue.heat(_, _) returned firing { firing is some(:zero_field | :stray_field) }
   }
 
   // It's heated to its plan's next step only once every earlier one has been read.
-  claim before oven_queue.fire(name, step) {
+  claim before oven_queue.heat(name, step) {
     name == plan.name
       and plan.steps.get(done + magnetometer_queue.measure.calls.size) == step
       and every magnetometer_queue.measure(_) returned reply { reply is some(:read(_)) }
@@ -181,7 +181,7 @@ fn demagnetize(take start: Specimen, max_firings: MaxFirings) -> Series {
     }
 
     // Any other outcome would have ended the series.
-    invariant every oven_queue.fire(_, _) returned firing {
+    invariant every oven_queue.heat(_, _) returned firing {
       firing is some(:zero_field | :stray_field)
     }
 
@@ -207,17 +207,17 @@ fn demagnetize(take start: Specimen, max_firings: MaxFirings) -> Series {
 
 // How many requests for the oven have led to heat. One that's refused is always the last.
 spec fn firings_so_far() -> Int {
-  oven_queue.fire.calls.size - if last oven_queue.fire returned none { 1 } else { 0 }
+  oven_queue.heat.calls.size - if last oven_queue.heat returned none { 1 } else { 0 }
 }
 
 // Whether the queues' answers bear out the reason for voiding or holding a specimen.
 spec fn is_borne_out(reason: Reason, max_firings: Int) -> Bool {
   match reason {
-    :stray_field => oven_queue.fire returned some(:stray_field)
-      and (last oven_queue.fire returned none
-        or (last oven_queue.fire returned some(:stray_field) and firings_so_far() == max_firings))
-    :overheated => last oven_queue.fire returned some(:overheated)
-    :unconfirmed => last oven_queue.fire returned some(:unconfirmed)
+    :stray_field => oven_queue.heat returned some(:stray_field)
+      and (last oven_queue.heat returned none
+        or (last oven_queue.heat returned some(:stray_field) and firings_so_far() == max_firings))
+    :overheated => last oven_queue.heat returned some(:overheated)
+    :unconfirmed => last oven_queue.heat returned some(:unconfirmed)
     :unreadable => last magnetometer_queue.measure returned some(:unreadable)
     :not_measured => last magnetometer_queue.measure returned none
   }
@@ -227,12 +227,12 @@ fn run_step(take specimen: Specimen, max_firings: MaxFirings) -> Progress {
   // It's measured only if its latest firing was at its current step, and cooled it in zero field.
   claim before magnetometer_queue.measure(name) {
     name == specimen.plan.name
-      and last oven_queue.fire(name, specimen.step()) returned some(:zero_field)
+      and last oven_queue.heat(name, specimen.step()) returned some(:zero_field)
   }
 
   // Only a stray field leads to a reheat.
-  claim before oven_queue.fire(_, _) {
-    every oven_queue.fire(_, _) returned firing { firing == :stray_field }
+  claim before oven_queue.heat(_, _) {
+    every oven_queue.heat(_, _) returned firing { firing == :stray_field }
   }
 
   // It goes on only with one more reading, and no load that should have voided it.
@@ -241,10 +241,10 @@ fn run_step(take specimen: Specimen, max_firings: MaxFirings) -> Progress {
       and next.readings == (old specimen.readings) + [latest]
       and magnetometer_queue.measure.calls.size == 1
       and last magnetometer_queue.measure returned some(:read(latest.moment))
-      and every oven_queue.fire(_, _) returned firing { firing is some(:zero_field | :stray_field) }
+      and every oven_queue.heat(_, _) returned firing { firing is some(:zero_field | :stray_field) }
   }
 
-  claim oven_queue.fire.calls.size <= max_firings
+  claim oven_queue.heat.calls.size <= max_firings
 
   // Earlier steps' records are left alone, however this one ends.
   claim every at, earlier in old specimen.readings { result.readings().get(at) == earlier }
@@ -257,13 +257,13 @@ fn run_step(take specimen: Specimen, max_firings: MaxFirings) -> Progress {
   claim if result is :ended(series) {
     match series.ending {
       :complete | :demagnetized => true
-      :unfinished(_) => last oven_queue.fire returned none and firings_so_far() == 0
+      :unfinished(_) => last oven_queue.heat returned none and firings_so_far() == 0
       :voided(_, firings, reason) | :held(_, firings, reason) =>
         firings == firings_so_far() and is_borne_out(reason, max_firings)
     }
   }
 
-  first = oven_queue.fire(specimen.plan.name, specimen.step())
+  first = oven_queue.heat(specimen.plan.name, specimen.step())
     else return :ended(specimen.leave_unfinished())
   finish_step(specimen.heated(first), max_firings)
 }
@@ -310,7 +310,7 @@ fn resume_step(take heated: Heated, max_firings: MaxFirings) -> Progress {
 
 // Whether a specimen's latest firing went this way. `first` is the one before any request.
 spec fn is_latest(firing: Firing, first: Firing) -> Bool {
-  if oven_queue.fire called { last oven_queue.fire returned some(firing) } else { first == firing }
+  if oven_queue.heat called { last oven_queue.heat returned some(firing) } else { first == firing }
 }
 
 // Takes a heated specimen to the end of its step, whichever run it was heated in.
@@ -325,12 +325,12 @@ fn finish_step(take start: Heated, max_firings: MaxFirings) -> Progress {
     measured == plan.name and is_latest(:zero_field, first)
   }
 
-  claim before oven_queue.fire(fired, celsius) {
+  claim before oven_queue.heat(fired, celsius) {
     fired == plan.name
       and celsius == plan.steps[earlier.size]
       and first is :stray_field
-      and (every oven_queue.fire(_, _) returned firing { firing == :stray_field })
-      and firings_before + oven_queue.fire.calls.size < max_firings
+      and (every oven_queue.heat(_, _) returned firing { firing == :stray_field })
+      and firings_before + oven_queue.heat.calls.size < max_firings
   }
 
   // It gains the magnetometer's reading and no other, and firings add up.
@@ -347,7 +347,7 @@ fn finish_step(take start: Heated, max_firings: MaxFirings) -> Progress {
   }
 
   claim if result is :going_on(_) {
-    every oven_queue.fire(_, _) returned firing { firing is some(:zero_field | :stray_field) }
+    every oven_queue.heat(_, _) returned firing { firing is some(:zero_field | :stray_field) }
   }
 
   claim if result is :ended(series)
@@ -357,7 +357,7 @@ fn finish_step(take start: Heated, max_firings: MaxFirings) -> Progress {
         == (reason is :overheated or (reason is :stray_field and firings >= max_firings))
       and match reason {
         :stray_field => first is :stray_field
-          and ((last oven_queue.fire returned none and firings < max_firings)
+          and ((last oven_queue.heat returned none and firings < max_firings)
             or (is_latest(:stray_field, first) and firings >= max_firings))
         :overheated => is_latest(:overheated, first)
         :unconfirmed => is_latest(:unconfirmed, first)
@@ -370,10 +370,10 @@ fn finish_step(take start: Heated, max_firings: MaxFirings) -> Progress {
   step = start.specimen.step()
   var heated = start
   loop {
-    invariant heated.firings == firings_before + oven_queue.fire.calls.size
+    invariant heated.firings == firings_before + oven_queue.heat.calls.size
     invariant is_latest(heated.firing, first)
-    invariant first is :stray_field or oven_queue.fire never called
-    invariant every oven_queue.fire(_, _) returned firing {
+    invariant first is :stray_field or oven_queue.heat never called
+    invariant every oven_queue.heat(_, _) returned firing {
       firing is some(:stray_field) or firing == heated.firing
     }
 
@@ -382,7 +382,7 @@ fn finish_step(take start: Heated, max_firings: MaxFirings) -> Progress {
       :void(reason) => return :ended(heated.voided(reason))
       :hold(reason) => return :ended(heated.held(reason))
       :reheat => {
-        firing = oven_queue.fire(name, step) else return :ended(heated.held(:stray_field))
+        firing = oven_queue.heat(name, step) else return :ended(heated.held(:stray_field))
         heated = heated.reheated(firing)
       }
     }

@@ -34,7 +34,7 @@ claim never uses oven_queue.Room.take_load except [oven_queue.serve]
 claim never uses oven_queue.Room.unload except [oven_queue.serve, oven_queue.confirm]
 claim never uses oven_queue.confirm except [lab.run]
 claim never uses rack.Load.restored except [lab.run]
-claim never uses oven_queue.fire except [lab.run_step, lab.resume_step]
+claim never uses oven_queue.heat except [lab.run_step, lab.resume_step]
 claim never uses magnetometer_queue.measure except [lab.run_step, lab.resume_step]
 claim never uses lab.run except [run_plans]
 

@@ -86,7 +86,7 @@ fn OvenRoom.close(edit self) {
 //
 // Loads that aren't full are held back until the caller says what the specimen does next, by
 // calling this again, `expect_for` or `leave`.
-pub fn fire(name: Str, step: Celsius) -> Firing? {
+pub fn heat(name: Str, step: Celsius) -> Firing? {
   claim before Room.set_place(moved, place) { moved == name and place == :waiting(step) }
 
   // It joins the queue first, so the outcome of its previous load can't be taken for this one's.

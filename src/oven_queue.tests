@@ -19,7 +19,7 @@ with Room = new(plans, 2), Log = FakeLog {}
 fn fire_all() -> List<Firing?> {
   tasks.cancel_when(
     () => tasks.map(plans, plan => {
-      firing = fire(plan.name, 100)
+      firing = heat(plan.name, 100)
       leave(plan.name)
       firing
     }),
