@@ -5,6 +5,7 @@ import ./devices
 import ./ledger { Ledger }
 import ./magnetometer_queue { Line }
 import ./oven_queue { Room }
+import ./oven_task
 import ./rack { Capacity, Load }
 import ./specimen { Firing, Heated, MaxFirings, Progress, Reason, Series, Specimen, is_weak }
 
@@ -30,12 +31,12 @@ pub fn run(ledger: Ledger, settings: Settings) -> List<Series> {
   // Each setting goes where it's meant to.
   claim before resume(_, max_firings) { max_firings == ledger.max_firings }
   claim before oven_queue.new(_, capacity) { capacity == settings.capacity }
-  claim before devices.fire(_, _, time_limit) { time_limit == settings.oven_timeout }
+  claim before oven_task.run_load(_, _, _, time_limit) { time_limit == settings.oven_timeout }
   claim before devices.measure(_, time_limit) { time_limit == settings.magnetometer_timeout }
 
   // An unconfirmed load is asked about before any other, just as it was first sent.
-  claim before oven_queue.serve(_) { ledger.unconfirmed is none or oven_queue.confirm returned _ }
-  claim before oven_queue.confirm(job, load, _) {
+  claim before oven_task.serve(_) { ledger.unconfirmed is none or oven_task.confirm returned _ }
+  claim before oven_task.confirm(job, load, _) {
     ledger.unconfirmed is some(entry)
       and job == entry.job
       and load.step == entry.celsius
@@ -65,8 +66,8 @@ pub fn run(ledger: Ledger, settings: Settings) -> List<Series> {
         ended
       },
       () => {
-        if unconfirmed is some((job, load)) { oven_queue.confirm(job, load, settings.oven_timeout) }
-        oven_queue.serve(settings.oven_timeout)
+        if unconfirmed is some((job, load)) { oven_task.confirm(job, load, settings.oven_timeout) }
+        oven_task.serve(settings.oven_timeout)
       },
       () => {
         magnetometer_queue.serve(settings.magnetometer_timeout)

@@ -18,6 +18,7 @@ import ./lab
 import ./ledger { Ledger }
 import ./magnetometer_queue
 import ./oven_queue
+import ./oven_task
 import ./plan { Celsius, Plan }
 import ./rack
 import ./record { NoRecord, Record }
@@ -28,11 +29,11 @@ import ./specimen { MaxFirings, Series }
 import ./stop { Stop }
 
 // The claims on these functions would mean little if other code could go around them.
-claim never uses Oven.fire except [oven_queue.serve, oven_queue.confirm]
+claim never uses Oven.fire except [oven_task.serve, oven_task.confirm]
 claim never uses Magnetometer.measure except [magnetometer_queue.serve]
-claim never uses oven_queue.Room.take_load except [oven_queue.serve]
-claim never uses oven_queue.Room.unload except [oven_queue.serve, oven_queue.confirm]
-claim never uses oven_queue.confirm except [lab.run]
+claim never uses oven_queue.Room.take_load except [oven_task.serve]
+claim never uses oven_queue.Room.unload except [oven_task.serve, oven_task.confirm]
+claim never uses oven_task.confirm except [lab.run]
 claim never uses rack.Load.restored except [lab.run]
 claim never uses oven_queue.heat except [lab.run_step, lab.resume_step]
 claim never uses magnetometer_queue.measure except [lab.run_step, lab.resume_step]

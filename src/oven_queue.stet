@@ -1,12 +1,8 @@
-// Specimens wait here for the oven, and one task runs its loads.
+// Specimens wait here for the oven, and oven_task.stet runs its loads.
 import tasks
-import ./devices
-import ./ledger { LoadEntry, Outcome }
 import ./plan { Celsius, Plan }
 import ./rack { Capacity, Load, Place, Rack, place_after }
-import ./record { Record }
 import ./specimen { Firing }
-import ./stop
 
 pub shared port Room = OvenRoom { place, set_place, take_load, unload, close, is_open }
 
@@ -131,110 +127,8 @@ pub fn wait_for_outcome(name: Str) -> Firing {
 pub fn expect_for(name: Str, step: Celsius) { Room.set_place(name, :due(step)) }
 pub fn leave(name: Str) { Room.set_place(name, :gone) }
 
+// The oven's task calls this when there's no load to take.
+pub fn wait_for_specimens() { _ = specimen_moved.wait() }
+
 // No more loads start, even one that's waiting for a busy oven, but one that's in the oven goes on.
 pub fn close() { Room.close() }
-
-// Asks about a load that an earlier run left unconfirmed. Call this before `serve`.
-pub fn confirm(job: Str, load: Load, time_limit: Duration) {
-  claim before devices.fire(sent_job, sent, _) {
-    sent_job == job and sent == load and last Record.sync returned true
-  }
-
-  // The earlier run may have started it, even if the oven now only says that it's busy.
-  claim before Room.unload(unloaded, firing) {
-    unloaded == load
-      and if last devices.fire returned some(said) {
-        firing == said
-      } else {
-        firing == :unconfirmed
-      }
-  }
-
-  claim last devices.fire returned some(:zero_field | :stray_field) or Room.close called
-
-  // Asking may start it.
-  if not Record.sync() { return end_load(load, :unconfirmed) }
-
-  Log.line("oven: asking again about the load for {load.step} C")
-  end_load(load, devices.fire(job, load, time_limit) else :unconfirmed)
-}
-
-// Runs until the queue is closed, this task is canceled or the oven can't be trusted.
-pub fn serve(time_limit: Duration) {
-  // Each load comes from the rack while the queue is open, and goes in the oven once.
-  claim before devices.fire(_, load, _) {
-    last Room.is_open returned true
-      and last Room.take_load returned some(load)
-      and after devices.fire(_, _, _) returned _ { Room.is_open called and Room.take_load called }
-  }
-
-  // The load is on disk first, just as it's sent, and so is all that was recorded before it.
-  claim before devices.fire(job, load, _) {
-    last Record.add(entry) returned _
-      and entry == :load(LoadEntry { job, celsius: load.step, specimens: load.specimens })
-      and last Record.sync returned true
-      and after Record.add(_) returned _ { Record.sync called }
-  }
-
-  // Its specimens are told what the oven said about that load, unless it couldn't be recorded.
-  claim before Room.unload(load, firing) {
-    if last Record.sync returned true {
-      last devices.fire(_, load) returned firing
-    } else {
-      firing is none
-    }
-  }
-
-  // A load that overheats, isn't confirmed or never starts closes the queue before another is
-  // taken.
-  claim before Room.is_open() {
-    after devices.fire(_, _, _) returned none | some(:overheated | :unconfirmed) {
-      Room.close called
-    }
-  }
-
-  while not stop.has_come() and Room.is_open() {
-    if Room.take_load() is some(load) {
-      run_load(load, time_limit)
-    } else {
-      _ = specimen_moved.wait()
-    }
-  }
-
-  close()
-}
-
-fn run_load(load: Load, time_limit: Duration) {
-  job = devices.new_job()
-  Record.add(:load(LoadEntry { job, celsius: load.step, specimens: load.specimens }))
-  if not Record.sync() { return end_load(load, none) }
-
-  // If a run with no record is killed, only these lines show the heat that a specimen has had.
-  for name in load.specimens { Log.line("{name} goes in the oven for {load.step} C") }
-  end_load(load, devices.fire(job, load, time_limit))
-}
-
-fn end_load(load: Load, firing: Firing?) {
-  // The record gets the same outcome as the specimens, before they do. Only an unconfirmed load has
-  // none.
-  claim before Record.add(entry) { entry is :outcome(recorded) and recorded.firing == firing }
-  claim before Room.unload(_, _) { firing == :unconfirmed or Record.add called }
-
-  if Outcome.all.first_where(known => known.firing == firing) is some(known) {
-    Record.add(:outcome(known))
-  }
-
-  Log.line("oven: the load for {load.step} C {outcome(firing)}")
-
-  // An oven that ruined one load could ruin the next, and one that never finished may be full.
-  if firing is none | some(:overheated | :unconfirmed) { close() }
-  Room.unload(load, firing)
-}
-
-table outcome(firing: Firing?) -> LogLine {
-  some(:zero_field)  => "cooled in zero field"
-  some(:stray_field) => "cooled in a stray field"
-  some(:overheated)  => "overheated"
-  some(:unconfirmed) => "wasn't confirmed"
-  none               => "never started"
-}

@@ -1,5 +1,6 @@
 import system { FakeLog }
 import ./devices { Oven }
+import ./oven_task
 
 // Every load ends in the same way, at its second call.
 shared type FakeOven { firing: Firing, loads: Map<Text, List<Text>> = Map() }
@@ -16,7 +17,7 @@ const plans: List<Plan> = ["a", "b", "c"].map(name => Plan { name, steps: [100] 
 
 with Room = new(plans, 2), Log = FakeLog {}
 
-fn fire_all() -> List<Firing?> {
+fn heat_all() -> List<Firing?> {
   tasks.cancel_when(
     () => tasks.map(plans, plan => {
       firing = heat(plan.name, 100)
@@ -24,26 +25,26 @@ fn fire_all() -> List<Firing?> {
       firing
     }),
     () => {
-      serve(1h)
+      oven_task.serve(1h)
       _ = tasks.sleep(forever)
     },
   )
 }
 
 test "specimens that come at once share loads" with Oven = FakeOven { firing: :zero_field } {
-  expect simulate(only: [], fire_all).count(firing => firing == :zero_field) == 3
+  expect simulate(only: [], heat_all).count(firing => firing == :zero_field) == 3
   expect Oven.loads.values().map(names => names.size) == [2, 1]
 }
 
 test "an oven that overheats gets no more loads" with Oven = FakeOven { firing: :overheated } {
-  firings = simulate(only: [], fire_all)
+  firings = simulate(only: [], heat_all)
   expect firings.count(firing => firing == :overheated) == 2 and firings.has(none)
   expect Oven.loads.size == 1
 }
 
 test "a cancel tells specimens in the oven from those that never went in"
     with Oven = FakeOven { firing: :zero_field } {
-  expect tasks.limit_waits(500ms, fire_all) == [Firing.unconfirmed, Firing.unconfirmed, none]
+  expect tasks.limit_waits(500ms, heat_all) == [Firing.unconfirmed, Firing.unconfirmed, none]
 }
 
 test "the log says how each load ended" {
@@ -53,7 +54,7 @@ test "the log says how each load ended" {
     (Firing.overheated, "overheated"),
     (Firing.unconfirmed, "wasn't confirmed"),
   )
-  with Oven = FakeOven { firing } { _ = fire_all() }
+  with Oven = FakeOven { firing } { _ = heat_all() }
   expect Log.lines[..3] == [
     `"a" goes in the oven for 100 C`,
     `"b" goes in the oven for 100 C`,
