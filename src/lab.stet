@@ -16,12 +16,12 @@ pub data Settings { capacity: Capacity, oven_timeout: Duration, magnetometer_tim
 pub fn run(ledger: Ledger, settings: Settings) -> List<Series> {
   proved require if ledger.unconfirmed is some(load) { load.specimens.size <= settings.capacity }
   claim result.size == ledger.plans.size
-    and every at, series in result { series.is_for(ledger.plans[at]) }
+    and every at, series in result { series.belongs_to(ledger.plans[at]) }
 
   // Each goes on from what the ledger says about its own specimen, and keeps all of that.
   claim before resume(earlier, _) { ledger.by_name.get(earlier.plan.name) == earlier }
   claim every series in result {
-    ledger.by_name.get(series.plan.name) is some(earlier) and series.keeps(earlier)
+    ledger.by_name.get(series.plan.name) is some(earlier) and series.keeps_plan_and_history(earlier)
   }
 
   claim every series in result {
@@ -80,7 +80,7 @@ pub fn run(ledger: Ledger, settings: Settings) -> List<Series> {
 
 // Takes a specimen up where the earlier runs left it, if there were any.
 fn resume(earlier: Series, max_firings: MaxFirings) -> Series {
-  claim result.keeps(earlier)
+  claim result.keeps_plan_and_history(earlier)
 
   // A held specimen finishes its step first, from where the record left it.
   claim before resume_step(heated, limit) {
@@ -104,7 +104,7 @@ fn resume(earlier: Series, max_firings: MaxFirings) -> Series {
   // Only a step can end it, unless it had already ended for good.
   claim last demagnetize returned result
     or (any resume_step(_, _) returned :ended(series) { series == result })
-    or earlier.ending is :complete | :demagnetized | :voided(_, _, _)
+    or earlier.has_ended()
 
   // It's never heated to a step at which it had cooled in zero field, or to a cooler one.
   claim before oven_queue.heat(name, step) {
@@ -112,7 +112,7 @@ fn resume(earlier: Series, max_firings: MaxFirings) -> Series {
   }
 
   // One that's finished or voided is left alone.
-  claim if earlier.ending is :complete | :demagnetized | :voided(_, _, _) {
+  claim if earlier.has_ended() {
     oven_queue.heat never called and magnetometer_queue.measure never called
   }
 

@@ -39,7 +39,7 @@ pub type Ledger {
 }
   claim names_differ(@plans)
   claim every plan in @plans {
-    @by_name.get(plan.name) is some(series) and series.is_for(plan)
+    @by_name.get(plan.name) is some(series) and series.belongs_to(plan)
   }
   claim if @unconfirmed is some(load) { not load.specimens.is_empty() }
   claim every method {
@@ -49,7 +49,7 @@ pub type Ledger {
   // No entry takes back a reading, or forgets that a specimen has cooled in zero field.
   claim every method {
     every name, earlier in old @by_name {
-      @by_name.get(name) is some(now) and now.keeps_past(earlier)
+      @by_name.get(name) is some(now) and now.keeps_history(earlier)
     }
   }
 
@@ -74,7 +74,7 @@ pub fn Ledger.series_of(self, name: Str) -> Series {
 
 // Returns a series for each plan, in order.
 pub fn Ledger.all_series(self) -> List<Series> {
-  claim result.size == @plans.size and every at, series in result { series.is_for(@plans[at]) }
+  claim result.size == @plans.size and every at, series in result { series.belongs_to(@plans[at]) }
 
   @plans.map(plan => @series_of(plan.name))
 }
@@ -92,7 +92,7 @@ pub fn Ledger.add(edit self, entry: Entry) {
   // Only added steps change a plan, or a specimen that was complete.
   claim entry is :plans(_)
     or (@plans == old @plans and every name, earlier in old @by_name {
-      @by_name.get(name) is some(now) and now.keeps(earlier)
+      @by_name.get(name) is some(now) and now.keeps_plan_and_history(earlier)
     })
 
   match entry {

@@ -75,6 +75,12 @@ pub type Series {
   claim @ending is :demagnetized
     or every reading in @readings { not is_weak(reading.moment, @plan) }
 
+// No run will heat or measure it again, whatever steps its plan gains.
+spec fn Series.is_out_for_good(self) -> Bool { @ending is :demagnetized | :voided(_, _, _) }
+
+// A run with this plan has nothing left to do for it.
+pub spec fn Series.has_ended(self) -> Bool { @ending is :complete or @is_out_for_good() }
+
 // A specimen that's ready for the oven.
 pub unique type Specimen {
   pub readonly plan: Plan,
@@ -133,14 +139,19 @@ pub fn Specimen.leave_unfinished(take self) -> Series {
 }
 
 pub fn Heated.next_action(self, max_firings: MaxFirings) -> Action {
-  claim (result is :measure) == (@firing is :zero_field)
-  claim (result is :reheat) == (@firing is :stray_field and @firings < max_firings)
-  claim (result is :void(_))
-    == (@firing is :overheated or (@firing is :stray_field and @firings >= max_firings))
+  action_after(@firing, @firings, max_firings)
+}
 
-  match @firing {
+// What a specimen needs after its latest firing. A run and its record both go by this.
+fn action_after(firing: Firing, firings: Int, max_firings: MaxFirings) -> Action {
+  claim (result is :measure) == (firing is :zero_field)
+  claim (result is :reheat) == (firing is :stray_field and firings < max_firings)
+  claim (result is :void(_))
+    == (firing is :overheated or (firing is :stray_field and firings >= max_firings))
+
+  match firing {
     :zero_field => :measure
-    :stray_field => if @firings < max_firings { :reheat } else { :void(:stray_field) }
+    :stray_field => if firings < max_firings { :reheat } else { :void(:stray_field) }
     :overheated => :void(:overheated)
     :unconfirmed => :hold(:unconfirmed)
   }
@@ -211,7 +222,7 @@ pub fn Series.new(plan: Plan) -> Series { Specimen.new(plan).leave_unfinished() 
 
 // Where a run takes the specimen up.
 pub fn Series.resumed(self) -> Start {
-  claim (result is :ended(_)) == (@ending is :complete | :demagnetized | :voided(_, _, _))
+  claim (result is :ended(_)) == @has_ended()
 
   claim if result is :heated(heated) {
     @ending is :held(_, firings, reason)
@@ -261,15 +272,16 @@ pub fn Series.heated_to(self) -> Int {
 // by.
 pub fn Series.with_plan(self, plan: Plan) -> Series? {
   proved require plan.extends(@plan)
-  spec is_out = @ending is :demagnetized | :voided(_, _, _)
-  claim if result is some(next) { next.keeps_past(self) and (is_out or next.plan == plan) }
+  claim if result is some(next) {
+    next.keeps_history(self) and (@is_out_for_good() or next.plan == plan)
+  }
 
   // Its next load can't be cooler than one that it may have been in.
   claim if result is some(next) and next.ending is :unfinished(step) { step > @heated_to() }
 
   // It's refused exactly if it would have to go back for an added step.
   claim (result is none)
-    == (not is_out
+    == (not @is_out_for_good()
       and any step in plan.steps { step <= @heated_to() and not @plan.steps.has(step) })
 
   // It stays as it was, apart from which step comes next.
@@ -302,23 +314,24 @@ pub fn Series.with_plan(self, plan: Plan) -> Series? {
   Series { plan, readings: @readings, ending }
 }
 
-// Whether nothing that `earlier` says has been lost or changed.
-pub spec fn Series.keeps(self, earlier: Series) -> Bool {
-  @keeps_past(earlier)
+// Whether every reading, cooling and withdrawal that `earlier` has is still there. Its plan may
+// have gained steps.
+pub spec fn Series.keeps_history(self, earlier: Series) -> Bool {
+  @cooled_to() >= earlier.cooled_to()
+    and (every at, reading in earlier.readings { @readings.get(at) == reading })
+    and (not earlier.is_out_for_good() or self == earlier)
+}
+
+// The same with no added steps, so one that was complete still is.
+pub spec fn Series.keeps_plan_and_history(self, earlier: Series) -> Bool {
+  @keeps_history(earlier)
     and @plan == earlier.plan
     and (earlier.ending is not :complete or self == earlier)
 }
 
-// The same, except that it may have gained steps, and so not be complete any more.
-pub spec fn Series.keeps_past(self, earlier: Series) -> Bool {
-  @cooled_to() >= earlier.cooled_to()
-    and (every at, reading in earlier.readings { @readings.get(at) == reading })
-    and (earlier.ending is not :demagnetized | :voided(_, _, _) or self == earlier)
-}
-
 // Whether this is a series for that plan. One that's out for good may lack steps that came later.
-pub spec fn Series.is_for(self, plan: Plan) -> Bool {
-  @plan == plan or (@ending is :demagnetized | :voided(_, _, _) and plan.extends(@plan))
+pub spec fn Series.belongs_to(self, plan: Plan) -> Bool {
+  @plan == plan or (@is_out_for_good() and plan.extends(@plan))
 }
 
 // What a record can say about one specimen.
@@ -332,7 +345,7 @@ pub type Change =
 // Returns the series as it would be if the run stopped just after this change, or none if the
 // specimen isn't ready for that change.
 pub fn Series.after(self, change: Change, max_firings: MaxFirings) -> Series? {
-  claim if result is some(next) { next.keeps(self) }
+  claim if result is some(next) { next.keeps_plan_and_history(self) }
   claim if result is not none and change is :loaded(step) { step > @cooled_to() }
   claim if result is some(next) and change is :unloaded(some(:zero_field)) {
     @ending is :held(step, _, :unconfirmed) and next.cooled_to() == step
@@ -356,14 +369,15 @@ pub fn Series.after(self, change: Change, max_firings: MaxFirings) -> Series? {
 
 // `firings` counts the load that has just ended, even if it never started.
 fn ending_after(firing: Firing?, step: Celsius, firings: Int, max_firings: MaxFirings) -> Ending {
-  match firing {
-    none if firings > 1 => :held(step, firings - 1, :stray_field)
-    none => :unfinished(step)
-    some(:zero_field) => :held(step, firings, :not_measured)
-    some(:stray_field) if firings < max_firings => :held(step, firings, :stray_field)
-    some(:stray_field) => :voided(step, firings, :stray_field)
-    some(:overheated) => :voided(step, firings, :overheated)
-    some(:unconfirmed) => :held(step, firings, :unconfirmed)
+  outcome = firing else {
+    return if firings > 1 { :held(step, firings - 1, :stray_field) } else { :unfinished(step) }
+  }
+
+  match action_after(outcome, firings, max_firings) {
+    :measure => :held(step, firings, :not_measured)
+    :reheat => :held(step, firings, :stray_field)
+    :hold(reason) => :held(step, firings, reason)
+    :void(reason) => :voided(step, firings, reason)
   }
 }
 

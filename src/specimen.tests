@@ -38,14 +38,14 @@ test "the strongest moment has a strength" {
     == 1_732_050_807
 }
 
-fn action_after(firing: Firing, max_firings: MaxFirings) -> Action {
+fn action_after_first(firing: Firing, max_firings: MaxFirings) -> Action {
   heated = Specimen.new(two_steps).heated(firing)
   action = heated.next_action(max_firings)
   _ = heated.held(:not_measured)
   action
 }
 
-test action_after {
+test action_after_first {
   :zero_field, 1  => :measure
   :stray_field, 2 => :reheat
   :stray_field, 1 => :void(:stray_field)
