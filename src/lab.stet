@@ -19,17 +19,17 @@ pub fn run(ledger: Ledger, settings: Settings) -> List<Series> {
     and every at, series in result { series.belongs_to(ledger.plans[at]) }
 
   // Each goes on from what the ledger says about its own specimen, and keeps all of that.
-  claim before resume(earlier, _) { ledger.by_name.get(earlier.plan.name) == earlier }
+  claim before run_specimen(earlier, _) { ledger.by_name.get(earlier.plan.name) == earlier }
   claim every series in result {
     ledger.by_name.get(series.plan.name) is some(earlier) and series.keeps_plan_and_history(earlier)
   }
 
   claim every series in result {
-    any resume(_, _) returned ended { ended == series }
+    any run_specimen(_, _) returned ended { ended == series }
   }
 
   // Each setting goes where it's meant to.
-  claim before resume(_, max_firings) { max_firings == ledger.max_firings }
+  claim before run_specimen(_, max_firings) { max_firings == ledger.max_firings }
   claim before oven_queue.new(_, capacity) { capacity == settings.capacity }
   claim before oven_task.run_load(_, _, _, time_limit) { time_limit == settings.oven_timeout }
   claim before devices.measure(_, time_limit) { time_limit == settings.magnetometer_timeout }
@@ -56,7 +56,7 @@ pub fn run(ledger: Ledger, settings: Settings) -> List<Series> {
     (all_series, _, _) = tasks.all(
       () => {
         ended = tasks.map(ledger.plans, plan => {
-          series = resume(ledger.series_of(plan.name), ledger.max_firings)
+          series = run_specimen(ledger.series_of(plan.name), ledger.max_firings)
           oven_queue.leave(plan.name)
           series
         })
@@ -78,8 +78,8 @@ pub fn run(ledger: Ledger, settings: Settings) -> List<Series> {
   }
 }
 
-// Takes a specimen up where the earlier runs left it, if there were any.
-fn resume(earlier: Series, max_firings: MaxFirings) -> Series {
+// A specimen's task. It starts from where the ledger has it, which for a new one is its first step.
+fn run_specimen(earlier: Series, max_firings: MaxFirings) -> Series {
   claim result.keeps_plan_and_history(earlier)
 
   // A held specimen finishes its step first, from where the record left it.
@@ -116,10 +116,10 @@ fn resume(earlier: Series, max_firings: MaxFirings) -> Series {
     oven_queue.heat never called and magnetometer_queue.measure never called
   }
 
-  progress: Progress = match take earlier.resumed() {
-    :ready(specimen) => :going_on(specimen)
-    :heated(heated) => resume_step(heated, max_firings)
-    :ended(series) => :ended(series)
+  progress: Progress = match earlier.ending {
+    :unfinished(_) => :going_on(earlier.to_specimen())
+    :held(_, _, _) => resume_step(earlier.to_heated(), max_firings)
+    :complete | :demagnetized | :voided(_, _, _) => :ended(earlier)
   }
 
   match take progress {

@@ -99,7 +99,6 @@ pub unique type Heated {
 } must finish
 
 pub type Progress = going_on(Specimen) | ended(Series)
-pub type Start = ready(Specimen) | heated(Heated) | ended(Series)
 pub type Action = measure | reheat | void(Reason) | hold(Reason)
 
 pub spec fn Progress.readings(self) -> [Reading] {
@@ -220,27 +219,25 @@ pub fn Heated.held(take self, reason: Reason) -> Series {
 // A specimen that hasn't been heated at all.
 pub fn Series.new(plan: Plan) -> Series { Specimen.new(plan).leave_unfinished() }
 
-// Where a run takes the specimen up.
-pub fn Series.resumed(self) -> Start {
-  claim (result is :ended(_)) == @has_ended()
+// Takes up a specimen that hasn't been heated to its step.
+pub fn Series.to_specimen(self) -> Specimen {
+  proved require @ending is :unfinished(_)
 
-  claim if result is :heated(heated) {
-    @ending is :held(_, firings, reason)
-      and heated.firings == firings
-      and (heated.firing is :zero_field) == (reason is :not_measured | :unreadable)
-      and (heated.firing is :stray_field) == (reason is :stray_field)
-      and (heated.firing is :unconfirmed) == (reason is :unconfirmed)
-  }
+  Specimen { plan: @plan, readings: @readings }
+}
 
-  match @ending {
-    :complete | :demagnetized | :voided(_, _, _) => :ended(self)
-    :unfinished(_) => :ready(Specimen { plan: @plan, readings: @readings })
-    :held(_, firings, reason) => :heated(Heated {
-      specimen: Specimen { plan: @plan, readings: @readings },
-      firing: last_firing(reason),
-      firings,
-    })
-  }
+// Takes up a specimen that's held at its step.
+pub fn Series.to_heated(self) -> Heated {
+  proved require @ending is :held(_, _, _)
+  claim @ending is :held(_, firings, reason)
+    and result.firings == firings
+    and (result.firing is :zero_field) == (reason is :not_measured | :unreadable)
+    and (result.firing is :stray_field) == (reason is :stray_field)
+    and (result.firing is :unconfirmed) == (reason is :unconfirmed)
+
+  :held(_, firings, reason) = @ending else panic("its callers prove that it's held")
+  specimen = Specimen { plan: @plan, readings: @readings }
+  Heated { specimen, firing: last_firing(reason), firings }
 }
 
 table last_firing(reason: Reason) -> Firing {
@@ -357,7 +354,7 @@ pub fn Series.after(self, change: Change, max_firings: MaxFirings) -> Series? {
       :held(step, firings + 1, :unconfirmed)
     (:held(step, firings, :unconfirmed), :unloaded(firing)) =>
       ending_after(firing, step, firings, max_firings)
-    (:held(_, firings, :not_measured), :read(moment)) => return @with_reading(firings, moment)
+    (:held(_, _, :not_measured), :read(moment)) => return @with_reading(moment)
     (:held(step, firings, :not_measured), :unreadable) => :held(step, firings, :unreadable)
     (:held(step, firings, :unreadable), :resumed) => :held(step, firings, :not_measured)
     (_, :resumed) => @ending
@@ -381,11 +378,10 @@ fn ending_after(firing: Firing?, step: Celsius, firings: Int, max_firings: MaxFi
   }
 }
 
-fn Series.with_reading(self, firings: Int, moment: Vector) -> Series {
+fn Series.with_reading(self, moment: Vector) -> Series {
   proved require @ending is :held(_, _, :not_measured)
 
-  specimen = Specimen { plan: @plan, readings: @readings }
-  match take Heated { specimen, firing: :zero_field, firings }.measured(moment) {
+  match take @to_heated().measured(moment) {
     :going_on(next) => next.leave_unfinished()
     :ended(series) => series
   }
