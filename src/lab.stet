@@ -206,62 +206,42 @@ fn demagnetize(take start: Specimen, max_firings: MaxFirings) -> Series {
   }
 }
 
-// How many requests for the oven have led to heat. One that's refused is always the last.
-spec fn firings_so_far() -> Int {
-  oven_queue.heat.calls.size - if last oven_queue.heat returned none { 1 } else { 0 }
-}
-
-// Whether the queues' answers bear out the reason for voiding or holding a specimen.
-spec fn is_borne_out(reason: Reason, max_firings: Int) -> Bool {
-  match reason {
-    :stray_field => oven_queue.heat returned some(:stray_field)
-      and (last oven_queue.heat returned none
-        or (last oven_queue.heat returned some(:stray_field) and firings_so_far() == max_firings))
-    :overheated => last oven_queue.heat returned some(:overheated)
-    :unconfirmed => last oven_queue.heat returned some(:unconfirmed)
-    :unreadable => last magnetometer_queue.measure returned some(:unreadable)
-    :not_measured => last magnetometer_queue.measure returned none
+// Whether this is what the one call of `finish_step` returned.
+spec fn came_from_finish_step(progress: Progress) -> Bool {
+  finish_step.calls.size == 1 and any finish_step(_, _) returned finished {
+    finished.readings() == progress.readings()
+      and if finished is :ended(series) {
+        progress is :ended(same) and same == series
+      } else {
+        progress is :going_on(_)
+      }
   }
 }
 
+// Gives a specimen its first firing at its step. The rules from there on are `finish_step`'s.
 fn run_step(take specimen: Specimen, max_firings: MaxFirings) -> Progress {
-  // It's measured only if its latest firing was at its current step, and cooled it in zero field.
-  claim before magnetometer_queue.measure(name) {
-    name == specimen.plan.name
-      and last oven_queue.heat(name, specimen.step()) returned some(:zero_field)
-  }
-
-  // Only a stray field leads to a reheat.
-  claim before oven_queue.heat(_, _) {
-    every oven_queue.heat(_, _) returned firing { firing == :stray_field }
-  }
-
-  // It goes on only with one more reading, and no load that should have voided it.
-  claim if result is :going_on(next) {
-    next.readings.last() is some(latest)
-      and next.readings == (old specimen.readings) + [latest]
-      and magnetometer_queue.measure.calls.size == 1
-      and last magnetometer_queue.measure returned some(:read(latest.moment))
-      and every oven_queue.heat(_, _) returned firing { firing is some(:zero_field | :stray_field) }
+  claim before finish_step(start, limit) {
+    start.specimen.plan == specimen.plan
+      and start.specimen.readings == specimen.readings
+      and start.firings == 1
+      and limit == max_firings
+      and oven_queue.heat.calls.size == 1
+      and last oven_queue.heat(specimen.plan.name, specimen.step()) returned some(start.firing)
   }
 
   claim oven_queue.heat.calls.size <= max_firings
 
-  // Earlier steps' records are left alone, however this one ends.
-  claim every at, earlier in old specimen.readings { result.readings().get(at) == earlier }
+  // It does nothing else itself.
+  claim never uses magnetometer_queue.measure except [finish_step]
+  claim after finish_step(_, _) returned _ { oven_queue.heat never called }
+  claim came_from_finish_step(result)
+    or (result is :ended(series) and series.ending is :unfinished(_))
 
-  // What's recorded about this step is what happened.
-  claim if result.readings().size > (old specimen.readings.size) {
-    result.readings().last()?.firings == firings_so_far()
-  }
-
-  claim if result is :ended(series) {
-    match series.ending {
-      :complete | :demagnetized => true
-      :unfinished(_) => last oven_queue.heat returned none and firings_so_far() == 0
-      :voided(_, firings, reason) | :held(_, firings, reason) =>
-        firings == firings_so_far() and is_borne_out(reason, max_firings)
-    }
+  // It's only left unheated if the queue turns its one request away.
+  claim if result is :ended(series) and series.ending is :unfinished(_) {
+    oven_queue.heat.calls.size == 1
+      and last oven_queue.heat returned none
+      and series.readings == old specimen.readings
   }
 
   first = oven_queue.heat(specimen.plan.name, specimen.step())
@@ -271,16 +251,7 @@ fn run_step(take specimen: Specimen, max_firings: MaxFirings) -> Progress {
 
 // Goes on with a step that an earlier run began.
 fn resume_step(take heated: Heated, max_firings: MaxFirings) -> Progress {
-  claim finish_step.calls.size == 1
-  claim any finish_step(_, _) returned progress {
-    progress.readings() == result.readings()
-      and if progress is :ended(series) {
-        result is :ended(same) and same == series
-      } else {
-        result is :going_on(_)
-      }
-  }
-
+  claim came_from_finish_step(result)
   claim result.plan() == (old heated).specimen.plan
   claim every at, earlier in (old heated).specimen.readings { result.readings().get(at) == earlier }
 
@@ -307,6 +278,11 @@ fn resume_step(take heated: Heated, max_firings: MaxFirings) -> Progress {
 
   firing = oven_queue.wait_for_outcome(heated.specimen.plan.name)
   finish_step(heated.confirmed(firing), max_firings)
+}
+
+// How many requests for the oven have led to heat. One that's refused is always the last.
+spec fn firings_so_far() -> Int {
+  oven_queue.heat.calls.size - if last oven_queue.heat returned none { 1 } else { 0 }
 }
 
 // Whether a specimen's latest firing went this way. `first` is the one before any request.
@@ -336,6 +312,7 @@ fn finish_step(take start: Heated, max_firings: MaxFirings) -> Progress {
 
   // It gains the magnetometer's reading and no other, and firings add up.
   claim result.plan() == plan
+  claim magnetometer_queue.measure.calls.size <= 1
   claim if last magnetometer_queue.measure returned some(:read(moment)) {
     result.readings().last() is some(latest)
       and result.readings() == earlier + [latest]
