@@ -1,4 +1,6 @@
 // The tests that run the whole command are in end_to_end/.
+import ./plan { Plan }
+
 test "the exit code is 1 even if no specimen was voided"
     with Stdout = system.FakeStdout {}, Log = system.FakeLog {} {
   expect print_report(
