@@ -19,8 +19,7 @@ import ./oven_queue
 import ./oven_task
 import ./rack
 import ./report
-import ./session
-import ./specimen { Series }
+import ./session { Results }
 import ./stop { Stop }
 
 // The claims on these functions would mean little if other code could go around them.
@@ -37,18 +36,29 @@ claim never uses lab.run except [session.carry_out]
 // Anywhere else, a signal would end the program with its output half written.
 claim before io.write_stdout(_) inside stop.catching { true }
 
-fn run(options: Options) -> u8 {
-  claim before print_report(all_series, has_record) {
+fn main() -> u8 {
+  options = cli.read<Options>("demag") catch e { return cli.report(e) }
+
+  // A device is asked every second, so the client mustn't log each call that fails.
+  with Tls = tls.Off {}, Http = client.new_pool(quiet: true) { run_command(options) }
+}
+
+// Does the work and reports it, with signals caught throughout. Returns the exit code.
+fn run_command(options: Options) -> u8 {
+  claim before print_report(printed) {
     last session.carry_out returned results
-      and all_series == results.all_series
-      and has_record == results.has_record
+      and printed.all_series == results.all_series
+      and printed.has_record == results.has_record
   }
 
-  claim if result == 0 {
-    last print_report returned 0
-      and last session.carry_out returned results
-      and results.record_failure is none
+  claim before choose_exit_code(judged, report_failure) {
+    last session.carry_out returned results
+      and judged.all_series == results.all_series
+      and (judged.record_failure is none) == (results.record_failure is none)
+      and (report_failure is none) == (io.write_stdout returned _)
   }
+
+  claim if result == 0 { last choose_exit_code returned 0 }
 
   // A run that hasn't wound down within the grace period is killed, with no report. A large one
   // takes real time for that, which a simulated clock doesn't show.
@@ -57,37 +67,48 @@ fn run(options: Options) -> u8 {
 
   // A signal stops the run, but the readings so far can't be taken again, so they're still
   // reported.
-  (exit_code, received) = stop.catching(catcher => with Stop = catcher { run_and_report(options) })
+  (exit_code, received) = stop.catching(catcher => with Stop = catcher {
+    results = session.carry_out(options) catch e { return complain(2, e.message) }
+    report_failure = print_report(results)
+    choose_exit_code(results, report_failure)
+  })
 
   // Shells expect a program to end by the signal that it received.
   if received is some(signal) { Signals.exit_with_signal(signal) }
   exit_code
 }
 
-fn run_and_report(options: Options) -> u8 {
-  results = session.carry_out(options) catch e { return complain(2, e.message) }
+// Returns what kept it from being written whole, if anything did.
+fn print_report(results: Results) -> io.Error? {
+  claim before io.write_stdout(data) {
+    last report.to_csv(results.all_series, results.has_record) returned text and data == text.bytes
+  }
+
+  text = report.to_csv(results.all_series, results.has_record)
 
   // A canceled write wouldn't wait for a slow reader.
-  exit_code = tasks.uncanceled(forever, () => print_report(results.all_series, results.has_record))
-  if results.record_failure is some(e) { complain_of_record(e) } else { exit_code }
+  tasks.uncanceled(forever, () => io.write_stdout(text)) catch e { return e }
+  none
 }
 
-fn print_report(all_series: [Series], has_record: Bool) -> u8 {
-  claim before io.write_stdout(data) {
-    last report.to_csv(all_series, has_record) returned text and data == text.bytes
-  }
-
+// Logs the reasons for any code but 0.
+fn choose_exit_code(results: Results, report_failure: io.Error?) -> u8 {
   claim (result == 0)
-    == (io.write_stdout returned _
-      and every series in all_series { series.ending is :complete | :demagnetized })
+    == (report_failure is none
+      and results.record_failure is none
+      and every series in results.all_series { series.ending is :complete | :demagnetized })
 
-  io.write_stdout(report.to_csv(all_series, has_record)) catch e {
-    return complain(3, "the report is incomplete: {e}")
+  cut_short = results.all_series.count(series => series.ending is not :complete | :demagnetized)
+  exit_code: u8 = if report_failure is some(e) {
+    complain(3, "the report is incomplete: {e}")
+  } else if cut_short > 0 {
+    total = results.all_series.size.with_noun("specimen", "specimens")
+    complain(1, "{cut_short} of {total} didn't finish")
+  } else {
+    0
   }
 
-  cut_short = all_series.count(series => series.ending is not :complete | :demagnetized)
-  if cut_short == 0 { return 0 }
-  complain(1, "{cut_short} of {all_series.size.with_noun("specimen", "specimens")} didn't finish")
+  if results.record_failure is some(e) { complain_of_record(e) } else { exit_code }
 }
 
 fn complain_of_record(failure: io.Error) -> u8 {
@@ -102,11 +123,4 @@ fn complain_of_record(failure: io.Error) -> u8 {
 
 fn complain(exit_code: u8, message: Str) -> u8 {
   io.report(exit_code, "demag: {system.unquoted_line(message)}")
-}
-
-fn main() -> u8 {
-  options = cli.read<Options>("demag") catch e { return cli.report(e) }
-
-  // A device is asked every second, so the client mustn't log each call that fails.
-  with Tls = tls.Off {}, Http = client.new_pool(quiet: true) { run(options) }
 }
