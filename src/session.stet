@@ -56,6 +56,13 @@ pub fn carry_out(options: Options) -> Results {
   claim before run_without_record(_, _) { options.record is none and options.resume is none }
   claim never uses lab.run except [run_with_record, run_without_record]
 
+  // --show asks no device, and changes no file.
+  claim never uses network except [start_record, resume_record, run_without_record]
+  claim never uses files except [files.read, start_record, resume_record]
+  claim if options.show is not none {
+    start_record never called and resume_record never called and run_without_record never called
+  }
+
   // So exit code 2 means that nothing was heated.
   claim if fails { lab.run never called }
 
@@ -72,9 +79,6 @@ pub fn carry_out(options: Options) -> Results {
 }
 
 fn show_record(file: cli.File, plans: [Plan], options: Options) -> Results {
-  claim never uses network
-  claim never uses files except [files.read]
-
   ledger = refuse_if_unusable(file, () => record_file.read(file.path(), plans, options.max_firings))
   Results { all_series: ledger.all_series(), has_record: true }
 }
@@ -172,10 +176,6 @@ fn url_of(option: Str, given: cli.Setting?) -> Url {
 
 fn read_plans(file: cli.File) -> List<Plan> {
   claim if succeeds { last plan.parse returned result }
-
-  // --show reads the plans too.
-  claim never uses network
-  claim never uses files except [files.read]
 
   text = io.read_text(file.path()) catch e { fail CannotStart { message: "{e}" } }
   plan.parse(text) catch e { fail CannotStart { message: "{e}" } }
