@@ -206,7 +206,8 @@ fn demagnetize(take start: Specimen, max_firings: MaxFirings) -> Series {
   }
 }
 
-// Whether this is what the one call of `finish_step` returned.
+// Whether this is what the one call of `finish_step` returned. A Progress may hold a unique
+// Specimen, so it's compared by its parts.
 spec fn came_from_finish_step(progress: Progress) -> Bool {
   finish_step.calls.size == 1 and any finish_step(_, _) returned finished {
     finished.readings() == progress.readings()

@@ -106,7 +106,8 @@ fn run_load(job: Str, load: Load, origin: Origin, time_limit: Duration) -> Firin
     every Oven.fire(_, _) returned reply { firing_in(reply) is none }
   }
 
-  // Each call follows its own look for a signal, with no sync or line of the log in between.
+  // Each call follows its own look for a signal, with no sync or line of the log in between. This
+  // claim and the next have to leave out the record's provider, which logs its own failure.
   claim before Oven.fire(_, _) {
     last stop.has_come returned false
       and (after Oven.fire(_, _) returned _ { stop.has_come called })
@@ -131,8 +132,6 @@ fn run_load(job: Str, load: Load, origin: Origin, time_limit: Duration) -> Firin
   if not Record.sync() { return none }
   announce(load, origin)
 
-  // The checks are made here, and not passed in as a closure, since a proof can't see into a
-  // closure that its function is given.
   var may_have_started = false
   firing = devices.run_job("oven", time_limit, () => {
     // The log or a busy oven can hold a load up for hours. Only another sync shows that the record
