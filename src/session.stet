@@ -25,15 +25,19 @@ pub data Results {
 // Why the run didn't start. Nothing has been heated.
 pub data CannotStart { message: Text }
 
+spec fn are_within(plans: [Plan], max_celsius: Celsius) -> Bool {
+  every plan in plans {
+    every step in plan.steps { step <= max_celsius }
+  }
+}
+
 pub fn carry_out(options: Options) -> Results {
   claim before lab.run(ledger, settings) {
     last read_plans returned ledger.plans
       and MagnetometerController.check_ready returned _
       and last OvenController.limits returned limits
       and settings.capacity == limits.capacity
-      and every plan in ledger.plans {
-        every step in plan.steps { step <= limits.max_celsius }
-      }
+      and are_within(ledger.plans, limits.max_celsius)
   }
 
   claim before lab.run(ledger, settings) {
@@ -139,6 +143,16 @@ data Equipment {
 }
 
 fn connect(plans: [Plan], options: Options) -> Equipment {
+  // This helps to prove the claims of `carry_out`.
+  claim if succeeds {
+    MagnetometerController.check_ready returned _
+      and last OvenController.limits returned limits
+      and result.settings.capacity == limits.capacity
+      and are_within(plans, limits.max_celsius)
+      and result.settings.oven_timeout == options.oven_timeout
+      and result.settings.magnetometer_timeout == options.magnetometer_timeout
+  }
+
   oven_url = url_of("--oven", options.oven)
   magnetometer_url = url_of("--magnetometer", options.magnetometer)
 
